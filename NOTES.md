@@ -1,0 +1,20 @@
+# Notes
+
+## Open questions about the spec
+
+- **Whose ant walks a loop?** The spec says "its ant", and not how a trail gets one. Here it's the
+  ant of the player whose tapes the trail crosses most often, and a tie goes to whichever of them
+  taped it first. So a loop can pay someone other than the player who closed it. If the closer were
+  paid, almost any trail could be taken by the next tape, and nobody would build a long tour.
+- **How large is the bonus?** The spec gives no figure. Here it's 5 points for each square whose
+  front and back are both on the tour.
+- **When does a game end?** Here it ends when no edge is free, and the highest score wins.
+
+## Rules that must always hold
+
+1. An edge is taped at most once, and a tape never comes off.
+2. A sheet is called one-sided exactly when some route across it returns to a square's opposite face.
+3. Every trail that closes into a loop pays, and pays once.
+4. A tour pays each crumb on it once, and one bonus for each square that it visits on both faces.
+5. A sheet's rims are its free edges, each listed once, in the order that they run.
+6. Nobody tapes out of turn, and a refused move changes nothing.
