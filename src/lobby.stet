@@ -1,0 +1,97 @@
+// The state that all connections share: the rooms, and what each client has yet to be sent. A
+// change runs on a draft, so one that's refused or panics leaves everything as it was.
+import shared_state { SharedState, Table, Tx, Visitor }
+import tasks
+import ./command { Command, Name }
+import ./refusal { Refusal }
+import ./room { Guest, Room }
+import ./view
+
+// A client that falls further behind than this is disconnected.
+pub const max_outbox_size = 256 << 10
+
+// Its key for a client's id is woken when that client has something to be sent.
+pub const output_added = tasks.Notify.new()
+
+// What a client has yet to be sent. If `is_last` is set, its connection ends after that.
+pub data Outbox { text: Text = "", is_last: Bool = false }
+
+data Place { room: Name, name: Name }
+data Client { outbox: Outbox = Outbox {}, place: Place? = none }
+
+pub shared port Shared = SharedState<Lobby>
+
+pub type Lobby {
+  clients: Table<Int, Client> = Table(),
+  rooms: Table<Text, Room> = Table(),
+  last_id: Int = 0,
+}
+
+fn Lobby.visit_tables(edit self, edit visitor: Visitor) {
+  @clients.visit(edit visitor)
+  @rooms.visit(edit visitor)
+}
+
+pub fn new() -> SharedState<Lobby> { shared_state.new(Lobby {}, Lobby.visit_tables) }
+
+// Adds a client, and returns its id.
+pub fn Lobby.connect(edit self) -> Int {
+  @last_id += 1
+  @clients.put(@last_id, Client { outbox: Outbox { text: view.welcome } })
+  @last_id
+}
+
+// This is safe to repeat, as a cleanup has to be.
+pub fn Lobby.disconnect(edit self, edit tx: Tx, id: Int) {
+  if @clients.get(id)?.place is some(place) { @leave(edit tx, id, place) }
+  @clients.remove(id)
+}
+
+pub fn Lobby.is_in_room(self, id: Int) -> Bool { @clients.at(id).place is not none }
+
+pub fn Lobby.has_output(self, id: Int) -> Bool { @clients.at(id).outbox.text != "" }
+
+pub fn Lobby.take_outbox(edit self, id: Int) -> Outbox {
+  replace(edit @clients.at_to_edit(id).outbox, Outbox {})
+}
+
+pub fn Lobby.run(edit self, edit tx: Tx, id: Int, request: Command) fails Refusal {
+  match request {
+    :join(room_name, name) => @join(edit tx, id, Place { room: room_name, name })
+    :leave => @leave(edit tx, id, @place_of(id))
+    :help => @tell(edit tx, id, view.help)
+    :quit => {
+      @tell(edit tx, id, "goodbye\n")
+      @clients.at_to_edit(id).outbox.is_last = true
+    }
+  }
+}
+
+fn Lobby.place_of(self, id: Int) -> Place { @clients.at(id).place else fail Refusal.not_in_room }
+
+fn Lobby.join(edit self, edit tx: Tx, id: Int, place: Place) {
+  if @is_in_room(id) { fail Refusal.already_in_room }
+  news = @rooms.get_or_insert(place.room, Room()).enter(Guest { client: id, name: place.name })
+  @clients.at_to_edit(id).place = place
+  @tell_room(edit tx, place.room, news)
+}
+
+fn Lobby.leave(edit self, edit tx: Tx, id: Int, place: Place) {
+  news = @rooms.at_to_edit(place.room).leave(place.name)
+  @clients.at_to_edit(id).place = none
+  @tell(edit tx, id, "you leave {place.room}\n")
+  @tell_room(edit tx, place.room, news)
+  if @rooms.at(place.room).guests.is_empty() { @rooms.remove(place.room) }
+}
+
+pub fn Lobby.tell(edit self, edit tx: Tx, id: Int, text: Str) {
+  edit outbox = @clients.at_to_edit(id).outbox
+  if outbox.is_last { return }
+  outbox.is_last = outbox.text.size + text.size > max_outbox_size
+  outbox.text.add(if outbox.is_last { "goodbye: you fell too far behind\n" } else { text })
+  tx.wake_all(output_added.derive(id))
+}
+
+fn Lobby.tell_room(edit self, edit tx: Tx, room_name: Name, text: Str) {
+  for id in @rooms.at(room_name).guests.map(guest => guest.client) { @tell(edit tx, id, text) }
+}

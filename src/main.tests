@@ -1,0 +1,98 @@
+// These tests run the real main on a simulated network and clock, so a wait takes no time and a
+// race can be repeated.
+import tasks
+import server/scenarios { checkpoint, close, send_sigterm, wait, write_bytes }
+import ./view
+
+fn with_server(scenario: fn()) {
+  scenarios.run(main, settings: ["--listen", "127.0.0.1:8090"], scenario)
+}
+
+// Sends text on the named connection, which stays open, and returns what arrives within a second.
+fn send(connection: Str, text: Str) -> Text {
+  write_bytes(connection, text, 1s).bytes().utf8_lossy()
+}
+
+fn receive(connection: Str) -> Text { send(connection, "") }
+
+// Puts these players in a room, each on a connection of the same name, with nothing left to read.
+fn gather(room: Str, names: [Str]) {
+  for name in names {
+    expect send(name, "join {room} {name}\n").contains("{name} joins")
+  }
+
+  for name in names { _ = receive(name) }
+}
+
+test "a room hears who comes and goes, and other rooms don't" with scenarios {
+  with_server(() => {
+    gather("attic", ["zed"])
+    expect receive("ann") == view.welcome
+    expect send("ann", "join den ann\r\n") == "ann joins. Here now: ann\n"
+    expect send("bob", "join den bob\n") == "{view.welcome}bob joins. Here now: ann, bob\n"
+    expect send("bob", "leave\njoin den rob\n") == "you leave den\nrob joins. Here now: ann, rob\n"
+    close("bob")
+    wait(1s)
+    expect receive("ann")
+      == "bob joins. Here now: ann, bob\nbob leaves\nrob joins. Here now: ann, rob\nrob leaves\n"
+    expect receive("zed") == ""
+  })
+}
+
+test "a mistake gets an error, and the connection stays open until quit" with scenarios {
+  with_server(() => {
+    gather("den", ["ann"])
+    expect send("ann", "\ndance\n") == view.error(:unknown_command)
+    expect send("ann", "join attic ann\n") == view.error(:already_in_room)
+    expect send("ann", "{"x".repeat(1000)}\nhelp\n") == view.error(:line_too_long) + view.help
+    expect send("ann", "leave\nleave\n") == "you leave den\n" + view.error(:not_in_room)
+
+    reply = write_bytes("ann", "quit\nhelp\n", 1s)
+    expect reply.bytes() == "goodbye\n" and reply.is_closed()
+  })
+}
+
+test "a stranger is cut off after a long line or a web request" with scenarios {
+  with_server(() => {
+    gather("den", ["ann"])
+    opening = each("x".repeat(1000), "POST / HTTP/1.1\r\n\r\n")
+    expect write_bytes("web", "{opening}\njoin den eve\n", 1s).is_closed()
+    expect receive("ann") == ""
+  })
+}
+
+test "a room holds sixteen" with scenarios {
+  with_server(() => {
+    for i in 0..16 { gather("den", ["p{i}"]) }
+    expect send("late", "join den late\n") == view.welcome + view.error(:room_full)
+  })
+}
+
+test "of those who ask for a name at once, one gets it" with scenarios {
+  with_server(() => {
+    replies = simulate(only: [], () => tasks.map_index(3, i => send("c{i}", "join den ann\n")))
+    expect replies.count(reply => reply.contains("ann joins")) == 1
+    expect replies.count(reply => reply.contains(view.error(:name_taken))) == 2
+  })
+}
+
+test "only someone outside a room is dropped for being idle" with scenarios {
+  with_server(() => {
+    gather("den", ["ann"])
+    expect receive("bob") == view.welcome
+    wait(2h, jumps: 10)
+    expect receive("bob") == "goodbye: you were idle for too long\n"
+    expect send("ann", "help\n") == view.help
+  })
+}
+
+test "a shutdown says goodbye, and doesn't wait for an idle player" with scenarios {
+  with_server(() => {
+    gather("den", ["ann"])
+    since = checkpoint()
+    send_sigterm()
+    expect since.exit_codes() == [0]
+    expect checkpoint().at - since.at < 1000
+    expect receive("ann") == "goodbye: the server is shutting down\n"
+  })
+}

@@ -1,0 +1,11 @@
+// Why a command was refused, in the words that its player sees.
+
+pub table Refusal | message: Str {
+  unknown_command | "that isn't a command (try: help)"
+  line_too_long   | "that line is too long"
+  bad_join        | "write: join ROOM NAME, each of 1 to 20 letters, digits, - or _"
+  not_in_room     | "you aren't in a room (try: join ROOM NAME)"
+  already_in_room | "you're already in a room (try: leave)"
+  name_taken      | "someone in that room has that name"
+  room_full       | "that room is full"
+}

@@ -1,0 +1,78 @@
+// Handles one connection: it runs each line as a command, and sends whatever is in the outbox.
+import net
+import shared_state
+import tasks
+import server/listener
+import ./command
+import ./lobby { Shared, max_outbox_size, output_added }
+import ./refusal { Refusal }
+import ./view
+
+const max_line_size = 256
+const idle_timeout = 30m
+
+pub const options: listener.Options = listener.Options {
+  shutdown_timeout: 4s,
+  memory_per_connection: 2 * max_outbox_size,  // One outbox is being sent while the next fills.
+  limits: tasks.Limits { cpu: :per_slice(10s), memory: 16 << 20 },
+}
+
+// However a connection ends, even in a panic, its player leaves the room.
+unique type Session { id: Int } cleanup disconnect(id)
+
+fn disconnect(id: Int) {
+  shared_state.change(Shared, (state, tx) => state.disconnect(edit tx, id))
+}
+
+pub fn handle_connection(edit connection: listener.Connection) {
+  session = Session { id: shared_state.change(Shared, (state, _) => state.connect()) }
+  loop {
+    outbox = shared_state.change(Shared, (state, _) => state.take_outbox(session.id))
+    connection.send(outbox.text)
+    if outbox.is_last { return }
+
+    serve_line(edit connection, session.id) catch Refusal(reason) {
+      shared_state.change(
+        Shared,
+        (state, tx) => state.tell(edit tx, session.id, view.error(reason)),
+      )
+    }
+  }
+}
+
+// Runs the client's next line, unless there's something to send first.
+fn serve_line(edit connection: listener.Connection, id: Int) {
+  // Someone in a room may have a long wait for the others. TCP keepalive drops a dead connection.
+  is_in_room = shared_state.read(Shared, state => state.is_in_room(id))
+  connection.idle_timeout = if is_in_room { forever } else { idle_timeout }
+  connection.mark_idle()
+
+  received = connection.read_line_or(
+    max_line_size,
+    output_added.derive(id),
+    () => shared_state.read(Shared, state => state.has_output(id)),
+  ) catch :too_long {
+    // A stranger may be speaking some other protocol, but a player shouldn't lose a game to a slip.
+    if not is_in_room { fail listener.EndReason.too_long }
+    connection.skip_line()
+    fail Refusal.line_too_long
+  }
+
+  line = received else return
+  if line.trim().is_empty() { return }
+  request = command.parse(line)
+  shared_state.change(Shared, (state, tx) => state.run(edit tx, id, request))
+}
+
+// The listener calls this whenever a connection ends, unless handle_connection returned normally.
+pub fn send_goodbye(socket: net.Conn, reason: listener.EndReason) {
+  why = match reason {
+    :full => "the server is full"
+    :draining => "the server is shutting down"
+    :idle => "you were idle for too long"
+    :too_long => Refusal.line_too_long.message
+    :stopped(_) | :closed | :aborted => return
+  }
+
+  _ = Net.write(socket, "goodbye: {why}\n")
+}
