@@ -8,4 +8,7 @@ pub table Refusal | message: Str {
   already_in_room | "you're already in a room (try: leave)"
   name_taken      | "someone in that room has that name"
   room_full       | "that room is full"
+  no_such_square  | "there's no such square"
+  same_edge       | "an edge can't be taped to itself"
+  already_taped   | "one of those edges is already taped"
 }

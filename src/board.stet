@@ -1,0 +1,88 @@
+// The squares on the table, and the tapes between them.
+import ./paper { Edge, End, Face, Side, Square }
+import ./refusal { Refusal }
+
+// A straight tape leads from front to front and from back to back. A twist swaps the faces.
+pub type Join = straight | twist
+
+// `seat` is the player who put it on.
+pub data Tape { first: Edge, second: Edge, join: Join, seat: Size }
+
+pub fn Tape.touches(self, edge: Edge) -> Bool { edge == @first or edge == @second }
+
+// Says whether an ant that leaves by one of these ends comes in by the other.
+pub spec fn Tape.links(self, from: End, to: End) -> Bool {
+  ((from.edge == @first and to.edge == @second) or (from.edge == @second and to.edge == @first))
+    and (from.face == to.face) == (@join == :straight)
+}
+
+// The tapes are in the order that they were put on.
+pub type Board { pub readonly squares: List<Square>, pub readonly tapes: List<Tape> = [] }
+  claim every tape in @tapes {
+    tape.first.square < @squares.size and tape.second.square < @squares.size
+  }
+
+  // Each edge is taped at most once.
+  claim every tape in @tapes { tape.first != tape.second }
+  claim every j in 0..@tapes.size {
+    every i in 0..j {
+      not @tapes[i].touches(@tapes[j].first) and not @tapes[i].touches(@tapes[j].second)
+    }
+  }
+
+pub fn Board.new(take squares: List<Square>) -> Board {
+  claim result.squares == squares and result.tapes.is_empty()
+
+  Board { squares }
+}
+
+pub fn Board.has(self, edge: Edge) -> Bool { edge.square < @squares.size }
+
+pub fn Board.is_taped(self, edge: Edge) -> Bool { @tapes.any(tape => tape.touches(edge)) }
+
+pub fn Board.is_free(self, edge: Edge) -> Bool { @has(edge) and not @is_taped(edge) }
+
+pub fn Board.edges(self) -> List<Edge> {
+  var edges = List<Edge>()
+  for square in 0..@squares.size {
+    for side in Side.all { edges.push(Edge { square, side }) }
+  }
+
+  edges
+}
+
+pub fn Board.free_edges(self) -> List<Edge> { @edges().filter(edge => @is_free(edge)) }
+
+pub fn Board.add(edit self, tape: Tape) fails Refusal {
+  // Any two free edges can be taped, and nothing else can.
+  claim succeeds
+    == (tape.first != tape.second
+      and (old self).is_free(tape.first)
+      and (old self).is_free(tape.second))
+  claim @tapes == if succeeds { old @tapes + [tape] } else { old @tapes }
+  claim @squares == old @squares
+
+  if not @has(tape.first) or not @has(tape.second) { fail Refusal.no_such_square }
+  if tape.first == tape.second { fail Refusal.same_edge }
+  if @is_taped(tape.first) or @is_taped(tape.second) { fail Refusal.already_taped }
+  @tapes.push(tape)
+}
+
+pub spec fn Board.links(self, from: End, to: End) -> Bool {
+  any tape in @tapes { tape.links(from, to) }
+}
+
+// Where an ant that leaves by this end comes in, or none if the edge is free.
+pub fn Board.across(self, end: End) -> End? {
+  claim (result is not none) == @is_taped(end.edge)
+  claim if result is some(to) { @links(end, to) and @has(to.edge) }
+  claim every to: End {
+    if @links(end, to) { result == to }
+  }
+
+  tape = try @tapes.first_where(each => each.touches(end.edge))
+  End {
+    edge: if end.edge == tape.first { tape.second } else { tape.first },
+    face: if tape.join == :straight { end.face } else { end.face.opposite() },
+  }
+}

@@ -1,0 +1,33 @@
+// Boards for the tests of other modules.
+import ./board { Board, Join, Tape }
+import ./paper { Edge, Print, Side, Square }
+
+// Reads an edge as a player writes it, such as "1n".
+pub fn edge(text: Str) -> Edge {
+  number = text[..text.size - 1].to_int() else panic("no square")
+  Edge { square: number - 1, side: Side.from_name(text[text.size - 1..]) else panic("no side") }
+}
+
+// Reads a tape such as "1n 2s twist".
+pub fn tape(text: Str, seat: Size = 0) -> Tape {
+  [first, second, join] = text.words().list() else panic("not a tape")
+  Tape {
+    first: edge(first),
+    second: edge(second),
+    join: Join.from_name(join) else panic("no join"),
+    seat,
+  }
+}
+
+// On the front, n-s has 1 crumb and e-w has 0. On the back, n-s has 2 and e-w has 3.
+pub const crossroads = Square {
+  front: Print { pattern: :to_south, north_crumbs: 1, other_crumbs: 0 },
+  back: Print { pattern: :to_south, north_crumbs: 2, other_crumbs: 3 },
+}
+
+// Makes a board of crossroads, which two players have taped in turn.
+pub fn taped(count: Size, tapes: [Str]) -> Board {
+  var made = Board(List.filled(count, crossroads))
+  for at, text in tapes { made.add(tape(text, at % 2)) }
+  made
+}
