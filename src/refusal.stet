@@ -11,4 +11,7 @@ pub table Refusal | message: Str {
   no_such_square  | "there's no such square"
   same_edge       | "an edge can't be taped to itself"
   already_taped   | "one of those edges is already taped"
+  game_over       | "the game is over (try: start)"
+  only_watching   | "you're watching this game, and can play in the next"
+  not_your_turn   | "it isn't your turn"
 }

@@ -1,0 +1,64 @@
+// One game: its board, its players and whose turn it is.
+import ./board { Board, Join, Tape }
+import ./paper { Edge, Square }
+import ./refusal { Refusal }
+
+pub data Player { name: Text, is_away: Bool = false }
+
+pub data Move { first: Edge, second: Edge, join: Join }
+
+// A seat is a position in `players`.
+pub type Game {
+  pub readonly board: Board,
+  pub readonly players: List<Player>,
+  pub readonly turn: Size = 0,
+}
+  claim @turn < @players.size
+
+pub fn Game.new(take squares: List<Square>, names: [Text]) -> Game {
+  require not names.is_empty()
+
+  Game { board: Board(squares), players: names.map(name => Player { name }) }
+}
+
+// Each square has four edges and each tape uses two, so this is when no edge is free.
+pub fn Game.is_over(self) -> Bool { @board.tapes.size == 2 * @board.squares.size }
+
+pub fn Game.is_abandoned(self) -> Bool { @players.all(player => player.is_away) }
+
+pub fn Game.play(edit self, name: Str, move: Move) fails Refusal {
+  claim if succeeds { (old @players)[old @turn].name == name }
+  claim if succeeds {
+    @board.tapes
+      == old @board.tapes
+        + [Tape { first: move.first, second: move.second, join: move.join, seat: old @turn }]
+  }
+
+  claim if fails { identical(self, old self) }
+
+  if @is_over() { fail Refusal.game_over }
+  if not @players.any(player => player.name == name) { fail Refusal.only_watching }
+  if @players[@turn].name != name { fail Refusal.not_your_turn }
+  @board.add(Tape { first: move.first, second: move.second, join: move.join, seat: @turn })
+  @turn = next_seat(@players, @turn)
+}
+
+// A player who is away keeps their seat, but their turns are skipped. This does nothing for
+// someone who is only watching.
+pub fn Game.set_away(edit self, name: Str, is_away: Bool) {
+  seat = @players.find_where(player => player.name == name) else return
+  @players[seat].is_away = is_away
+  if @players[@turn].is_away { @turn = next_seat(@players, @turn) }
+}
+
+// The first player after `seat` who isn't away, or `seat` itself if there's no other.
+fn next_seat(players: [Player], seat: Size) -> Size {
+  claim if seat < players.size { result < players.size }
+
+  for step in 1..players.size {
+    next = (seat + step) % players.size
+    if not players[next].is_away { return next }
+  }
+
+  seat
+}
