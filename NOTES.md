@@ -18,3 +18,12 @@
 4. A tour pays each crumb on it once, and one bonus for each square that it visits on both faces.
 5. A sheet's rims are its free edges, each listed once, in the order that they run.
 6. Nobody tapes out of turn, and a refused move changes nothing.
+
+## Other rules that a player would notice
+
+- Commands and names are read in lower case, and a blank line is ignored.
+- A room holds 16 people. It's forgotten, with its game, when the last of them leaves.
+- There are no passwords, so anyone who joins under an absent player's name gets that player's seat.
+- There's no limit on how long a turn takes. A client outside a room is dropped after 30 idle minutes.
+- A line may have 256 bytes. A longer one gets an error in a room, and ends the connection outside one.
+- A client that leaves more than 256 KB unread is disconnected.

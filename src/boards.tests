@@ -1,5 +1,6 @@
 // Boards for the tests of other modules.
 import ./board { Board, Join, Tape }
+import ./game { Move }
 import ./paper { Edge, Print, Side, Square }
 
 // Reads an edge as a player writes it, such as "1n".
@@ -17,6 +18,11 @@ pub fn tape(text: Str, seat: Size = 0) -> Tape {
     join: Join.from_name(join) else panic("no join"),
     seat,
   }
+}
+
+pub fn move(text: Str) -> Move {
+  Tape { first, second, join, .. } = tape(text)
+  Move { first, second, join }
 }
 
 // On the front, n-s has 1 crumb and e-w has 0. On the back, n-s has 2 and e-w has 3.

@@ -6,3 +6,29 @@ test "a name is 1 to 20 plain characters" {
   expect parse("join den {"a".repeat(20)}") is :join(_, _)
   expect parse("join den {each("", "a".repeat(21), "error:", "zoë", "a b")}") fails :bad_join
 }
+
+test "start takes a number of squares and a seed" {
+  expect parse("start") == :start(6, none)
+  expect parse("start 1") == :start(1, none)
+  expect parse("start 99 42") == :start(99, 42)
+  expect parse(
+    "start {each("0", "100", "six", "6 x", "6 1 1", "6 {"9".repeat(30)}")}"
+  ) fails :bad_start
+}
+
+test "a tape is straight unless it says twist" {
+  first = Edge { square: 0, side: :n }
+  second = Edge { square: 11, side: :w }
+  expect parse("tape 1n 12W {each("", "straight")}")
+    == :tape(Move { first, second, join: :straight })
+  expect parse("tape 1n 12w twist") == :tape(Move { first, second, join: :twist })
+}
+
+test "a tape needs two edges" {
+  bad = each("", "n", "1", "0n", "-1n", "1nn", "1x", "én", "{"9".repeat(30)}n", "2n twisted")
+  expect parse("tape 1n {bad}") fails :bad_tape
+}
+
+test "no line makes the parser panic" (verb: Bool, rest: List<u8>) {
+  _ = parse(concat([if verb { "tape 1n " } else { "" }, rest])) catch _ {}
+}

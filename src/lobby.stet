@@ -7,6 +7,8 @@ import ./refusal { Refusal }
 import ./room { Guest, Room }
 import ./view
 
+const random_seeds = 1_000_000  // A seed is shown so that it can be typed in again.
+
 // A client that falls further behind than this is disconnected.
 pub const max_outbox_size = 256 << 10
 
@@ -58,6 +60,18 @@ pub fn Lobby.take_outbox(edit self, id: Int) -> Outbox {
 pub fn Lobby.run(edit self, edit tx: Tx, id: Int, request: Command) fails Refusal {
   match request {
     :join(room_name, name) => @join(edit tx, id, Place { room: room_name, name })
+    :start(count, chosen_seed) => {
+      place = @place_of(id)
+      seed = chosen_seed else Random.below(random_seeds)
+      news = @rooms.at_to_edit(place.room).start(place.name, count, seed)
+      @tell_room(edit tx, place.room, news)
+    }
+    :tape(move) => {
+      place = @place_of(id)
+      news = @rooms.at_to_edit(place.room).play(place.name, move)
+      @tell_room(edit tx, place.room, news)
+    }
+    :show(topic) => @tell(edit tx, id, @rooms.at(@place_of(id).room).show(topic))
     :leave => @leave(edit tx, id, @place_of(id))
     :help => @tell(edit tx, id, view.help)
     :quit => {

@@ -96,3 +96,63 @@ test "a shutdown says goodbye, and doesn't wait for an idle player" with scenari
     expect receive("ann") == "goodbye: the server is shutting down\n"
   })
 }
+
+test "a game is dealt to the room, and played in turns to its end" with scenarios {
+  with_server(() => {
+    gather("den", ["ann", "bob"])
+    expect send("ann", "tape 1n 1s\nlook\n") == view.error(:no_game).repeat(2)
+    deal = send("bob", "start 1 7\n")
+    expect deal.starts_with("bob deals 1 square from seed 7\n") and deal.ends_with("turn: ann\n")
+    expect receive("ann") == deal
+
+    expect send("bob", "start\n") == view.error(:game_running)
+    expect send("bob", "tape 1n 1s\n") == view.error(:not_your_turn)
+    expect send("ann", "tape 1n 2s\n") == view.error(:no_such_square)
+    report = send("ann", "tape 1n 1s twist\n")
+    expect report.starts_with("ann tapes 1n to 1s with a twist\n")
+    expect report.ends_with("turn: bob\n")
+    expect receive("bob") == report
+
+    expect send("bob", "tape 1s 1e\n") == view.error(:already_taped)
+    expect send("bob", "tape 1w 1e\n").contains("game over")
+    expect send("bob", "start\n").starts_with("bob deals 6 squares from seed ")
+  })
+}
+
+test "a player who drops out is skipped, and gets their seat back by name" with scenarios {
+  with_server(() => {
+    gather("den", ["ann", "bob"])
+    _ = send("bob", "start\n")
+    close("ann")
+    expect receive("bob") == "ann leaves\nturn: bob\n"
+    expect send("bob", "tape 1n 1s\n").ends_with("turn: bob\n")
+    gather("den", ["ann"])
+    expect send("bob", "tape 2n 2s\n").ends_with("turn: ann\n")
+  })
+}
+
+test "a latecomer watches, and can deal once the players have gone" with scenarios {
+  with_server(() => {
+    gather("den", ["ann"])
+    _ = send("ann", "start\n")
+    gather("den", ["bob"])
+    expect send("bob", "tape 1n 1s\n") == view.error(:only_watching)
+    expect send("bob", "look\n").ends_with("turn: ann\n")
+    _ = send("ann", "quit\n")
+    expect receive("bob").starts_with("ann leaves\ngame paused")
+    expect send("bob", "start\n").ends_with("turn: bob\n")
+  })
+}
+
+test "of the players who reach for an edge at once, one gets it" with scenarios {
+  with_server(() => {
+    names: List<Str> = ["ann", "bob", "cat"]
+    gather("den", names)
+    _ = send("ann", "start\n")
+    replies = simulate(only: [], () => tasks.map(names, name => send(name, "tape 1n 2s\n")))
+    for at, reply in replies {
+      expect reply.count(" tapes ") == 1 and reply.contains("ann tapes 1n to 2s straight\n")
+      expect reply.contains("error: ") == (at > 0)
+    }
+  })
+}

@@ -14,4 +14,8 @@ pub table Refusal | message: Str {
   game_over       | "the game is over (try: start)"
   only_watching   | "you're watching this game, and can play in the next"
   not_your_turn   | "it isn't your turn"
+  bad_start       | "write: start [SQUARES [SEED]], with 1 to 99 squares and a whole number as the seed"
+  bad_tape        | "write: tape EDGE EDGE [straight|twist], as in: tape 1e 2w twist"
+  no_game         | "no game has started here (try: start)"
+  game_running    | "this game isn't over yet"
 }
