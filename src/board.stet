@@ -10,6 +10,11 @@ pub data Tape { first: Edge, second: Edge, join: Join, seat: Size }
 
 pub fn Tape.touches(self, edge: Edge) -> Bool { edge == @first or edge == @second }
 
+// The face that an ant is on after it crosses from this one.
+pub fn Tape.face_after(self, face: Face) -> Face {
+  if @join == :straight { face } else { face.opposite() }
+}
+
 // Says whether an ant that leaves by one of these ends comes in by the other.
 pub spec fn Tape.links(self, from: End, to: End) -> Bool {
   ((from.edge == @first and to.edge == @second) or (from.edge == @second and to.edge == @first))
@@ -83,6 +88,6 @@ pub fn Board.across(self, end: End) -> End? {
   tape = try @tapes.first_where(each => each.touches(end.edge))
   End {
     edge: if end.edge == tape.first { tape.second } else { tape.first },
-    face: if tape.join == :straight { end.face } else { end.face.opposite() },
+    face: tape.face_after(end.face),
   }
 }
