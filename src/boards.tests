@@ -37,3 +37,23 @@ pub fn taped(count: Size, tapes: [Str]) -> Board {
   for at, text in tapes { made.add(tape(text, at % 2)) }
   made
 }
+
+// A generated move, which is legal on any board that has free edges.
+pub data Choice { first: u8, second: u8, join: Join }
+
+pub fn Choice.move_on(self, table: Board) -> Move? {
+  var free = table.free_edges()
+  if free.is_empty() { return none }
+  first = free.remove(@first % free.size)
+  Move { first, second: free[@second % free.size], join: @join }
+}
+
+pub fn taped_by_choices(take squares: List<Square>, choices: [Choice]) -> Board {
+  var made = Board(squares)
+  for at, choice in choices {
+    Move { first, second, join } = choice.move_on(made) else break
+    made.add(Tape { first, second, join, seat: at % 2 })
+  }
+
+  made
+}

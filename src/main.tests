@@ -110,8 +110,10 @@ test "a game is dealt to the room, and played in turns to its end" with scenario
     expect send("ann", "tape 1n 2s\n") == view.error(:no_such_square)
     report = send("ann", "tape 1n 1s twist\n")
     expect report.starts_with("ann tapes 1n to 1s with a twist\n")
+    expect report.contains("sheet 1: one-sided, 1 rim (1e 1w)\n")
     expect report.ends_with("turn: bob\n")
     expect receive("bob") == report
+    expect send("bob", "sheets\n") == "sheet 1: one-sided, 1 rim (1e 1w)\n"
 
     expect send("bob", "tape 1s 1e\n") == view.error(:already_taped)
     expect send("bob", "tape 1w 1e\n").contains("game over")

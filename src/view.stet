@@ -1,8 +1,11 @@
 // The text that players see.
+import ./board { Board }
 import ./command { Topic }
 import ./game { Game, Move }
 import ./paper { Edge, Face, Side, other_side }
 import ./refusal { Refusal }
+import ./rim { rims }
+import ./sheet { Sheet, sheets }
 
 pub const welcome = "Welcome to Tape and Twist. Type help, or: join ROOM NAME\n"
 
@@ -13,6 +16,7 @@ pub const help = """
     tape 1e 2w               tape square 1's east edge to square 2's west edge
     tape 1e 2w twist         the same with a half twist, which leads from front to back
     look                     show the squares, with a * for each crumb
+    sheets                   list each sheet's rims, and whether it's one-sided
     leave, quit              leave the room, or the server
 
   """
@@ -22,13 +26,15 @@ pub fn error(refusal: Refusal) -> Text { "error: {refusal.message}\n" }
 pub fn show(current: Game, topic: Topic) -> Text {
   match topic {
     :look => squares_table(current) + status(current)
+    :sheets => sheet_list(current.board)
   }
 }
 
 // What a room is told after a move.
 pub fn move_report(current: Game, name: Str, move: Move) -> Text {
   how = if move.join == :twist { "with a twist" } else { "straight" }
-  "{name} tapes {edge_name(move.first)} to {edge_name(move.second)} {how}\n{status(current)}"
+  text = "{name} tapes {edge_name(move.first)} to {edge_name(move.second)} {how}\n"
+  text + sheet_list(current.board) + status(current)
 }
 
 pub fn status(current: Game) -> Text {
@@ -74,4 +80,18 @@ fn face_trails(current: Game, square: Size, face: Face) -> Text {
   }
 
   text
+}
+
+fn sheet_list(table: Board) -> Text {
+  sheets(table).map(piece => sheet_line(table, piece)).join("")
+}
+
+// As in "sheet 1+2: two-sided, 2 rims (1n 2n) (1s 2s)".
+fn sheet_line(table: Board, piece: Sheet) -> Text {
+  name = piece.squares.map(square => "{square + 1}").join("+")
+  sides = if piece.is_one_sided { "one-sided" } else { "two-sided" }
+  found = rims(table, piece)
+  var text = "sheet {name}: {sides}, {found.size.with_noun("rim", "rims")}"
+  for rim in found { text.add(" ({rim.map(edge_name).join(" ")})") }
+  text + "\n"
 }
