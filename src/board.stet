@@ -1,5 +1,5 @@
 // The squares on the table, and the tapes between them.
-import ./paper { Edge, End, Face, Side, Square }
+import ./paper { Edge, End, Face, Side, Square, other_side }
 import ./refusal { Refusal }
 
 // A straight tape leads from front to front and from back to back. A twist swaps the faces.
@@ -90,4 +90,22 @@ pub fn Board.across(self, end: End) -> End? {
     edge: if end.edge == tape.first { tape.second } else { tape.first },
     face: tape.face_after(end.face),
   }
+}
+
+// Each end is linked to at most one other.
+pub proof fn Board.links_are_pairs(self, a: End, b: End, c: End, d: End) {
+  claim if @links(a, b) and @links(c, d) { (a == c) == (b == d) }
+}
+
+// The other end of the stretch of trail that's printed from this one.
+pub fn Board.far_end(self, end: End) -> End {
+  pattern = @squares[end.edge.square].print(end.face).pattern
+  End {
+    edge: Edge { square: end.edge.square, side: other_side(pattern, end.edge.side) },
+    face: end.face,
+  }
+}
+
+pub fn Board.is_same_stretch(self, one: End, other: End) -> Bool {
+  @has(one.edge) and (other == one or other == @far_end(one))
 }

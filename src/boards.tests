@@ -1,12 +1,18 @@
 // Boards for the tests of other modules.
 import ./board { Board, Join, Tape }
 import ./game { Move }
-import ./paper { Edge, Print, Side, Square }
+import ./paper { Edge, End, Face, Print, Side, Square }
 
 // Reads an edge as a player writes it, such as "1n".
 pub fn edge(text: Str) -> Edge {
   number = text[..text.size - 1].to_int() else panic("no square")
   Edge { square: number - 1, side: Side.from_name(text[text.size - 1..]) else panic("no side") }
+}
+
+// Reads an end such as "1n front".
+pub fn end(text: Str) -> End {
+  [name, face] = text.words().list() else panic("not an end")
+  End { edge: edge(name), face: Face.from_name(face) else panic("no face") }
 }
 
 // Reads a tape such as "1n 2s twist".

@@ -1,0 +1,62 @@
+// Walks an ant along a trail. A trail is made of stretches, each printed on one face of one square,
+// and a walk is a list of steps, which are the ends at which the ant comes on to each stretch.
+import ./board { Board }
+import ./paper { End }
+
+pub spec fn is_walk(board: Board, steps: [End]) -> Bool {
+  steps.size > 0
+    and (every step in steps { board.has(step.edge) })
+    and every i in 1..steps.size { board.links(board.far_end(steps[i - 1]), steps[i]) }
+}
+
+pub spec fn is_loop(board: Board, steps: [End]) -> Bool {
+  is_walk(board, steps) and board.links(board.far_end(steps[steps.size - 1]), steps[0])
+}
+
+// No stretch is walked twice, in either direction.
+pub spec fn never_repeats(board: Board, steps: [End]) -> Bool {
+  every j in 0..steps.size {
+    every i in 0..j { not board.is_same_stretch(steps[i], steps[j]) }
+  }
+}
+
+pub data Walk { steps: List<End>, is_closed: Bool }
+
+// Walks from `start` until the ant is back there, or comes to a free edge.
+pub fn follow(board: Board, start: End) -> Walk {
+  proved require board.has(start.edge)
+  claim is_walk(board, result.steps) and result.steps[0] == start
+  claim never_repeats(board, result.steps)
+  claim result.is_closed == is_loop(board, result.steps)
+  claim result.is_closed
+    or not board.is_taped(board.far_end(result.steps[result.steps.size - 1]).edge)
+
+  var steps: List<End> = [start]
+  loop {
+    invariant is_walk(board, steps) and steps[0] == start and never_repeats(board, steps)
+
+    next = board.across(board.far_end(steps[steps.size - 1]))
+      else return Walk { steps, is_closed: false }
+    if next == start { return Walk { steps, is_closed: true } }
+    proof next_stretch_is_new(board, steps, next)
+    steps.push(next)
+  }
+}
+
+// Only one end leads to each end, so a walk can only meet itself at its start.
+proof fn next_stretch_is_new(board: Board, steps: [End], next: End) {
+  require is_walk(board, steps), never_repeats(board, steps)
+  require board.links(board.far_end(steps[steps.size - 1]), next), next != steps[0]
+  claim every i in 0..steps.size { not board.is_same_stretch(steps[i], next) }
+
+  spec last = steps.size - 1
+  prove every i in 0..steps.size { not board.is_same_stretch(steps[i], next) } by {
+    if i > 0 {
+      board.links_are_pairs(board.far_end(steps[i - 1]), steps[i], board.far_end(steps[last]), next)
+    }
+
+    if i < last {
+      board.links_are_pairs(board.far_end(steps[i]), steps[i + 1], next, board.far_end(steps[last]))
+    }
+  }
+}
