@@ -106,6 +106,11 @@ pub fn Board.far_end(self, end: End) -> End {
   }
 }
 
+// The crumbs on the stretch that has this end.
+pub fn Board.crumbs(self, end: End) -> Int {
+  @squares[end.edge.square].print(end.face).crumbs(end.edge.side)
+}
+
 pub fn Board.is_same_stretch(self, one: End, other: End) -> Bool {
   @has(one.edge) and (other == one or other == @far_end(one))
 }
