@@ -1,6 +1,7 @@
-// One game: its board, its players and whose turn it is.
+// One game: its board, its players, whose turn it is and the tours that have been paid.
 import ./board { Board, Join, Tape }
 import ./paper { Edge, Square }
+import ./payout { Tour, ants_have_taped, are_fair, tape_and_pay }
 import ./refusal { Refusal }
 
 pub data Player { name: Text, is_away: Bool = false }
@@ -12,8 +13,15 @@ pub type Game {
   pub readonly board: Board,
   pub readonly players: List<Player>,
   pub readonly turn: Size = 0,
+  pub readonly tours: List<Tour> = [],
 }
   claim @turn < @players.size
+
+  // A closed tour pays once, and every crumb on it is counted once.
+  claim are_fair(@board, @tours)
+
+  // Every tour is paid to one of the players.
+  claim ants_have_taped(@board, @tours) and every tape in @board.tapes { tape.seat < @players.size }
 
 pub fn Game.new(take squares: List<Square>, names: [Text]) -> Game {
   require not names.is_empty()
@@ -26,6 +34,10 @@ pub fn Game.is_over(self) -> Bool { @board.tapes.size == 2 * @board.squares.size
 
 pub fn Game.is_abandoned(self) -> Bool { @players.all(player => player.is_away) }
 
+pub fn Game.score(self, seat: Size) -> Int {
+  @tours.sum(each => if each.ant == seat { each.haul.points() } else { 0 })
+}
+
 pub fn Game.play(edit self, name: Str, move: Move) fails Refusal {
   claim if succeeds { (old @players)[old @turn].name == name }
   claim if succeeds {
@@ -34,12 +46,14 @@ pub fn Game.play(edit self, name: Str, move: Move) fails Refusal {
         + [Tape { first: move.first, second: move.second, join: move.join, seat: old @turn }]
   }
 
+  claim (old @tours).is_prefix_of(@tours)
   claim if fails { identical(self, old self) }
 
   if @is_over() { fail Refusal.game_over }
   if not @players.any(player => player.name == name) { fail Refusal.only_watching }
   if @players[@turn].name != name { fail Refusal.not_your_turn }
-  @board.add(Tape { first: move.first, second: move.second, join: move.join, seat: @turn })
+  tape = Tape { first: move.first, second: move.second, join: move.join, seat: @turn }
+  tape_and_pay(edit @board, edit @tours, tape)
   @turn = next_seat(@players, @turn)
 }
 

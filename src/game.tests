@@ -36,3 +36,26 @@ test "whoever comes back to an abandoned game has the turn" {
   game.set_away(name, false)
   expect game.players[game.turn].name == name
 }
+
+test "one tape can close a loop on each face" {
+  var game = new_game(1, ["ann", "bob"])
+  game.play("ann", move("1n 1s straight"))
+  expect game.tours.map(each => each.haul.points()) == [1, 2]
+  expect (game.score(0), game.score(1)) == (3, 0)
+}
+
+test "a loop that crosses its last tape twice pays once, and not again later" {
+  var game = new_game(1, ["ann", "bob"])
+  game.play("ann", move("1n 1s twist"))
+  expect game.tours.size == 1 and game.score(0) == 1 + 2 + 5
+  game.play("bob", move("1e 1w straight"))
+  expect (game.score(0), game.score(1)) == (8, 3)
+}
+
+test "a loop pays its ant's player, whoever closes it" {
+  var game = new_game(2, ["ann", "bob"])
+  game.play("ann", move("1e 2w straight"))
+  expect game.tours.is_empty()
+  game.play("bob", move("2e 1w twist"))
+  expect (game.score(0), game.score(1)) == (16, 0)
+}

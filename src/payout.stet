@@ -1,0 +1,79 @@
+// Pays the loops that a tape closes.
+part proofs/payout
+
+import ./board { Board, Tape }
+import ./paper { End }
+import ./tour { Haul, ant_on, haul_of, is_haul_of }
+import ./trail { follow, is_loop, is_walk, never_repeats }
+
+// A loop that has been paid, to the seat in `ant`.
+pub data Tour { steps: List<End>, ant: Size, haul: Haul }
+
+pub spec fn passes(board: Board, steps: [End], end: End) -> Bool {
+  any step in steps { board.is_same_stretch(step, end) }
+}
+
+// Each tour is a real loop with the right haul, and no stretch is paid twice, within a tour or
+// between two of them.
+pub spec fn are_fair(board: Board, tours: [Tour]) -> Bool {
+  (every each in tours {
+    is_loop(board, each.steps)
+      and never_repeats(board, each.steps)
+      and is_haul_of(board, each.steps, each.haul)
+  })
+    and every j in 0..tours.size {
+      every i in 0..j {
+        every step in tours[j].steps { not passes(board, tours[i].steps, step) }
+      }
+    }
+}
+
+pub spec fn ants_have_taped(board: Board, tours: [Tour]) -> Bool {
+  every each in tours {
+    any tape in board.tapes { tape.seat == each.ant }
+  }
+}
+
+// Says whether the stretch that has this end is on one of the tours.
+pub fn is_paid(board: Board, tours: [Tour], end: End) -> Bool {
+  claim result == any each in tours { passes(board, each.steps, end) }
+
+  tours.any(each => each.steps.any(step => board.is_same_stretch(step, end)))
+}
+
+// Puts the tape on, and adds a tour for each loop that it closes.
+pub fn tape_and_pay(edit board: Board, edit tours: List<Tour>, tape: Tape) {
+  proved require are_fair(board, tours) and ants_have_taped(board, tours)
+  claim are_fair(board, tours) and ants_have_taped(board, tours)
+  claim (old tours).is_prefix_of(tours) and board.squares == old board.squares
+  claim if succeeds { board.tapes == old board.tapes + [tape] }
+  claim if fails { board == old board and tours == old tours }
+
+  spec before = board
+  board.add(tape)
+  proof tours_outlast_tape(before, board, tape, tours)
+
+  // A new loop has to cross the new tape, on one face or the other and in one direction or the
+  // other.
+  pay_if_closed(board, edit tours, End { edge: tape.first, face: :front })
+  pay_if_closed(board, edit tours, End { edge: tape.first, face: :back })
+}
+
+fn pay_if_closed(board: Board, edit tours: List<Tour>, start: End) {
+  proved require board.has(start.edge) and are_fair(board, tours) and ants_have_taped(board, tours)
+  claim are_fair(board, tours) and ants_have_taped(board, tours)
+  claim (old tours).is_prefix_of(tours)
+
+  if is_paid(board, tours, start) { return }
+  walk = follow(board, start)
+  if not walk.is_closed { return }
+
+  prove every each in tours {
+    every step in walk.steps { not passes(board, each.steps, step) }
+  } by {
+    walk_stays_on_loop(board, each.steps, walk.steps)
+  }
+
+  ant = ant_on(board, walk.steps) else panic("a loop crosses a tape")
+  tours.push(Tour { steps: walk.steps, ant, haul: haul_of(board, walk.steps) })
+}

@@ -1,0 +1,58 @@
+// Lemmas about loops.
+part of payout
+
+proof fn tours_outlast_tape(before: Board, after: Board, tape: Tape, tours: [Tour]) {
+  require after.squares == before.squares, after.tapes == before.tapes + [tape]
+  require are_fair(before, tours), ants_have_taped(before, tours)
+  claim are_fair(after, tours) and ants_have_taped(after, tours)
+
+  prove every each in tours { is_loop(after, each.steps) }
+  prove every each in tours { is_haul_of(after, each.steps, each.haul) }
+}
+
+// Both ends of each stretch on a loop are taped to other stretches on it.
+proof fn loop_has_no_way_out(board: Board, ring: [End], end: End) {
+  require is_loop(board, ring), passes(board, ring, end)
+  claim board.has(end.edge) and passes(board, ring, board.far_end(end)) and board.is_taped(end.edge)
+  claim every to: End {
+    if board.links(end, to) { passes(board, ring, to) }
+  }
+
+  if ring.find_where(step => board.is_same_stretch(step, end)) is some(at) {
+    spec previous = if at == 0 { ring.size - 1 } else { at - 1 }
+    spec next = if at == ring.size - 1 { 0 } else { at + 1 }
+    spec beyond = if end == ring[at] { board.far_end(ring[previous]) } else { ring[next] }
+    prove board.links(end, beyond) and passes(board, ring, beyond)
+    prove every to: End {
+      if board.links(end, to) { to == beyond }
+    } by {
+      board.links_are_pairs(end, to, end, beyond)
+    }
+  }
+}
+
+// A walk is either all on a loop or all off it.
+proof fn walk_stays_on_loop(board: Board, ring: [End], steps: [End]) {
+  require is_loop(board, ring), is_walk(board, steps)
+  claim every step in steps { passes(board, ring, step) == passes(board, ring, steps[0]) }
+
+  prove every i in 1..steps.size {
+    passes(board, ring, steps[i]) == passes(board, ring, steps[i - 1])
+  } by {
+    spec way_out = board.far_end(steps[i - 1])
+    if passes(board, ring, steps[i - 1]) {
+      loop_has_no_way_out(board, ring, steps[i - 1])
+      loop_has_no_way_out(board, ring, way_out)
+    }
+
+    if passes(board, ring, steps[i]) {
+      prove board.links(steps[i], way_out)
+      loop_has_no_way_out(board, ring, steps[i])
+      loop_has_no_way_out(board, ring, way_out)
+    }
+  }
+
+  prove every i in 0..steps.size {
+    passes(board, ring, steps[i]) == passes(board, ring, steps[0])
+  }
+}
