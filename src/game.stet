@@ -1,7 +1,7 @@
 // One game: its board, its players, whose turn it is and the tours that have been paid.
 import ./board { Board, Join, Tape }
 import ./paper { Edge, Square }
-import ./payout { Tour, ants_have_taped, are_fair, tape_and_pay }
+import ./payout { Tour, ants_have_taped, are_fair, no_loop_is_unpaid, tape_and_pay }
 import ./refusal { Refusal }
 
 pub data Player { name: Text, is_away: Bool = false }
@@ -19,6 +19,9 @@ pub type Game {
 
   // A closed tour pays once, and every crumb on it is counted once.
   claim are_fair(@board, @tours)
+
+  // Every trail that has closed into a loop has been paid.
+  claim no_loop_is_unpaid(@board, @tours)
 
   // Every tour is paid to one of the players.
   claim ants_have_taped(@board, @tours) and every tape in @board.tapes { tape.seat < @players.size }

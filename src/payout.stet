@@ -28,6 +28,21 @@ pub spec fn are_fair(board: Board, tours: [Tour]) -> Bool {
     }
 }
 
+// Any steps at all, for claims about every loop that a board has.
+pub spec data Path { steps: List<End> }
+
+pub spec fn is_paid_in_full(board: Board, tours: [Tour], steps: [End]) -> Bool {
+  any each in tours {
+    every step in steps { passes(board, each.steps, step) }
+  }
+}
+
+pub spec fn no_loop_is_unpaid(board: Board, tours: [Tour]) -> Bool {
+  every path: Path {
+    if is_loop(board, path.steps) { is_paid_in_full(board, tours, path.steps) }
+  }
+}
+
 pub spec fn ants_have_taped(board: Board, tours: [Tour]) -> Bool {
   every each in tours {
     any tape in board.tapes { tape.seat == each.ant }
@@ -44,7 +59,8 @@ pub fn is_paid(board: Board, tours: [Tour], end: End) -> Bool {
 // Puts the tape on, and adds a tour for each loop that it closes.
 pub fn tape_and_pay(edit board: Board, edit tours: List<Tour>, tape: Tape) {
   proved require are_fair(board, tours) and ants_have_taped(board, tours)
-  claim are_fair(board, tours) and ants_have_taped(board, tours)
+  proved require no_loop_is_unpaid(board, tours)
+  claim are_fair(board, tours) and ants_have_taped(board, tours) and no_loop_is_unpaid(board, tours)
   claim (old tours).is_prefix_of(tours) and board.squares == old board.squares
   claim if succeeds { board.tapes == old board.tapes + [tape] }
   claim if fails { board == old board and tours == old tours }
@@ -53,19 +69,46 @@ pub fn tape_and_pay(edit board: Board, edit tours: List<Tour>, tape: Tape) {
   board.add(tape)
   proof tours_outlast_tape(before, board, tape, tours)
 
-  // A new loop has to cross the new tape, on one face or the other and in one direction or the
-  // other.
-  pay_if_closed(board, edit tours, End { edge: tape.first, face: :front })
-  pay_if_closed(board, edit tours, End { edge: tape.first, face: :back })
+  // A new loop has to cross the new tape, so it passes that tape's first edge on some face.
+  front = End { edge: tape.first, face: :front }
+  back = End { edge: tape.first, face: :back }
+  pay_if_closed(board, edit tours, front)
+  pay_if_closed(board, edit tours, back)
+
+  prove every path: Path {
+    if is_loop(board, path.steps) { is_paid_in_full(board, tours, path.steps) }
+  } by {
+    new_loop_crosses_tape(before, board, tape, path.steps)
+    if is_loop(before, path.steps) {
+      prove is_paid_in_full(before, old tours, path.steps)
+    } else {
+      spec start = if passes(board, path.steps, front) { front } else { back }
+      loop_is_paid_whole(board, tours, path.steps, start)
+    }
+  }
 }
 
 fn pay_if_closed(board: Board, edit tours: List<Tour>, start: End) {
   proved require board.has(start.edge) and are_fair(board, tours) and ants_have_taped(board, tours)
   claim are_fair(board, tours) and ants_have_taped(board, tours)
   claim (old tours).is_prefix_of(tours)
+  claim every path: Path {
+    if is_loop(board, path.steps) and passes(board, path.steps, start) {
+      any each in tours { passes(board, each.steps, start) }
+    }
+  }
 
   if is_paid(board, tours, start) { return }
   walk = follow(board, start)
+  prove every path: Path {
+    if is_loop(board, path.steps) and passes(board, path.steps, start) { walk.is_closed }
+  } by {
+    spec last = walk.steps[walk.steps.size - 1]
+    walk_stays_on_loop(board, path.steps, walk.steps)
+    loop_has_no_way_out(board, path.steps, last)
+    loop_has_no_way_out(board, path.steps, board.far_end(last))
+  }
+
   if not walk.is_closed { return }
 
   prove every each in tours {

@@ -56,3 +56,37 @@ proof fn walk_stays_on_loop(board: Board, ring: [End], steps: [End]) {
     passes(board, ring, steps[i]) == passes(board, ring, steps[0])
   }
 }
+
+proof fn new_loop_crosses_tape(before: Board, after: Board, tape: Tape, ring: [End]) {
+  require after.squares == before.squares,
+    after.tapes == before.tapes + [tape],
+    is_loop(after, ring)
+  claim is_loop(before, ring)
+    or passes(after, ring, End { edge: tape.first, face: :front })
+    or passes(after, ring, End { edge: tape.first, face: :back })
+
+  if not passes(after, ring, End { edge: tape.first, face: :front })
+      and not passes(after, ring, End { edge: tape.first, face: :back }) {
+    prove every step in ring {
+      step.edge != tape.first and after.far_end(step).edge != tape.first
+    }
+
+    prove is_walk(before, ring)
+  }
+}
+
+// A tour that has one end of a loop has all of that loop.
+proof fn loop_is_paid_whole(board: Board, tours: [Tour], ring: [End], end: End) {
+  require are_fair(board, tours), is_loop(board, ring), passes(board, ring, end)
+  require any each in tours { passes(board, each.steps, end) }
+  claim is_paid_in_full(board, tours, ring)
+
+  prove every each in tours {
+    if passes(board, each.steps, end) {
+      every step in ring { passes(board, each.steps, step) }
+    }
+  } by {
+    loop_has_no_way_out(board, each.steps, end)
+    walk_stays_on_loop(board, each.steps, ring)
+  }
+}
