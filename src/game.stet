@@ -41,7 +41,19 @@ pub fn Game.score(self, seat: Size) -> Int {
   @tours.sum(each => if each.ant == seat { each.haul.points() } else { 0 })
 }
 
-pub fn Game.play(edit self, name: Str, move: Move) fails Refusal {
+// The names of the players who have the highest score.
+pub fn Game.leaders(self) -> List<Text> {
+  scores = List.filled_by(@players.size, seat => @score(seat))
+  var names = List<Text>()
+  for seat, player in @players {
+    if scores[seat] == scores.max() { names.push(player.name) }
+  }
+
+  names
+}
+
+// Returns the tours that the move closed.
+pub fn Game.play(edit self, name: Str, move: Move) -> ignorable List<Tour> fails Refusal {
   claim if succeeds { (old @players)[old @turn].name == name }
   claim if succeeds {
     @board.tapes
@@ -49,15 +61,17 @@ pub fn Game.play(edit self, name: Str, move: Move) fails Refusal {
         + [Tape { first: move.first, second: move.second, join: move.join, seat: old @turn }]
   }
 
-  claim (old @tours).is_prefix_of(@tours)
+  claim if succeeds { @tours == old @tours + result }
   claim if fails { identical(self, old self) }
 
   if @is_over() { fail Refusal.game_over }
   if not @players.any(player => player.name == name) { fail Refusal.only_watching }
   if @players[@turn].name != name { fail Refusal.not_your_turn }
   tape = Tape { first: move.first, second: move.second, join: move.join, seat: @turn }
+  already_paid = @tours.size
   tape_and_pay(edit @board, edit @tours, tape)
   @turn = next_seat(@players, @turn)
+  copy @tours[already_paid..]
 }
 
 // A player who is away keeps their seat, but their turns are skipped. This does nothing for

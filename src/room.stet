@@ -48,8 +48,8 @@ pub fn Room.start(edit self, name: Name, count: SquareCount, seed: Int) -> Text 
 
 pub fn Room.play(edit self, name: Name, move: Move) -> Text fails Refusal {
   edit current = @game else fail Refusal.no_game
-  current.play(name, move)
-  view.move_report(current, name, move)
+  closed = current.play(name, move)
+  view.move_report(current, name, move, closed)
 }
 
 pub fn Room.show(self, topic: Topic) -> Text fails Refusal {

@@ -2,14 +2,19 @@
 import ./board { Board }
 import ./command { Topic }
 import ./game { Game, Move }
-import ./paper { Edge, Face, Side, other_side }
+import ./paper { Edge, End, Face, Side, other_side }
+import ./payout { Tour, is_paid }
 import ./refusal { Refusal }
 import ./rim { rims }
 import ./sheet { Sheet, sheets }
+import ./tour { Haul, bonus_points }
 
 pub const welcome = "Welcome to Tape and Twist. Type help, or: join ROOM NAME\n"
 
 pub const help = """
+  Take turns taping two free edges together, until none is left. A trail that closes into a loop
+  pays 1 point for each crumb, and 5 for each square that it visits on both faces. It pays the
+  player whose tapes it crosses most often, or in a tie, whichever of them taped it first.
   Commands:
     join ROOM NAME           enter a room, or open a new one
     start [SQUARES [SEED]]   deal a game for everyone in the room
@@ -17,6 +22,7 @@ pub const help = """
     tape 1e 2w twist         the same with a half twist, which leads from front to back
     look                     show the squares, with a * for each crumb
     sheets                   list each sheet's rims, and whether it's one-sided
+    score                    show the score, and whose turn it is
     leave, quit              leave the room, or the server
 
   """
@@ -27,18 +33,20 @@ pub fn show(current: Game, topic: Topic) -> Text {
   match topic {
     :look => squares_table(current) + status(current)
     :sheets => sheet_list(current.board)
+    :score => score_line(current) + status(current)
   }
 }
 
 // What a room is told after a move.
-pub fn move_report(current: Game, name: Str, move: Move) -> Text {
+pub fn move_report(current: Game, name: Str, move: Move, closed: [Tour]) -> Text {
   how = if move.join == :twist { "with a twist" } else { "straight" }
-  text = "{name} tapes {edge_name(move.first)} to {edge_name(move.second)} {how}\n"
-  text + sheet_list(current.board) + status(current)
+  var text = "{name} tapes {edge_name(move.first)} to {edge_name(move.second)} {how}\n"
+  for each in closed { text.add(tour_report(current, each)) }
+  text + sheet_list(current.board) + score_line(current) + status(current)
 }
 
 pub fn status(current: Game) -> Text {
-  if current.is_over() { return "game over\n" }
+  if current.is_over() { return verdict(current.leaders()) }
   if current.is_abandoned() {
     return "game paused: its players have all left (try: start)\n"
   }
@@ -46,7 +54,44 @@ pub fn status(current: Game) -> Text {
   "turn: {current.players[current.turn].name}\n"
 }
 
-fn edge_name(edge: Edge) -> Text { "{edge.square + 1}{edge.side.name}" }
+fn verdict(leaders: [Text]) -> Text {
+  "game over: {leaders.join(" and ")} {if leaders.size == 1 { "wins" } else { "tie" }}\n"
+}
+
+fn score_line(current: Game) -> Text {
+  scores = List.filled_by(
+    current.players.size,
+    seat => "{current.players[seat].name} {current.score(seat)}",
+  )
+  "score: {scores.join(", ")}\n"
+}
+
+fn tour_report(current: Game, paid: Tour) -> Text {
+  name = current.players[paid.ant].name
+  stretches = paid.steps.map(step => stretch_name(current.board, step))
+  "{name}'s ant tours {stretches.join(", ")}\n{name} earns {haul_text(paid.haul)}\n"
+}
+
+// As in "2 back w-e", for an ant that goes from west to east.
+fn stretch_name(table: Board, step: End) -> Text {
+  way_out = table.far_end(step).edge.side
+  "{square_name(step.edge.square)} {step.face.name} {step.edge.side.name}-{way_out.name}"
+}
+
+// As in "16 (6 crumbs + 10 for both faces of 1, 2)".
+fn haul_text(haul: Haul) -> Text {
+  var parts = haul.crumbs.with_noun("crumb", "crumbs")
+  if not haul.bonus_squares.is_empty() {
+    squares = haul.bonus_squares.sorted().map(square_name).join(", ")
+    parts.add(" + {bonus_points * haul.bonus_squares.size} for both faces of {squares}")
+  }
+
+  "{haul.points()} ({parts})"
+}
+
+fn square_name(square: Size) -> Text { "{square + 1}" }
+
+fn edge_name(edge: Edge) -> Text { "{square_name(edge.square)}{edge.side.name}" }
 
 fn squares_table(current: Game) -> Text {
   var text = table_row("square", "front", "back", "free edges")
@@ -54,7 +99,7 @@ fn squares_table(current: Game) -> Text {
     free = Side.all.filter(side => current.board.is_free(Edge { square, side }))
     text.add(
       table_row(
-        "{square + 1}",
+        square_name(square),
         face_trails(current, square, :front),
         face_trails(current, square, :back),
         if free.is_empty() { "none" } else { free.map(side => side.name).join(" ") },
@@ -69,14 +114,16 @@ fn table_row(square: Str, front: Str, back: Str, free: Str) -> Text {
   "{square.pad_end(8)}{front.pad_end(19)}{back.pad_end(19)}{free}\n"
 }
 
-// The two trails on a face, as in "n-e **  s-w *".
+// The two trails on a face, as in "n-e **  s-w *". Crumbs that an ant has eaten are gone.
 fn face_trails(current: Game, square: Size, face: Face) -> Text {
   print = current.board.squares[square].print(face)
   var text = ""
   for side in Side.all {
     other = other_side(print.pattern, side)
     if Int(other) < Int(side) { continue }
-    text.add("{side.name}-{other.name} {"*".repeat(print.crumbs(side)).pad_end(4)}")
+    is_eaten = is_paid(current.board, current.tours, End { edge: Edge { square, side }, face })
+    crumbs = if is_eaten { "" } else { "*".repeat(print.crumbs(side)) }
+    text.add("{side.name}-{other.name} {crumbs.pad_end(4)}")
   }
 
   text
@@ -88,7 +135,7 @@ fn sheet_list(table: Board) -> Text {
 
 // As in "sheet 1+2: two-sided, 2 rims (1n 2n) (1s 2s)".
 fn sheet_line(table: Board, piece: Sheet) -> Text {
-  name = piece.squares.map(square => "{square + 1}").join("+")
+  name = piece.squares.map(square_name).join("+")
   sides = if piece.is_one_sided { "one-sided" } else { "two-sided" }
   found = rims(table, piece)
   var text = "sheet {name}: {sides}, {found.size.with_noun("rim", "rims")}"

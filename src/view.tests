@@ -24,3 +24,35 @@ test "each sheet is listed with its sides and rims" {
 
     """
 }
+
+test "a move is reported with its tours, the sheets and the score" {
+  var current = Game([crossroads, crossroads], ["ann", "bob"])
+  current.play("ann", move("1e 2w straight"))
+  closing = move("2e 1w twist")
+  closed = current.play("bob", closing)
+  expect move_report(current, "bob", closing, closed) == """
+    bob tapes 2e to 1w with a twist
+    ann's ant tours 2 front e-w, 1 front e-w, 2 back e-w, 1 back e-w
+    ann earns 16 (6 crumbs + 10 for both faces of 1, 2)
+    sheet 1+2: one-sided, 1 rim (1n 2n 1s 2s)
+    score: ann 16, bob 0
+    turn: ann
+
+    """
+  expect show(current, :look).contains("1       n-s *   e-w        n-s **  e-w        n s\n")
+}
+
+test "the highest score wins, and may be shared" {
+  var current = Game([crossroads], ["ann", "bob", "cat"])
+  current.play("ann", move("1n 1s straight"))
+  (join, ending) = each(
+    ("straight", "bob 3, cat 0\ngame over: ann and bob tie"),
+    ("twist", "bob 8, cat 0\ngame over: bob wins"),
+  )
+  current.play("bob", move("1e 1w {join}"))
+  expect show(current, :score) == "score: ann 3, {ending}\n"
+}
+
+test "help gives the bonus that's paid" {
+  expect help.contains("and {bonus_points} for each square")
+}
