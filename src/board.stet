@@ -47,16 +47,19 @@ pub fn Board.is_taped(self, edge: Edge) -> Bool { @tapes.any(tape => tape.touche
 
 pub fn Board.is_free(self, edge: Edge) -> Bool { @has(edge) and not @is_taped(edge) }
 
-pub fn Board.edges(self) -> List<Edge> {
+pub fn Board.free_edges(self) -> List<Edge> {
+  claim every edge in result { @is_free(edge) }
+
   var edges = List<Edge>()
   for square in 0..@squares.size {
-    for side in Side.all { edges.push(Edge { square, side }) }
+    for side in Side.all {
+      edge = Edge { square, side }
+      if @is_free(edge) { edges.push(edge) }
+    }
   }
 
   edges
 }
-
-pub fn Board.free_edges(self) -> List<Edge> { @edges().filter(edge => @is_free(edge)) }
 
 pub fn Board.add(edit self, tape: Tape) fails Refusal {
   // Any two free edges can be taped, and nothing else can.

@@ -11,7 +11,7 @@ const name_bytes = ascii_set("abcdefghijklmnopqrstuvwxyz0123456789-_")
 pub type Name = Text where 1 <= it.size <= 20 and it.bytes.all(byte => name_bytes.has(byte))
 
 // Something about a game that anyone in its room can ask to see.
-pub type Topic = look | sheets | score
+pub type Topic = look | trails | sheets | score
 
 pub type Command =
   | join(room: Name, name: Name)

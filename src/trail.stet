@@ -1,7 +1,7 @@
 // Walks an ant along a trail. A trail is made of stretches, each printed on one face of one square,
 // and a walk is a list of steps, which are the ends at which the ant comes on to each stretch.
 import ./board { Board }
-import ./paper { End }
+import ./paper { End, Face }
 
 pub spec fn is_walk(board: Board, steps: [End]) -> Bool {
   steps.size > 0
@@ -22,6 +22,9 @@ pub spec fn never_repeats(board: Board, steps: [End]) -> Bool {
 
 pub data Walk { steps: List<End>, is_closed: Bool }
 
+// The end at which the ant leaves its last stretch.
+pub fn Walk.last_end(self, board: Board) -> End { board.far_end(@steps[@steps.size - 1]) }
+
 // Walks from `start` until the ant is back there, or comes to a free edge.
 pub fn follow(board: Board, start: End) -> Walk {
   proved require board.has(start.edge)
@@ -41,6 +44,22 @@ pub fn follow(board: Board, start: End) -> Walk {
     proof next_stretch_is_new(board, steps, next)
     steps.push(next)
   }
+}
+
+// Returns one walk along the whole of each trail that hasn't closed.
+pub fn open_trails(board: Board) -> List<Walk> {
+  var found = List<Walk>(), far_ends = Set<End>()
+  for edge in board.free_edges() {
+    for face in Face.all {
+      start = End { edge, face }
+      if far_ends.has(start) { continue }
+      walk = follow(board, start)
+      far_ends.add(walk.last_end(board))
+      found.push(walk)
+    }
+  }
+
+  found
 }
 
 // Only one end leads to each end, so a walk can only meet itself at its start.

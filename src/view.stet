@@ -7,7 +7,8 @@ import ./payout { Tour, is_paid }
 import ./refusal { Refusal }
 import ./rim { rims }
 import ./sheet { Sheet, sheets }
-import ./tour { Haul, bonus_points }
+import ./tour { Haul, ant_on, bonus_points, haul_of }
+import ./trail { open_trails }
 
 pub const welcome = "Welcome to Tape and Twist. Type help, or: join ROOM NAME\n"
 
@@ -21,6 +22,7 @@ pub const help = """
     tape 1e 2w               tape square 1's east edge to square 2's west edge
     tape 1e 2w twist         the same with a half twist, which leads from front to back
     look                     show the squares, with a * for each crumb
+    trails                   list the open trails that have ants, and what each is worth
     sheets                   list each sheet's rims, and whether it's one-sided
     score                    show the score, and whose turn it is
     leave, quit              leave the room, or the server
@@ -32,6 +34,7 @@ pub fn error(refusal: Refusal) -> Text { "error: {refusal.message}\n" }
 pub fn show(current: Game, topic: Topic) -> Text {
   match topic {
     :look => squares_table(current) + status(current)
+    :trails => trail_list(current)
     :sheets => sheet_list(current.board)
     :score => score_line(current) + status(current)
   }
@@ -72,6 +75,19 @@ fn tour_report(current: Game, paid: Tour) -> Text {
   "{name}'s ant tours {stretches.join(", ")}\n{name} earns {haul_text(paid.haul)}\n"
 }
 
+// A trail that crosses no tape is left out, since `look` shows all there is to it.
+fn trail_list(current: Game) -> Text {
+  var text = ""
+  for walk in open_trails(current.board) {
+    seat = ant_on(current.board, walk.steps) else continue
+    ends = "{end_name(walk.steps[0])} to {end_name(walk.last_end(current.board))}"
+    worth = haul_text(haul_of(current.board, walk.steps))
+    text.add("trail {ends}: {current.players[seat].name}'s ant, worth {worth}\n")
+  }
+
+  if text.is_empty() { "no open trail has an ant\n" } else { text }
+}
+
 // As in "2 back w-e", for an ant that goes from west to east.
 fn stretch_name(table: Board, step: End) -> Text {
   way_out = table.far_end(step).edge.side
@@ -92,6 +108,8 @@ fn haul_text(haul: Haul) -> Text {
 fn square_name(square: Size) -> Text { "{square + 1}" }
 
 fn edge_name(edge: Edge) -> Text { "{square_name(edge.square)}{edge.side.name}" }
+
+fn end_name(end: End) -> Text { "{edge_name(end.edge)} {end.face.name}" }
 
 fn squares_table(current: Game) -> Text {
   var text = table_row("square", "front", "back", "free edges")

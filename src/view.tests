@@ -56,3 +56,15 @@ test "the highest score wins, and may be shared" {
 test "help gives the bonus that's paid" {
   expect help.contains("and {bonus_points} for each square")
 }
+
+test "each open trail with an ant is listed once" {
+  var current = Game([crossroads, crossroads], ["ann", "bob"])
+  expect show(current, :trails) == "no open trail has an ant\n"
+  current.play("ann", move("1e 2w straight"))
+  current.play("bob", move("1n 2e twist"))
+  expect show(current, :trails) == """
+    trail 1s front to 1w back: ann's ant, worth 12 (7 crumbs + 5 for both faces of 1)
+    trail 1s back to 1w front: ann's ant, worth 7 (2 crumbs + 5 for both faces of 1)
+
+    """
+}
