@@ -117,7 +117,10 @@ test "a game is dealt to the room, and played in turns to its end" with scenario
 
     expect send("bob", "tape 1s 1e\n") == view.error(:already_taped)
     expect send("bob", "tape 1w 1e\n").contains("game over")
-    expect send("bob", "start\n").starts_with("bob deals 6 squares from seed ")
+
+    rematch = send("bob", "start\n")
+    expect rematch.starts_with("bob deals 6 squares from seed ")
+      and rematch.ends_with("turn: bob\n")
   })
 }
 

@@ -9,7 +9,7 @@ const max_guests = 16
 
 pub data Guest { client: Int, name: Name }
 
-pub type Room { pub readonly guests: List<Guest> = [], game: Game? = none }
+pub type Room { pub readonly guests: List<Guest> = [], game: Game? = none, deals: Int = 0 }
 
 pub fn Room.new() -> Room { Room {} }
 
@@ -35,14 +35,18 @@ fn Room.set_away(edit self, name: Name, is_away: Bool) -> Text {
   view.status(current)
 }
 
-// Everyone in the room plays, in the order that they came in.
+// Everyone in the room plays, in the order that they came in. Going first is an advantage, so each
+// deal starts one place further along.
 pub fn Room.start(edit self, name: Name, count: SquareCount, seed: Int) -> Text fails Refusal {
   if @game is some(current) and not current.is_over() and not current.is_abandoned() {
     fail Refusal.game_running
   }
 
-  dealt = Game(paper.deal(count, seed), @names())
+  names = @names()
+  first = @deals % names.size
+  dealt = Game(paper.deal(count, seed), names[first..] + names[..first])
   @game = dealt
+  @deals += 1
   "{name} deals {count.with_noun("square", "squares")} from seed {seed}\n{view.show(dealt, :look)}"
 }
 
