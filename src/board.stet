@@ -61,12 +61,13 @@ pub fn Board.free_edges(self) -> List<Edge> {
   edges
 }
 
+// Any two free edges can be taped, and nothing else can.
+pub spec fn Board.can_join(self, first: Edge, second: Edge) -> Bool {
+  first != second and @is_free(first) and @is_free(second)
+}
+
 pub fn Board.add(edit self, tape: Tape) fails Refusal {
-  // Any two free edges can be taped, and nothing else can.
-  claim succeeds
-    == (tape.first != tape.second
-      and (old self).is_free(tape.first)
-      and (old self).is_free(tape.second))
+  claim succeeds == (old self).can_join(tape.first, tape.second)
   claim @tapes == if succeeds { old @tapes + [tape] } else { old @tapes }
   claim @squares == old @squares
 

@@ -54,7 +54,11 @@ pub fn Game.leaders(self) -> List<Text> {
 
 // Returns the tours that the move closed.
 pub fn Game.play(edit self, name: Str, move: Move) -> ignorable List<Tour> fails Refusal {
-  claim if succeeds { (old @players)[old @turn].name == name }
+  // The player whose turn it is can tape any two free edges, and no other move is allowed.
+  claim succeeds
+    == (not (old self).is_over()
+      and (old @players)[old @turn].name == name
+      and (old @board).can_join(move.first, move.second))
   claim if succeeds {
     @board.tapes
       == old @board.tapes

@@ -62,6 +62,7 @@ pub fn tape_and_pay(edit board: Board, edit tours: List<Tour>, tape: Tape) {
   proved require no_loop_is_unpaid(board, tours)
   claim are_fair(board, tours) and ants_have_taped(board, tours) and no_loop_is_unpaid(board, tours)
   claim (old tours).is_prefix_of(tours) and board.squares == old board.squares
+  claim succeeds == (old board).can_join(tape.first, tape.second)
   claim if succeeds { board.tapes == old board.tapes + [tape] }
   claim if fails { board == old board and tours == old tours }
 
