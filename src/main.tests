@@ -161,3 +161,17 @@ test "of the players who reach for an edge at once, one gets it" with scenarios 
     }
   })
 }
+
+test "a watcher who stops reading holds nobody up, and is let go" with scenarios {
+  with_server(() => {
+    gather("den", ["ann"])
+    _ = send("ann", "start 99\n")
+    gather("den", ["bob"])
+    for square in 1..=99 {
+      expect send("ann", "tape {square}n {square}s\n").ends_with("turn: ann\n")
+    }
+
+    wait(2m)
+    expect receive("ann").starts_with("bob leaves\n")
+  })
+}
