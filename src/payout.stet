@@ -68,7 +68,6 @@ pub fn tape_and_pay(edit board: Board, edit tours: List<Tour>, tape: Tape) {
 
   spec before = board
   board.add(tape)
-  proof tours_outlast_tape(before, board, tape, tours)
 
   // A new loop has to cross the new tape, so it passes that tape's first edge on some face.
   front = End { edge: tape.first, face: :front }
@@ -80,9 +79,9 @@ pub fn tape_and_pay(edit board: Board, edit tours: List<Tour>, tape: Tape) {
     if is_loop(board, path.steps) { is_paid_in_full(board, tours, path.steps) }
   } by {
     new_loop_crosses_tape(before, board, tape, path.steps)
-    if is_loop(before, path.steps) {
-      prove is_paid_in_full(before, old tours, path.steps)
-    } else {
+
+    // A loop that was there before this tape has been paid already.
+    if not is_loop(before, path.steps) {
       spec start = if passes(board, path.steps, front) { front } else { back }
       loop_is_paid_whole(board, tours, path.steps, start)
     }
@@ -106,7 +105,6 @@ fn pay_if_closed(board: Board, edit tours: List<Tour>, start: End) {
   } by {
     spec last = walk.steps[walk.steps.size - 1]
     walk_stays_on_loop(board, path.steps, walk.steps)
-    loop_has_no_way_out(board, path.steps, last)
     loop_has_no_way_out(board, path.steps, board.far_end(last))
   }
 

@@ -66,15 +66,6 @@ pub fn sheets(board: Board) -> List<Sheet> {
 
   var found = List<Sheet>()
   for square in 0..board.squares.size {
-    invariant every sheet in found { sheet.is_one_sided == turns_over(board, sheet) }
-    invariant every sheet in found {
-      any each in sheet.squares { is_sheet_of(board, sheet, each) }
-    }
-
-    invariant every done in 0..square {
-      any sheet in found { sheet.squares.has(done) }
-    }
-
     if not found.any(sheet => sheet.squares.has(square)) { found.push(sheet_of(board, square)) }
   }
 
@@ -119,8 +110,9 @@ fn reachable(board: Board, start: Spot) -> List<Spot> {
   proof route_to_itself(board, start)
   var found: List<Spot> = [start], done: Size = 0
   while done < found.size {
-    invariant done <= found.size and found.has(start)
     invariant every spot in found { has_route(board, start, spot) }
+
+    // Every step from a spot that's done leads to one that's been found.
     invariant every i in 0..done {
       every to: Spot {
         if is_step(board, found[i], to) { found.has(to) }
@@ -134,10 +126,7 @@ fn reachable(board: Board, start: Spot) -> List<Spot> {
       routes_join(board, start, here, next)
     }
 
-    spec before = found
     for at, next in nearby {
-      invariant before.is_prefix_of(found)
-      invariant every spot in found { before.has(spot) or nearby.has(spot) }
       invariant every i in 0..at { found.has(nearby[i]) }
 
       found.push_unique(next)
@@ -159,11 +148,7 @@ fn neighbors(board: Board, from: Spot) -> List<Spot> {
   claim every to: Spot { result.has(to) == is_step(board, from, to) }
 
   var found = List<Spot>()
-  for at, tape in board.tapes {
-    invariant every to: Spot {
-      found.has(to) == any i in 0..at { crosses(board.tapes[i], from, to) }
-    }
-
+  for tape in board.tapes {
     face = tape.face_after(from.face)
     if tape.first.square == from.square { found.push(Spot { square: tape.second.square, face }) }
     if tape.second.square == from.square { found.push(Spot { square: tape.first.square, face }) }

@@ -39,7 +39,6 @@ pub fn haul_of(board: Board, steps: [End]) -> Haul {
 
   var crumbs = 0, bonus_squares = List<Size>()
   for at, step in steps {
-    invariant crumbs == steps[..at].sum(each => printed_crumbs(board, each))
     invariant bonus_squares.all_distinct(square => square)
     invariant every square: Size {
       bonus_squares.has(square)

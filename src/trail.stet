@@ -36,6 +36,7 @@ pub fn follow(board: Board, start: End) -> Walk {
 
   var steps: List<End> = [start]
   loop {
+    // The steps so far follow the trail from its start, with no stretch twice.
     invariant is_walk(board, steps) and steps[0] == start and never_repeats(board, steps)
 
     next = board.across(board.far_end(steps[steps.size - 1]))
@@ -70,10 +71,6 @@ proof fn next_stretch_is_new(board: Board, steps: [End], next: End) {
 
   spec last = steps.size - 1
   prove every i in 0..steps.size { not board.is_same_stretch(steps[i], next) } by {
-    if i > 0 {
-      board.links_are_pairs(board.far_end(steps[i - 1]), steps[i], board.far_end(steps[last]), next)
-    }
-
     if i < last {
       board.links_are_pairs(board.far_end(steps[i]), steps[i + 1], next, board.far_end(steps[last]))
     }

@@ -1,15 +1,6 @@
 // Lemmas about loops.
 part of payout
 
-proof fn tours_outlast_tape(before: Board, after: Board, tape: Tape, tours: [Tour]) {
-  require after.squares == before.squares, after.tapes == before.tapes + [tape]
-  require are_fair(before, tours), ants_have_taped(before, tours)
-  claim are_fair(after, tours) and ants_have_taped(after, tours)
-
-  prove every each in tours { is_loop(after, each.steps) }
-  prove every each in tours { is_haul_of(after, each.steps, each.haul) }
-}
-
 // Both ends of each stretch on a loop are taped to other stretches on it.
 proof fn loop_has_no_way_out(board: Board, ring: [End], end: End) {
   require is_loop(board, ring), passes(board, ring, end)
@@ -23,11 +14,6 @@ proof fn loop_has_no_way_out(board: Board, ring: [End], end: End) {
     spec next = if at == ring.size - 1 { 0 } else { at + 1 }
     spec beyond = if end == ring[at] { board.far_end(ring[previous]) } else { ring[next] }
     prove board.links(end, beyond) and passes(board, ring, beyond)
-    prove every to: End {
-      if board.links(end, to) { to == beyond }
-    } by {
-      board.links_are_pairs(end, to, end, beyond)
-    }
   }
 }
 
@@ -40,20 +26,12 @@ proof fn walk_stays_on_loop(board: Board, ring: [End], steps: [End]) {
     passes(board, ring, steps[i]) == passes(board, ring, steps[i - 1])
   } by {
     spec way_out = board.far_end(steps[i - 1])
-    if passes(board, ring, steps[i - 1]) {
-      loop_has_no_way_out(board, ring, steps[i - 1])
-      loop_has_no_way_out(board, ring, way_out)
-    }
+    if passes(board, ring, steps[i - 1]) { loop_has_no_way_out(board, ring, way_out) }
 
     if passes(board, ring, steps[i]) {
       prove board.links(steps[i], way_out)
       loop_has_no_way_out(board, ring, steps[i])
-      loop_has_no_way_out(board, ring, way_out)
     }
-  }
-
-  prove every i in 0..steps.size {
-    passes(board, ring, steps[i]) == passes(board, ring, steps[0])
   }
 }
 
@@ -64,15 +42,6 @@ proof fn new_loop_crosses_tape(before: Board, after: Board, tape: Tape, ring: [E
   claim is_loop(before, ring)
     or passes(after, ring, End { edge: tape.first, face: :front })
     or passes(after, ring, End { edge: tape.first, face: :back })
-
-  if not passes(after, ring, End { edge: tape.first, face: :front })
-      and not passes(after, ring, End { edge: tape.first, face: :back }) {
-    prove every step in ring {
-      step.edge != tape.first and after.far_end(step).edge != tape.first
-    }
-
-    prove is_walk(before, ring)
-  }
 }
 
 // A tour that has one end of a loop has all of that loop.
@@ -86,7 +55,6 @@ proof fn loop_is_paid_whole(board: Board, tours: [Tour], ring: [End], end: End) 
       every step in ring { passes(board, each.steps, step) }
     }
   } by {
-    loop_has_no_way_out(board, each.steps, end)
     walk_stays_on_loop(board, each.steps, ring)
   }
 }

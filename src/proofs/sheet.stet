@@ -70,7 +70,7 @@ proof fn turning_over_spreads(board: Board, square: Size, other: Size) {
     route_reverses(board, Spot { square: other, face: :front }, Spot { square: other, face: :back })
     routes_join(board, start, there, flipped(there))
     route_returns_underneath(board, start, there)
-    routes_join(board, start, flipped(there), flipped(start))
+    routes_join(board, start, flipped(there), flipped(start))  // This completes the round trip.
   }
 }
 
