@@ -75,7 +75,7 @@ These hold for every deal and every sequence of moves:
 - Whose ant a trail has, adding tours up into scores, listing each sheet just once, and when the game
   is over. Generated games are compared after every move with a separate model.
 - The rims, against the familiar surfaces and a model of which corners meet.
-- That a walk round a trail or a rim comes to an end.
+- Which two edges a printed stretch links, and that a walk round a trail or a rim comes to an end.
 - Who has the next turn, rooms, reading commands and all the text that players see. The server is run
   on a simulated network with players who race, drop out and stop reading, and on real sockets with
   16 players on 99 squares, and with 200 rooms at once.
