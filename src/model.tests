@@ -1,10 +1,12 @@
 // Plays whole games against a model that follows no trail and no route. It only gives the same
 // label to things that are joined, and it calls none of the game's rules.
-import ./board { Tape }
+import random
+import ./board { Join, Tape }
 import ./boards { Choice }
 import ./game { Game }
 import ./paper { Edge, Square }
 import ./sheet { sheets }
+import ./view
 
 type Labels { of: List<Int> }
 
@@ -42,42 +44,67 @@ fn stretches_of(squares: [Square]) -> List<Stretch> {
   found
 }
 
-fn model_scores(squares: [Square], tapes: [Tape], players: Size) -> List<Int> {
+// `free_ends` has two ends for an open trail, and none for a loop.
+data Trail { stretches: List<Stretch>, free_ends: List<Int>, ant: Size? }
+
+fn Trail.crumbs(self) -> Int { @stretches.sum(stretch => stretch.crumbs) }
+
+fn Trail.bonus_squares(self) -> List<Int> {
+  faces = Set.of(@stretches.map(stretch => stretch.from / 4))
+  faces.filter_map(face => if face % 2 == 0 and faces.has(face + 1) { face / 2 } else { none })
+}
+
+fn Trail.points(self) -> Int { @crumbs() + 5 * @bonus_squares().size }
+
+// Two ends that a tape joins, and the seat that put it on.
+data Crossing { from: Int, to: Int, seat: Size }
+
+fn crossings_of(tapes: [Tape]) -> List<Crossing> {
+  tapes.flat_map(tape => List.filled_by(2, face => Crossing {
+    from: end_number(tape.first, face),
+    to: end_number(tape.second, face_beyond(tape, face)),
+    seat: tape.seat,
+  }))
+}
+
+fn model_trails(squares: [Square], tapes: [Tape]) -> List<Trail> {
   stretches = stretches_of(squares)
+  crossings = crossings_of(tapes)
   var trails = Labels(8 * squares.size)
   for stretch in stretches { trails.join(stretch.from, stretch.to) }
-  for tape in tapes {
-    for face in 0..2 {
-      trails.join(end_number(tape.first, face), end_number(tape.second, face_beyond(tape, face)))
-    }
+  for crossing in crossings { trails.join(crossing.from, crossing.to) }
+
+  free_ends = List
+    .filled_by(8 * squares.size, end => Int(end))
+    .filter(end => not crossings.any(crossing => crossing.from == end or crossing.to == end))
+  Set.of(trails.of).map(label => Trail {
+    stretches: stretches.filter(stretch => trails.of[stretch.from] == label),
+    free_ends: free_ends.filter(end => trails.of[end] == label),
+    ant: commonest(crossings.filter(each => trails.of[each.from] == label).map(each => each.seat)),
+  })
+}
+
+// In a tie, this is the one that comes first.
+fn commonest(seats: [Size]) -> Size? {
+  var best = try seats.first()
+  for seat in seats {
+    if seats.count(other => other == seat) > seats.count(other => other == best) { best = seat }
   }
 
-  var scores = List.filled(players, 0)
-  for label in Set.of(trails.of) {
-    mine = stretches.filter(stretch => trails.of[stretch.from] == label)
-    var crossings = List<Size>()
-    for tape in tapes {
-      for face in 0..2 {
-        if trails.of[end_number(tape.first, face)] == label { crossings.push(tape.seat) }
-      }
-    }
+  best
+}
 
-    // An open trail has one more stretch than it has crossings.
-    if crossings.size < mine.size { continue }
+fn model_loops(squares: [Square], tapes: [Tape]) -> List<Trail> {
+  model_trails(squares, tapes).filter(trail => trail.free_ends.is_empty())
+}
 
-    var ant = crossings[0]
-    for seat in crossings {
-      if crossings.count(other => other == seat) > crossings.count(other => other == ant) {
-        ant = seat
-      }
-    }
-
-    faces = Set.of(mine.map(stretch => stretch.from / 4))
-    scores[ant] += mine.sum(stretch => stretch.crumbs)
-    scores[ant] += 5 * faces.count(face => face % 2 == 0 and faces.has(face + 1))
-  }
-
-  scores
+fn model_scores(squares: [Square], tapes: [Tape], players: Size) -> List<Int> {
+  loops = model_loops(squares, tapes)
+  List.filled_by(players, seat => loops.sum(each => if each.ant == seat {
+    each.points()
+  } else {
+    0
+  }))
 }
 
 // Returns each sheet's squares, and whether its first square's two faces are joined.
@@ -122,4 +149,139 @@ test "a whole game agrees with the model after every move" (
   expect played.is_over() and played.board.free_edges().is_empty()
   expect played.tours.sum(each => each.haul.crumbs)
     == stretches_of(squares).sum(stretch => stretch.crumbs)
+}
+
+fn side_name(end: Int) -> Str { ["n", "e", "s", "w"][end % 4] }
+
+fn face_name(end: Int) -> Str { ["front", "back"][end / 4 % 2] }
+
+fn end_name(end: Int) -> Text { "{end / 8 + 1}{side_name(end)} {face_name(end)}" }
+
+fn Trail.owner(self) -> Text { "p{@ant else panic("no ant")}" }
+
+fn Trail.worth(self) -> Text {
+  crumbs = "{@crumbs()} {if @crumbs() == 1 { "crumb" } else { "crumbs" }}"
+  squares = @bonus_squares().map(square => "{square + 1}")
+  if squares.is_empty() { return "{@points()} ({crumbs})" }
+  "{@points()} ({crumbs} + {5 * squares.size} for both faces of {squares.join(", ")})"
+}
+
+// The words in each row of `look`, between its heading and its last line.
+fn model_look(squares: [Square], tapes: [Tape]) -> List<Text> {
+  eaten = model_loops(squares, tapes).flat_map(each => each.stretches)
+  free_ends = model_trails(squares, tapes).flat_map(each => each.free_ends).sorted()
+  List.filled_by(squares.size, square => {
+    var words: List<Text> = ["{square + 1}"]
+    for stretch in stretches_of(squares).filter(each => each.from / 8 == square) {
+      words.push("{side_name(stretch.from)}-{side_name(stretch.to)}")
+      if stretch.crumbs > 0 and not eaten.has(stretch) { words.push("*".repeat(stretch.crumbs)) }
+    }
+
+    free = free_ends.filter(end => end / 4 == 2 * square).map(end => side_name(end))
+    "{words.join(" ")} {if free.is_empty() { "none" } else { free.join(" ") }}"
+  })
+}
+
+// The lines of `trails`, sorted. A trail is named from the end that has the earlier edge.
+fn model_trail_lines(squares: [Square], tapes: [Tape]) -> List<Text> {
+  lines = model_trails(squares, tapes).filter_map(trail => {
+    [from, to] = trail.free_ends.sorted_by(end => (end / 8, end % 4, end)) else return none
+    if trail.ant is none { return none }
+    "trail {end_name(from)} to {end_name(to)}: {trail.owner()}'s ant, worth {trail.worth()}"
+  })
+
+  if lines.is_empty() { ["no open trail has an ant"] } else { lines.sorted() }
+}
+
+// The last two lines of a move's report.
+fn model_standing(squares: [Square], tapes: [Tape], players: Size) -> Text {
+  scores = model_scores(squares, tapes, players)
+  line = "score: {List.filled_by(players, seat => "p{seat} {scores[seat]}").join(", ")}"
+  if tapes.size < 2 * squares.size { return "{line}\nturn: p{tapes.size % players}\n" }
+
+  var winners = List<Text>()
+  for seat, score in scores {
+    if not scores.any(other => other > score) { winners.push("p{seat}") }
+  }
+
+  "{line}\ngame over: {winners.join(" and ")} {if winners.size == 1 { "wins" } else { "tie" }}\n"
+}
+
+// Reads a step such as "2 back w-e", as the ends at which the ant comes and goes.
+fn read_step(text: Str) -> (Int, Int) {
+  [square, face, sides] = text.words().list() else panic("not a step")
+  [from, to] = sides.split('-').map(side => {
+    place = boards.end("{square}{side} {face}")
+    end_number(place.edge, Int(place.face))
+  }) else panic("not two sides")
+
+  (from, to)
+}
+
+// Checks the two lines that announce a tour, and returns the loop that they're about.
+fn announced_loop(squares: [Square], tapes: [Tape], route_line: Str, pay_line: Str) -> Trail {
+  (owner, route) = route_line.cut_text("'s ant tours ")
+  steps = (route else panic("not a tour")).split_text(", ").map(text => read_step(text))
+  crossings = crossings_of(tapes).flat_map(each => [(each.from, each.to), (each.to, each.from)])
+  for at, step in steps {
+    expect crossings.has((step.1, steps[(at + 1) % steps.size].0))
+  }
+
+  walked = steps.map(step => (min(step.0, step.1), max(step.0, step.1))).sorted()
+  loops = model_loops(squares, tapes)
+  found = loops.first_where(trail => trail.stretches.map(each => (each.from, each.to)) == walked)
+    else panic("not a loop")
+  expect owner == found.owner() and pay_line == "{found.owner()} earns {found.worth()}"
+  found
+}
+
+// Plays the choices, and checks all that the players can read of tours, trails, crumbs and scores.
+fn check_text(squares: [Square], players: Size, choices: [Choice]) {
+  var played = Game(squares, List.filled_by(players, seat => "p{seat}"))
+  var tapes = List<Tape>(), announced = List<Trail>()
+  for at, choice in choices {
+    move = choice.move_on(played.board) else break
+    name = "p{at % players}"
+    closed = played.play(name, move)
+    tapes.push(Tape { first: move.first, second: move.second, join: move.join, seat: at % players })
+
+    report = view.move_report(played, name, move, closed)
+    tour_lines = report.lines().filter(line => line.contains(" tours ") or line.contains(" earns "))
+    for pair in tour_lines.chunks(2) {
+      announced.push(announced_loop(squares, tapes, pair[0], pair[1]))
+    }
+
+    loops = model_loops(squares, tapes)
+    expect announced.size == loops.size and loops.all(each => announced.has(each))
+
+    standing = model_standing(squares, tapes, players)
+    expect report.ends_with(standing) and view.show(played, :score) == standing
+    trail_lines = view.show(played, :trails).lines().map(line => copy line)
+    expect trail_lines.sorted() == model_trail_lines(squares, tapes)
+
+    rows = view.show(played, :look).lines().map(row => row.words().list().join(" "))
+    expect rows[1..rows.size - 1] == model_look(squares, tapes)
+  }
+
+  expect played.is_over()
+}
+
+test "what players read agrees with the model after every move" (
+  count: FewSquares,
+  players: FewPlayers,
+  seed: Int,
+  choices: [Choice; 12],
+) {
+  check_text(paper.deal(count, seed), players, choices)
+}
+
+test "what players read agrees with the model through a long game for sixteen" {
+  var rng = random.new(each(1, 2))
+  choices = List.filled_by(40, _ => Choice {
+    first: u8(rng.below(4)),  // Edges that are near each other close many small loops.
+    second: u8(rng.below(4)),
+    join: Join.all[rng.below(2)],
+  })
+
+  check_text(paper.deal(20, 1), 16, choices)
 }
