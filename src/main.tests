@@ -1,7 +1,9 @@
 // These tests run the real main on a simulated network and clock, so a wait takes no time and a
 // race can be repeated.
+import random
 import tasks
 import server/scenarios { checkpoint, close, send_sigterm, wait, write_bytes }
+import ./lobby_model { Model, client_count, random_action }
 import ./view
 
 fn with_server(scenario: fn()) {
@@ -173,5 +175,44 @@ test "a watcher who stops reading holds nobody up, and is let go" with scenarios
 
     wait(2m)
     expect receive("ann").starts_with("bob leaves\n")
+  })
+}
+
+test "a seed repeats its deal in a room's later games, and in another room" with scenarios {
+  with_server(() => {
+    gather("den", ["ann"])
+    first = send("ann", "start 1\n")
+    seed = first.lines()[0].words().last() else panic("no seed")
+    for _ in 0..3 {
+      expect send("ann", "tape 1n 1s\ntape 1e 1w\n").ends_with("game over: ann wins\n")
+      expect send("ann", "start 1 {seed}\n") == first
+    }
+
+    expect send("ann", "leave\njoin attic ann\nstart 1 {seed}\n").ends_with(first)
+  })
+}
+
+test "leaving and joining again doesn't steal a move" with scenarios {
+  with_server(() => {
+    gather("den", ["ann", "bob", "cat"])
+    _ = send("ann", "start\n")
+    name = each("bob", "cat")
+    expect send(name, "leave\njoin den {name}\ntape 1n 1s\n")
+      .ends_with("turn: ann\n{view.error(:not_your_turn)}")
+  })
+}
+
+test "the server tells everyone what a plain model of rooms would" (seed: Int) with scenarios {
+  with_server(() => {
+    var rng = random.new(seed), model = Model()
+    for client in 0..client_count { expect receive(model.connection(client)) == view.welcome }
+    for _ in 0..300 {
+      (sender, line) = model.act(random_action(edit rng)) else continue
+      reply = send(sender, line)
+      for client in 0..client_count {
+        connection = model.connection(client)
+        model.expect_heard(client, if connection == sender { reply } else { receive(connection) })
+      }
+    }
   })
 }

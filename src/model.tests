@@ -193,15 +193,18 @@ fn model_trail_lines(squares: [Square], tapes: [Tape]) -> List<Text> {
   if lines.is_empty() { ["no open trail has an ant"] } else { lines.sorted() }
 }
 
-// The last two lines of a move's report.
-fn model_standing(squares: [Square], tapes: [Tape], players: Size) -> Text {
-  scores = model_scores(squares, tapes, players)
-  line = "score: {List.filled_by(players, seat => "p{seat} {scores[seat]}").join(", ")}"
-  if tapes.size < 2 * squares.size { return "{line}\nturn: p{tapes.size % players}\n" }
+// What `score` shows, which also ends a move's report. `turn` is none if the players have all left.
+pub fn model_standing(squares: [Square], tapes: [Tape], names: [Text], turn: Size?) -> Text {
+  scores = model_scores(squares, tapes, names.size)
+  line = "score: {List.filled_by(names.size, seat => "{names[seat]} {scores[seat]}").join(", ")}"
+  if tapes.size < 2 * squares.size {
+    seat = turn else return "{line}\ngame paused: its players have all left (try: start)\n"
+    return "{line}\nturn: {names[seat]}\n"
+  }
 
   var winners = List<Text>()
   for seat, score in scores {
-    if not scores.any(other => other > score) { winners.push("p{seat}") }
+    if not scores.any(other => other > score) { winners.push(names[seat]) }
   }
 
   "{line}\ngame over: {winners.join(" and ")} {if winners.size == 1 { "wins" } else { "tie" }}\n"
@@ -237,11 +240,11 @@ fn announced_loop(squares: [Square], tapes: [Tape], route_line: Str, pay_line: S
 
 // Plays the choices, and checks all that the players can read of tours, trails, crumbs and scores.
 fn check_text(squares: [Square], players: Size, choices: [Choice]) {
-  var played = Game(squares, List.filled_by(players, seat => "p{seat}"))
-  var tapes = List<Tape>(), announced = List<Trail>()
+  names = List.filled_by(players, seat => "p{seat}")
+  var played = Game(squares, names), tapes = List<Tape>(), announced = List<Trail>()
   for at, choice in choices {
     move = choice.move_on(played.board) else break
-    name = "p{at % players}"
+    name = names[at % players]
     closed = played.play(name, move)
     tapes.push(Tape { first: move.first, second: move.second, join: move.join, seat: at % players })
 
@@ -254,7 +257,7 @@ fn check_text(squares: [Square], players: Size, choices: [Choice]) {
     loops = model_loops(squares, tapes)
     expect announced.size == loops.size and loops.all(each => announced.has(each))
 
-    standing = model_standing(squares, tapes, players)
+    standing = model_standing(squares, tapes, names, (at + 1) % players)
     expect report.ends_with(standing) and view.show(played, :score) == standing
     trail_lines = view.show(played, :trails).lines().map(line => copy line)
     expect trail_lines.sorted() == model_trail_lines(squares, tapes)

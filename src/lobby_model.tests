@@ -1,0 +1,241 @@
+// A plain model of rooms, seats and turns, which says what each client should hear. It takes the
+// scores from the model of a game, and only asks the real code to draw a fresh deal.
+import random
+import ./board { Join, Tape }
+import ./boards { Choice }
+import ./game { Game }
+import ./model { model_standing }
+import ./paper { Edge, Side, Square }
+import ./refusal { Refusal }
+import ./view
+
+pub const client_count = 4
+
+// There are few of each, so that actions often meet.
+pub type Client = Int where 0 <= it < client_count
+pub type RoomName = den | attic
+pub type PlayerName = ann | bob | cat
+pub type FewSquares = Int where 1 <= it <= 3
+
+pub type Action =
+  | join(Client, RoomName, PlayerName)
+  | leave(Client)
+  | quit(Client)
+  | come_back(Client)  // Joins the last room again, under the same name.
+  | start(Client, FewSquares, seed: Int)
+  | tape(Client, Choice)
+  | take_turn(Client, Choice)  // Whoever has the turn in this client's room tapes.
+  | score(Client)
+
+// Most of these are in the den, and more come than go, so that it lasts through several games.
+pub fn random_action(edit rng: random.Rng) -> Action {
+  client = rng.below(client_count)
+  choice = Choice {
+    first: u8(rng.below(12)),
+    second: u8(rng.below(12)),
+    join: Join.all[rng.below(2)],
+  }
+
+  match rng.below(20) {
+    0..=2 => :join(client, :den, PlayerName.all[rng.below(3)])
+    3 => :join(client, :attic, PlayerName.all[rng.below(3)])
+    4..=6 => :come_back(client)
+    7 | 8 => :leave(client)
+    9 => :quit(client)
+    10..=12 => :start(client, rng.between(1, 3), rng.below(1000))
+    13 | 14 => :tape(client, choice)
+    15..=18 => :take_turn(client, choice)
+    else => :score(client)
+  }
+}
+
+data Place { room: RoomName, name: PlayerName }
+
+// A client hears text that has this start and this end. If `is_whole`, nothing comes between.
+data News { start: Text = "", end: Text = "", is_whole: Bool = true }
+
+data Visitor {
+  place: Place = Place { room: :den, name: :ann },
+  quits: Int = 0,
+  news: News = News {},
+}
+
+data Match { squares: List<Square>, seats: List<Text>, turn: Size = 0, tapes: List<Tape> = [] }
+data Room { present: List<Client> = [], deals: Int = 0, game: Match? = none }
+
+pub type Model { visitors: List<Visitor>, rooms: List<Room> }
+
+pub fn Model.new() -> Model {
+  Model { visitors: List.filled(client_count, Visitor {}), rooms: List.filled(2, Room {}) }
+}
+
+// A client that quits connects again.
+pub fn Model.connection(self, client: Client) -> Text { "c{client}-{@visitors[client].quits}" }
+
+pub fn Model.expect_heard(edit self, client: Client, heard: Str) {
+  News { start, end, is_whole } = replace(edit @visitors[client].news, News {})
+  if is_whole {
+    expect heard == start + end
+  } else {
+    expect heard.first_bytes(start.size) == start and heard.last_bytes(end.size) == end
+  }
+}
+
+// Returns the connection to type on, and what to type. It's none if there's nothing to do.
+pub fn Model.act(edit self, action: Action) -> (Text, Text)? {
+  (client, line): (Client, Text) = match action {
+    :join(client, room, name) => (client, @join(client, Place { room, name }))
+    :come_back(client) => (client, @join(client, @visitors[client].place))
+    :leave(client) => (client, @leave(client))
+    :quit(client) => return @quit(client)
+    :start(client, count, seed) => (client, @start(client, count, seed))
+    :tape(client, choice) => (client, @tape(client, choice))
+    :take_turn(client, choice) => {
+      mover = try @client_on_turn(@room_of(client))
+      (mover, @tape(mover, choice))
+    }
+    :score(client) => (client, @score(client))
+  }
+
+  (@connection(client), "{line}\n")
+}
+
+fn Model.room_of(self, client: Client) -> Size { Int(@visitors[client].place.room) }
+
+fn Model.name_of(self, client: Client) -> Text { @visitors[client].place.name.name }
+
+fn Model.is_inside(self, client: Client) -> Bool { @rooms[@room_of(client)].present.has(client) }
+
+fn Model.names_in(self, room: Size) -> List<Text> {
+  @rooms[room].present.map(each => @name_of(each))
+}
+
+fn Model.client_on_turn(self, room: Size) -> Client? {
+  game = try @rooms[room].game
+  @rooms[room].present.first_where(client => @name_of(client) == game.seats[game.turn])
+}
+
+// Gives the turn to the first player who is here, looking round the table from this many seats on.
+fn Model.pass_turn(edit self, room: Size, seats_on: Size) {
+  here = @names_in(room)
+  edit game = @rooms[room].game else return
+  for step in seats_on..seats_on + game.seats.size {
+    seat = (game.turn + step) % game.seats.size
+    if here.has(game.seats[seat]) {
+      game.turn = seat
+      return
+    }
+  }
+}
+
+fn Model.standing(self, room: Size) -> Text {
+  game = @rooms[room].game else return ""
+  turn = @client_on_turn(room).map(_ => game.turn)
+  model_standing(game.squares, game.tapes, game.seats, turn)
+}
+
+fn Model.status(self, room: Size) -> Text { @standing(room).cut('\n').1 else "" }
+
+fn Model.tell(edit self, client: Client, text: Str) {
+  @visitors[client].news = News { start: text }
+}
+
+fn Model.tell_room(edit self, room: Size, news: News) {
+  for client in copy @rooms[room].present { @visitors[client].news = news }
+}
+
+// Returns the line that was refused.
+fn Model.refuse(edit self, client: Client, line: Str, refusal: Refusal) -> Text {
+  @tell(client, "error: {refusal.message}\n")
+  line
+}
+
+fn Model.join(edit self, client: Client, place: Place) -> Text {
+  line = "join {place.room.name} {place.name.name}"
+  room = Int(place.room)
+  if @is_inside(client) { return @refuse(client, line, :already_in_room) }
+  if @names_in(room).has(place.name.name) { return @refuse(client, line, :name_taken) }
+  @visitors[client].place = place
+  @rooms[room].present.push(client)
+  @pass_turn(room, 0)
+  greeting = "{place.name.name} joins. Here now: {@names_in(room).join(", ")}\n"
+  @tell_room(room, News { start: greeting, end: @status(room) })
+  line
+}
+
+fn Model.leave(edit self, client: Client) -> Text {
+  if not @is_inside(client) { return @refuse(client, "leave", :not_in_room) }
+  room = @room_of(client)
+  @rooms[room].present.retain(other => other != client)
+  if @rooms[room].present.is_empty() { @rooms[room] = Room {} }
+  @pass_turn(room, 0)
+  @tell(client, "you leave {@visitors[client].place.room.name}\n")
+  @tell_room(room, News { start: "{@name_of(client)} leaves\n", end: @status(room) })
+  "leave"
+}
+
+fn Model.quit(edit self, client: Client) -> (Text, Text) {
+  connection = @connection(client)
+  _ = @leave(client)
+  @visitors[client].quits += 1
+  @tell(client, view.welcome)
+  (connection, "quit\n")
+}
+
+fn Model.start(edit self, client: Client, count: FewSquares, seed: Int) -> Text {
+  line = "start {count} {seed}"
+  room = @room_of(client)
+  if not @is_inside(client) { return @refuse(client, line, :not_in_room) }
+  if @status(room).starts_with("turn: ") { return @refuse(client, line, :game_running) }
+
+  var seats = @names_in(room)
+  for _ in 0..@rooms[room].deals { seats.push(seats.remove(0)) }
+  squares = paper.deal(count, seed)
+  @rooms[room].game = Match { squares, seats }
+  @rooms[room].deals += 1
+
+  heading = "{@name_of(client)} deals {count.with_noun("square", "squares")} from seed {seed}\n"
+  @tell_room(room, News { start: heading, end: view.show(Game(squares, seats), :look) })
+  line
+}
+
+fn Match.free_edges(self) -> List<Edge> {
+  List
+    .filled_by(4 * @squares.size, at => Edge { square: at / 4, side: Side.all[at % 4] })
+    .filter(edge => not @tapes.any(tape => tape.first == edge or tape.second == edge))
+}
+
+fn edge_name(edge: Edge) -> Text { "{edge.square + 1}{edge.side.name}" }
+
+fn Model.tape(edit self, client: Client, choice: Choice) -> Text {
+  room = @room_of(client)
+  name = @name_of(client)
+  if not @is_inside(client) { return @refuse(client, "tape 1n 1s", :not_in_room) }
+  var game = copy @rooms[room].game else return @refuse(client, "tape 1n 1s", :no_game)
+  var free = game.free_edges()
+  if free.is_empty() { return @refuse(client, "tape 1n 1s", :game_over) }
+
+  first = free.remove(choice.first % free.size)
+  second = free[choice.second % free.size]
+  [from, to] =
+    [first, second].map(edge => "{edge.square + 1}{edge.side.name}") else panic("not two")
+  line = "tape {from} {to} {choice.join.name}"
+  if not game.seats.has(name) { return @refuse(client, line, :only_watching) }
+  if game.seats[game.turn] != name { return @refuse(client, line, :not_your_turn) }
+
+  game.tapes.push(Tape { first, second, join: choice.join, seat: game.turn })
+  @rooms[room].game = game
+  @pass_turn(room, 1)
+  how = if choice.join == :twist { "with a twist" } else { "straight" }
+  heading = "{name} tapes {from} to {to} {how}\n"
+  @tell_room(room, News { start: heading, end: @standing(room), is_whole: false })
+  line
+}
+
+fn Model.score(edit self, client: Client) -> Text {
+  room = @room_of(client)
+  if not @is_inside(client) { return @refuse(client, "score", :not_in_room) }
+  if @rooms[room].game is none { return @refuse(client, "score", :no_game) }
+  @tell(client, @standing(room))
+  "score"
+}
