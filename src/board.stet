@@ -101,8 +101,22 @@ pub proof fn Board.links_are_pairs(self, a: End, b: End, c: End, d: End) {
   claim if @links(a, b) and @links(c, d) { (a == c) == (b == d) }
 }
 
+// Says whether these are the two ends of one printed stretch of trail.
+pub spec fn Board.is_stretch(self, one: End, other: End) -> Bool {
+  square = @squares.get(one.edge.square) else return false
+  print = if one.face == :front { square.front } else { square.back }
+  other.edge.square == one.edge.square
+    and other.face == one.face
+    and other.edge.side != one.edge.side
+    and print.is_on_north_trail(other.edge.side) == print.is_on_north_trail(one.edge.side)
+}
+
 // The other end of the stretch of trail that's printed from this one.
 pub fn Board.far_end(self, end: End) -> End {
+  require @has(end.edge)
+  claim never panics
+  claim every other: End { (other == result) == @is_stretch(end, other) }
+
   pattern = @squares[end.edge.square].print(end.face).pattern
   End {
     edge: Edge { square: end.edge.square, side: other_side(pattern, end.edge.side) },
@@ -116,5 +130,7 @@ pub fn Board.crumbs(self, end: End) -> Int {
 }
 
 pub fn Board.is_same_stretch(self, one: End, other: End) -> Bool {
+  claim result == ((one.edge.square < @squares.size and other == one) or @is_stretch(one, other))
+
   @has(one.edge) and (other == one or other == @far_end(one))
 }

@@ -43,6 +43,17 @@ pub table other_side(pattern: Pattern, side: Side) -> Side {
 // What's on one face: a trail that touches north, another that doesn't, and the crumbs on each.
 pub data Print { pattern: Pattern, north_crumbs: Crumbs, other_crumbs: Crumbs }
 
+// Says whether this side is north, or the one that the pattern is named for.
+pub spec fn Print.is_on_north_trail(self, side: Side) -> Bool {
+  named: Side = match @pattern {
+    :to_east => :e
+    :to_south => :s
+    :to_west => :w
+  }
+
+  side == :n or side == named
+}
+
 // The crumbs on the trail that touches this side.
 pub fn Print.crumbs(self, side: Side) -> Crumbs {
   if side == :n or other_side(@pattern, side) == :n { @north_crumbs } else { @other_crumbs }

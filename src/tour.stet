@@ -30,8 +30,7 @@ pub spec fn is_haul_of(board: Board, steps: [End], haul: Haul) -> Bool {
 spec fn printed_crumbs(board: Board, step: End) -> Int {
   square = board.squares.get(step.edge.square) else return 0
   print = if step.face == :front { square.front } else { square.back }
-  touches_north = step.edge.side == :n or paper.other_side(print.pattern, :n) == step.edge.side
-  if touches_north { print.north_crumbs } else { print.other_crumbs }
+  if print.is_on_north_trail(step.edge.side) { print.north_crumbs } else { print.other_crumbs }
 }
 
 pub fn haul_of(board: Board, steps: [End]) -> Haul {
