@@ -1,4 +1,6 @@
 // The squares on the table, and the tapes between them.
+part proofs/board
+
 import ./paper { Edge, End, Face, Side, Square, other_side }
 import ./refusal { Refusal }
 
@@ -8,7 +10,11 @@ pub type Join = straight | twist
 // `seat` is the player who put it on.
 pub data Tape { first: Edge, second: Edge, join: Join, seat: Size }
 
-pub fn Tape.touches(self, edge: Edge) -> Bool { edge == @first or edge == @second }
+pub fn Tape.touches(self, edge: Edge) -> Bool {
+  claim result == [@first, @second].has(edge)
+
+  edge == @first or edge == @second
+}
 
 // The face that an ant is on after it crosses from this one.
 pub fn Tape.face_after(self, face: Face) -> Face {
@@ -45,14 +51,41 @@ pub fn Board.has(self, edge: Edge) -> Bool { edge.square < @squares.size }
 
 pub fn Board.is_taped(self, edge: Edge) -> Bool { @tapes.any(tape => tape.touches(edge)) }
 
-pub fn Board.is_free(self, edge: Edge) -> Bool { @has(edge) and not @is_taped(edge) }
+pub fn Board.is_free(self, edge: Edge) -> Bool {
+  claim result
+    == (edge.square < @squares.size
+      and every tape in @tapes { tape.first != edge and tape.second != edge })
+
+  @has(edge) and not @is_taped(edge)
+}
+
+// Says whether every edge is taped.
+pub fn Board.is_full(self) -> Bool {
+  claim result == every edge: Edge { not @is_free(edge) }
+
+  proof edges_add_up(self, [])
+  @tapes.size == 2 * @squares.size
+}
+
+// Numbers the edges from 0, for proofs that count them.
+pub spec fn number_of(edge: Edge) -> Int { 4 * edge.square + Int(edge.side) }
 
 pub fn Board.free_edges(self) -> List<Edge> {
-  claim every edge in result { @is_free(edge) }
+  claim every edge: Edge { result.has(edge) == @is_free(edge) }
+  claim result.all_distinct(edge => edge)
 
   var edges = List<Edge>()
   for square in 0..@squares.size {
-    for side in Side.all {
+    invariant every edge: Edge { edges.has(edge) == (@is_free(edge) and edge.square < square) }
+    invariant edges.all_distinct(edge => edge)
+
+    for at, side in Side.all {
+      invariant every edge: Edge {
+        edges.has(edge) == (@is_free(edge) and number_of(edge) < 4 * square + at)
+      }
+
+      invariant edges.all_distinct(edge => edge)
+
       edge = Edge { square, side }
       if @is_free(edge) { edges.push(edge) }
     }
@@ -64,6 +97,15 @@ pub fn Board.free_edges(self) -> List<Edge> {
 // Any two free edges can be taped, and nothing else can.
 pub spec fn Board.can_join(self, first: Edge, second: Edge) -> Bool {
   first != second and @is_free(first) and @is_free(second)
+}
+
+// No edge is ever left over with nothing to be taped to.
+pub proof fn Board.free_edge_has_partner(self, edge: Edge) {
+  claim if @is_free(edge) {
+    any other: Edge { @can_join(edge, other) }
+  }
+
+  if @is_free(edge) { edges_add_up(self, [edge]) }
 }
 
 pub fn Board.add(edit self, tape: Tape) fails Refusal {

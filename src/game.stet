@@ -32,8 +32,24 @@ pub fn Game.new(take squares: List<Square>, names: [Text]) -> Game {
   Game { board: Board(squares), players: names.map(name => Player { name }) }
 }
 
-// Each square has four edges and each tape uses two, so this is when no edge is free.
-pub fn Game.is_over(self) -> Bool { @board.tapes.size == 2 * @board.squares.size }
+pub fn Game.is_over(self) -> Bool {
+  claim result == every edge: Edge { not @board.is_free(edge) }
+
+  // A game that isn't over has a legal move, so it can't get stuck on one last edge.
+  claim result or any first: Edge {
+    any second: Edge { @board.can_join(first, second) }
+  }
+
+  prove every edge: Edge {
+    if @board.is_free(edge) {
+      any other: Edge { @board.can_join(edge, other) }
+    }
+  } by {
+    @board.free_edge_has_partner(edge)
+  }
+
+  @board.is_full()
+}
 
 pub fn Game.is_abandoned(self) -> Bool { @players.all(player => player.is_away) }
 

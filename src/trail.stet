@@ -1,6 +1,6 @@
 // Walks an ant along a trail. A trail is made of stretches, each printed on one face of one square,
 // and a walk is a list of steps, which are the ends at which the ant comes on to each stretch.
-import ./board { Board }
+import ./board { Board, number_of }
 import ./paper { End, Face }
 
 pub spec fn is_walk(board: Board, steps: [End]) -> Bool {
@@ -28,6 +28,7 @@ pub fn Walk.last_end(self, board: Board) -> End { board.far_end(@steps[@steps.si
 // Walks from `start` until the ant is back there, or comes to a free edge.
 pub fn follow(board: Board, start: End) -> Walk {
   proved require board.has(start.edge)
+  claim terminates
   claim is_walk(board, result.steps) and result.steps[0] == start
   claim never_repeats(board, result.steps)
   claim result.is_closed == is_loop(board, result.steps)
@@ -38,12 +39,15 @@ pub fn follow(board: Board, start: End) -> Walk {
   loop {
     // The steps so far follow the trail from its start, with no stretch twice.
     invariant is_walk(board, steps) and steps[0] == start and never_repeats(board, steps)
+    invariant steps.size <= 8 * board.squares.size
+    decreases 8 * board.squares.size - steps.size
 
     next = board.across(board.far_end(steps[steps.size - 1]))
       else return Walk { steps, is_closed: false }
     if next == start { return Walk { steps, is_closed: true } }
     proof next_stretch_is_new(board, steps, next)
     steps.push(next)
+    proof ends_run_out(board, steps)
   }
 }
 
@@ -75,4 +79,17 @@ proof fn next_stretch_is_new(board: Board, steps: [End], next: End) {
       board.links_are_pairs(board.far_end(steps[i]), steps[i + 1], next, board.far_end(steps[last]))
     }
   }
+}
+
+// A square has only eight ends.
+pub proof fn ends_run_out(board: Board, ends: [End]) {
+  require ends.all_distinct(end => end), every end in ends { board.has(end.edge) }
+  claim ends.size <= 8 * board.squares.size
+
+  pigeonhole_in_range(
+    ends,
+    end => 2 * number_of(end.edge) + Int(end.face),
+    0,
+    8 * board.squares.size,
+  )
 }
