@@ -1,4 +1,6 @@
 // One game: its board, its players, whose turn it is and the tours that have been paid.
+part proofs/game
+
 import ./board { Board, Join, Tape }
 import ./paper { Edge, Square }
 import ./payout { Tour, ants_have_taped, are_fair, no_loop_is_unpaid, tape_and_pay }
@@ -53,19 +55,55 @@ pub fn Game.is_over(self) -> Bool {
 
 pub fn Game.is_abandoned(self) -> Bool { @players.all(player => player.is_away) }
 
+// A point for each crumb, and 5 for each square that's visited on both faces.
+pub spec fn worth(paid: Tour) -> Int { paid.haul.crumbs + 5 * paid.haul.bonus_squares.size }
+
+pub spec fn earnings(tours: [Tour], seat: Int) -> Int {
+  tours.filter(each => each.ant == seat).sum(each => worth(each))
+}
+
 pub fn Game.score(self, seat: Size) -> Int {
+  claim result == earnings(@tours, seat)
+
   @tours.sum(each => if each.ant == seat { each.haul.points() } else { 0 })
+}
+
+// Nobody has earned more than this seat.
+pub spec fn Game.is_leading(self, seat: Int) -> Bool {
+  every other in 0..@players.size { earnings(@tours, other) <= earnings(@tours, seat) }
 }
 
 // The names of the players who have the highest score.
 pub fn Game.leaders(self) -> List<Text> {
+  claim result == range_list(0, @players.size)
+    .filter(seat => @is_leading(seat))
+    .map(seat => @players[seat].name)
+  claim not result.is_empty()
+
   scores = List.filled_by(@players.size, seat => @score(seat))
+  prove every seat in 0..@players.size { scores[seat] == earnings(@tours, seat) }
+  prove every seat in 0..@players.size { (scores[seat] == scores.max()) == @is_leading(seat) }
+  prove any seat in 0..@players.size { @is_leading(seat) }
   var names = List<Text>()
   for seat, player in @players {
+    invariant names
+      == range_list(0, seat).filter(each => @is_leading(each)).map(each => @players[each].name)
+    invariant names.is_empty() == every each in 0..seat { not @is_leading(each) }
+
     if scores[seat] == scores.max() { names.push(player.name) }
   }
 
   names
+}
+
+// The players' scores add up to what the tours are worth, so no point is lost or given twice.
+pub proof fn Game.scores_add_up(self) {
+  claim range_list(0, @players.size).sum(seat => earnings(@tours, seat))
+    == @tours.sum(each => worth(each))
+
+  prove every each in @tours { each.ant < @players.size }
+
+  earnings_add_up(@tours, @players.size)
 }
 
 // Returns the tours that the move closed.
@@ -84,12 +122,22 @@ pub fn Game.play(edit self, name: Str, move: Move) -> ignorable List<Tour> fails
   claim if succeeds { @tours == old @tours + result }
   claim if fails { identical(self, old self) }
 
+  // A move adds just its own tours to the scores, and never takes points away.
+  claim if succeeds {
+    every seat: Size {
+      earnings(@tours, seat) == earnings(old @tours, seat) + earnings(result, seat)
+    }
+  }
+
+  claim every seat: Size { earnings(@tours, seat) >= earnings(old @tours, seat) }
+
   if @is_over() { fail Refusal.game_over }
   if not @players.any(player => player.name == name) { fail Refusal.only_watching }
   if @players[@turn].name != name { fail Refusal.not_your_turn }
   tape = Tape { first: move.first, second: move.second, join: move.join, seat: @turn }
   already_paid = @tours.size
   tape_and_pay(edit @board, edit @tours, tape)
+  prove every each in @tours { worth(each) >= 0 }
   @turn = next_seat(@players, @turn)
   copy @tours[already_paid..]
 }
