@@ -3,7 +3,7 @@ part proofs/game
 
 import ./board { Board, Join, Tape }
 import ./paper { Edge, Square }
-import ./payout { Tour, ants_have_taped, are_fair, no_loop_is_unpaid, tape_and_pay }
+import ./payout { Tour, ants_are_right, are_fair, no_loop_is_unpaid, tape_and_pay }
 import ./refusal { Refusal }
 
 pub data Player { name: Text, is_away: Bool = false }
@@ -25,8 +25,8 @@ pub type Game {
   // Every trail that has closed into a loop has been paid.
   claim no_loop_is_unpaid(@board, @tours)
 
-  // Every tour is paid to one of the players.
-  claim ants_have_taped(@board, @tours) and every tape in @board.tapes { tape.seat < @players.size }
+  // Every tour is paid to the player whose tapes it crosses most, or in a tie, who taped it first.
+  claim ants_are_right(@board, @tours) and every tape in @board.tapes { tape.seat < @players.size }
 
 pub fn Game.new(take squares: List<Square>, names: [Text]) -> Game {
   require not names.is_empty()

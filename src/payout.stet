@@ -3,7 +3,7 @@ part proofs/payout
 
 import ./board { Board, Tape }
 import ./paper { End }
-import ./tour { Haul, ant_on, haul_of, is_haul_of }
+import ./tour { Haul, ant_on, crossings, haul_of, is_ant_of, is_haul_of, times_across }
 import ./trail { follow, is_loop, is_walk, never_repeats }
 
 // A loop that has been paid, to the seat in `ant`.
@@ -43,10 +43,8 @@ pub spec fn no_loop_is_unpaid(board: Board, tours: [Tour]) -> Bool {
   }
 }
 
-pub spec fn ants_have_taped(board: Board, tours: [Tour]) -> Bool {
-  every each in tours {
-    any tape in board.tapes { tape.seat == each.ant }
-  }
+pub spec fn ants_are_right(board: Board, tours: [Tour]) -> Bool {
+  every each in tours { is_ant_of(board.tapes, each.steps, each.ant) }
 }
 
 // Says whether the stretch that has this end is on one of the tours.
@@ -58,9 +56,9 @@ pub fn is_paid(board: Board, tours: [Tour], end: End) -> Bool {
 
 // Puts the tape on, and adds a tour for each loop that it closes.
 pub fn tape_and_pay(edit board: Board, edit tours: List<Tour>, tape: Tape) {
-  proved require are_fair(board, tours) and ants_have_taped(board, tours)
+  proved require are_fair(board, tours) and ants_are_right(board, tours)
   proved require no_loop_is_unpaid(board, tours)
-  claim are_fair(board, tours) and ants_have_taped(board, tours) and no_loop_is_unpaid(board, tours)
+  claim are_fair(board, tours) and ants_are_right(board, tours) and no_loop_is_unpaid(board, tours)
   claim (old tours).is_prefix_of(tours) and board.squares == old board.squares
   claim succeeds == (old board).can_join(tape.first, tape.second)
   claim if succeeds { board.tapes == old board.tapes + [tape] }
@@ -68,6 +66,9 @@ pub fn tape_and_pay(edit board: Board, edit tours: List<Tour>, tape: Tape) {
 
   spec before = board
   board.add(tape)
+  prove every each in tours { is_ant_of(board.tapes, each.steps, each.ant) } by {
+    loop_keeps_its_ant(before, tape, each.steps, each.ant)
+  }
 
   // A new loop has to cross the new tape, so it passes that tape's first edge on some face.
   front = End { edge: tape.first, face: :front }
@@ -89,8 +90,8 @@ pub fn tape_and_pay(edit board: Board, edit tours: List<Tour>, tape: Tape) {
 }
 
 fn pay_if_closed(board: Board, edit tours: List<Tour>, start: End) {
-  proved require board.has(start.edge) and are_fair(board, tours) and ants_have_taped(board, tours)
-  claim are_fair(board, tours) and ants_have_taped(board, tours)
+  proved require board.has(start.edge) and are_fair(board, tours) and ants_are_right(board, tours)
+  claim are_fair(board, tours) and ants_are_right(board, tours)
   claim (old tours).is_prefix_of(tours)
   claim every path: Path {
     if is_loop(board, path.steps) and passes(board, path.steps, start) {

@@ -55,13 +55,34 @@ pub fn haul_of(board: Board, steps: [End]) -> Haul {
   Haul { crumbs, bonus_squares }
 }
 
+pub spec fn times_across(steps: [End], tape: Tape) -> Int {
+  steps.count(step => tape.touches(step.edge))
+}
+
+// How often the walk crosses this seat's tapes.
+pub spec fn crossings(steps: [End], tapes: [Tape], seat: Size) -> Int {
+  tapes.sum(tape => if tape.seat == seat { times_across(steps, tape) } else { 0 })
+}
+
+// The walk crosses nobody's tapes more often than this seat's, and it crosses those of anyone who
+// taped it earlier less often.
+pub spec fn is_ant_of(tapes: [Tape], steps: [End], seat: Size) -> Bool {
+  (every other: Size {
+    crossings(steps, tapes, other) <= crossings(steps, tapes, seat)
+  })
+    and any at in 0..tapes.size {
+      tapes[at].seat == seat and times_across(steps, tapes[at]) > 0 and every i in 0..at {
+        times_across(steps, tapes[i]) == 0
+          or crossings(steps, tapes, tapes[i].seat) < crossings(steps, tapes, seat)
+      }
+    }
+}
+
 // The seat whose tapes the walk crosses most often. A tie goes to whichever of them taped it first.
 // A trail that crosses no tape has no ant yet.
 pub fn ant_on(board: Board, steps: [End]) -> Size? {
   claim (result is not none) == steps.any(step => board.is_taped(step.edge))
-  claim if result is some(seat) {
-    any tape in board.tapes { tape.seat == seat }
-  }
+  claim if result is some(seat) { is_ant_of(board.tapes, steps, seat) }
 
   // This has a seat for each crossing, with the oldest tape's first.
   var seats = List<Size>()
@@ -74,8 +95,30 @@ pub fn ant_on(board: Board, steps: [End]) -> Size? {
       every step in steps { not board.tapes[i].touches(step.edge) }
     }
 
+    invariant every seat: Size {
+      seats.count(other => other == seat) == crossings(steps, board.tapes[..at], seat)
+    }
+
+    invariant every i in 0..at {
+      times_across(steps, board.tapes[i]) == 0 or seats.has(board.tapes[i].seat)
+    }
+
+    invariant every place in 0..seats.size {
+      is_in_order(board.tapes, steps, seats[..place], seats[place])
+    }
+
     seats.grow_by(steps.count(step => tape.touches(step.edge)), tape.seat)
   }
 
   seats.max_by(seat => seats.count(other => other == seat))
+}
+
+// The walk crosses a tape of this seat's, and the older tapes that it crosses are those of
+// `earlier`.
+spec fn is_in_order(tapes: [Tape], steps: [End], earlier: [Size], seat: Size) -> Bool {
+  any at in 0..tapes.size {
+    tapes[at].seat == seat and times_across(steps, tapes[at]) > 0 and every i in 0..at {
+      times_across(steps, tapes[i]) == 0 or earlier.has(tapes[i].seat)
+    }
+  }
 }

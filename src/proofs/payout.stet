@@ -58,3 +58,20 @@ proof fn loop_is_paid_whole(board: Board, tours: [Tour], ring: [End], end: End) 
     walk_stays_on_loop(board, each.steps, ring)
   }
 }
+
+// A loop has no free edge, so it can't cross a later tape.
+proof fn loop_keeps_its_ant(board: Board, tape: Tape, ring: [End], ant: Size) {
+  require is_loop(board, ring),
+    is_ant_of(board.tapes, ring, ant),
+    board.can_join(tape.first, tape.second)
+  claim is_ant_of(board.tapes + [tape], ring, ant)
+
+  prove every step in ring { board.is_taped(step.edge) } by {
+    loop_has_no_way_out(board, ring, step)
+  }
+
+  prove times_across(ring, tape) == 0
+  prove every seat: Size {
+    crossings(ring, board.tapes + [tape], seat) == crossings(ring, board.tapes, seat)
+  }
+}
