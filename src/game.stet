@@ -19,6 +19,9 @@ pub type Game {
 }
   claim @turn < @players.size
 
+  // The game never waits for someone who is away while another player is here.
+  claim not @players[@turn].is_away or every player in @players { player.is_away }
+
   // A closed tour pays once, and every crumb on it is counted once.
   claim are_fair(@board, @tours)
 
@@ -30,6 +33,10 @@ pub type Game {
 
 pub fn Game.new(take squares: List<Square>, names: [Text]) -> Game {
   require not names.is_empty()
+  claim result.board.squares == squares
+    and result.board.tapes.is_empty()
+    and result.tours.is_empty()
+  claim result.players == names.map(name => Player { name, is_away: false }) and result.turn == 0
 
   Game { board: Board(squares), players: names.map(name => Player { name }) }
 }
@@ -53,7 +60,11 @@ pub fn Game.is_over(self) -> Bool {
   @board.is_full()
 }
 
-pub fn Game.is_abandoned(self) -> Bool { @players.all(player => player.is_away) }
+pub fn Game.is_abandoned(self) -> Bool {
+  claim result == @players[@turn].is_away
+
+  @players.all(player => player.is_away)
+}
 
 // A point for each crumb, and 5 for each square that's visited on both faces.
 pub spec fn worth(paid: Tour) -> Int { paid.haul.crumbs + 5 * paid.haul.bonus_squares.size }
@@ -120,6 +131,8 @@ pub fn Game.play(edit self, name: Str, move: Move) -> ignorable List<Tour> fails
   }
 
   claim if succeeds { @tours == old @tours + result }
+  claim if succeeds { is_next(@players, old @turn, @turn) }
+  claim @players == old @players and @board.squares == old @board.squares
   claim if fails { identical(self, old self) }
 
   // A move adds just its own tours to the scores, and never takes points away.
@@ -145,16 +158,47 @@ pub fn Game.play(edit self, name: Str, move: Move) -> ignorable List<Tour> fails
 // A player who is away keeps their seat, but their turns are skipped. This does nothing for
 // someone who is only watching.
 pub fn Game.set_away(edit self, name: Str, is_away: Bool) {
+  claim identical(self, Game { ..old self, players: @players, turn: @turn })
+  claim @players == match (old @players).find_where(player => player.name == name) {
+    some(seat) => (old @players).with_item_at(seat, Player { ..(old @players)[seat], is_away })
+    none => old @players
+  }
+
+  // Nobody can take the turn from a player who is here, by coming or by going.
+  claim if not @players[old @turn].is_away { @turn == old @turn }
+  claim if @players[old @turn].is_away { is_next(@players, old @turn, @turn) }
+
   seat = @players.find_where(player => player.name == name) else return
   @players[seat].is_away = is_away
   if @players[@turn].is_away { @turn = next_seat(@players, @turn) }
 }
 
+// Going round the table from `from`, the turn passes over `seat` before it comes to `to`.
+pub spec fn is_between(from: Int, seat: Int, to: Int) -> Bool {
+  if from < to { from < seat < to } else { seat > from or seat < to }
+}
+
+// The turn skips only players who are away, and stops at one who is here. If they're all away, it
+// stays where it was.
+pub spec fn is_next(players: [Player], from: Size, to: Size) -> Bool {
+  to < players.size
+    and (to == from or not players[to].is_away)
+    and every seat in 0..players.size { not is_between(from, seat, to) or players[seat].is_away }
+}
+
 // The first player after `seat` who isn't away, or `seat` itself if there's no other.
 fn next_seat(players: [Player], seat: Size) -> Size {
-  claim if seat < players.size { result < players.size }
+  claim if seat < players.size { is_next(players, seat, result) }
 
   for step in 1..players.size {
+    invariant if seat < players.size {
+      every other in 0..players.size {
+        if seat < other < seat + step or other + players.size < seat + step {
+          players[other].is_away
+        }
+      }
+    }
+
     next = (seat + step) % players.size
     if not players[next].is_away { return next }
   }
