@@ -48,6 +48,13 @@ pub spec fn is_sheet_of(board: Board, sheet: Sheet, square: Size) -> Bool {
   }
 }
 
+// No tape leads off the sheet.
+pub spec fn is_whole(board: Board, sheet: Sheet) -> Bool {
+  every tape in board.tapes {
+    sheet.squares.has(tape.first.square) == sheet.squares.has(tape.second.square)
+  }
+}
+
 // Some route across the sheet returns to a square's opposite face.
 pub spec fn turns_over(board: Board, sheet: Sheet) -> Bool {
   any square in sheet.squares { reaches(board, square, square, :back) }
@@ -55,6 +62,7 @@ pub spec fn turns_over(board: Board, sheet: Sheet) -> Bool {
 
 // Returns every sheet, in the order of their lowest squares.
 pub fn sheets(board: Board) -> List<Sheet> {
+  claim every sheet in result { is_whole(board, sheet) }
   claim every sheet in result { sheet.is_one_sided == turns_over(board, sheet) }
   claim every sheet in result {
     any square in sheet.squares { is_sheet_of(board, sheet, square) }
@@ -75,6 +83,7 @@ pub fn sheets(board: Board) -> List<Sheet> {
 fn sheet_of(board: Board, square: Size) -> Sheet {
   proved require square < board.squares.size
   claim result.squares.has(square) and is_sheet_of(board, result, square)
+  claim is_whole(board, result)
   claim result.is_one_sided == turns_over(board, result)
 
   spots = reachable(board, Spot { square, face: :front })
@@ -99,6 +108,13 @@ fn sheet_of(board: Board, square: Size) -> Sheet {
     if reaches(board, other, other, :back) { reaches(board, square, square, :back) }
   } by {
     turning_over_spreads(board, square, other)
+  }
+
+  prove every tape in board.tapes {
+    squares.has(tape.first.square) == squares.has(tape.second.square)
+  } by {
+    routes_cross_tape(board, square, tape, :front)
+    routes_cross_tape(board, square, tape, :back)
   }
 
   Sheet { squares, is_one_sided: spots.has(Spot { square, face: :back }) }

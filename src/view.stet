@@ -6,7 +6,7 @@ import ./paper { Edge, End, Face, Side, other_side }
 import ./payout { Tour, is_paid }
 import ./refusal { Refusal }
 import ./rim { rims }
-import ./sheet { Sheet, sheets }
+import ./sheet { Sheet, is_whole, sheets }
 import ./tour { Haul, ant_on, bonus_points, haul_of }
 import ./trail { open_trails }
 
@@ -153,6 +153,8 @@ fn sheet_list(table: Board) -> Text {
 
 // As in "sheet 1+2: two-sided, 2 rims (1n 2n) (1s 2s)".
 fn sheet_line(table: Board, piece: Sheet) -> Text {
+  proved require is_whole(table, piece)
+
   name = piece.squares.map(square_name).join("+")
   sides = if piece.is_one_sided { "one-sided" } else { "two-sided" }
   found = rims(table, piece)

@@ -91,3 +91,18 @@ proof fn routes_stay_inside(board: Board, spots: [Spot], from: Spot, to: Spot) {
     prove every i in 0..route.spots.size { spots.has(route.spots[i]) }
   }
 }
+
+// A route that comes to one side of a tape can go on to the other.
+proof fn routes_cross_tape(board: Board, square: Size, tape: Tape, face: Face) {
+  require board.tapes.has(tape)
+  claim reaches(board, square, tape.first.square, face)
+    == reaches(board, square, tape.second.square, tape.face_after(face))
+
+  start = Spot { square, face: :front }
+  near = Spot { square: tape.first.square, face }
+  far = Spot { square: tape.second.square, face: tape.face_after(face) }
+  route_of_one_step(board, near, far)
+  route_of_one_step(board, far, near)
+  if has_route(board, start, near) { routes_join(board, start, near, far) }
+  if has_route(board, start, far) { routes_join(board, start, far, near) }
+}
