@@ -1,11 +1,12 @@
 // Plays whole games against a model that follows no trail and no route. It only gives the same
 // label to things that are joined, and it calls none of the game's rules.
 import random
-import ./board { Join, Tape }
+import ./board { Board, Join, Tape }
 import ./boards { Choice }
 import ./game { Game }
 import ./paper { Edge, Square }
-import ./sheet { sheets }
+import ./rim { rims }
+import ./sheet { Sheet, sheets }
 import ./view
 
 type Labels { of: List<Int> }
@@ -193,6 +194,25 @@ fn model_trail_lines(squares: [Square], tapes: [Tape]) -> List<Text> {
   if lines.is_empty() { ["no open trail has an ant"] } else { lines.sorted() }
 }
 
+// What `sheets` shows. The rims are the real code's, since rim.tests has a model of its own.
+fn model_sheet_lines(table: Board) -> Text {
+  var text = ""
+  for (members, is_one_sided) in model_sheets(table.squares.size, table.tapes) {
+    found = rims(table, Sheet { squares: members.map(square => Size(square)), is_one_sided })
+    text.add("sheet {members.map(square => "{square + 1}").join("+")}: ")
+    text.add(
+      "{if is_one_sided { "one" } else { "two" }}-sided, {found.size.with_noun("rim", "rims")}"
+    )
+    for rim in found {
+      text.add(" ({rim.map(edge => "{edge.square + 1}{edge.side.name}").join(" ")})")
+    }
+
+    text.add("\n")
+  }
+
+  text
+}
+
 // What `score` shows, which also ends a move's report. `turn` is none if the players have all left.
 pub fn model_standing(squares: [Square], tapes: [Tape], names: [Text], turn: Size?) -> Text {
   scores = model_scores(squares, tapes, names.size)
@@ -238,7 +258,7 @@ fn announced_loop(squares: [Square], tapes: [Tape], route_line: Str, pay_line: S
   found
 }
 
-// Plays the choices, and checks all that the players can read of tours, trails, crumbs and scores.
+// Plays the choices, and checks all that the players can read after each one.
 fn check_text(squares: [Square], players: Size, choices: [Choice]) {
   names = List.filled_by(players, seat => "p{seat}")
   var played = Game(squares, names), tapes = List<Tape>(), announced = List<Trail>()
@@ -258,7 +278,11 @@ fn check_text(squares: [Square], players: Size, choices: [Choice]) {
     expect announced.size == loops.size and loops.all(each => announced.has(each))
 
     standing = model_standing(squares, tapes, names, (at + 1) % players)
-    expect report.ends_with(standing) and view.show(played, :score) == standing
+    sheet_lines = model_sheet_lines(played.board)
+    expect report.cut('\n').1
+      == tour_lines.map(line => "{line}\n").join("") + sheet_lines + standing
+    expect view.show(played, :sheets) == sheet_lines
+    expect view.show(played, :score) == standing
     trail_lines = view.show(played, :trails).lines().map(line => copy line)
     expect trail_lines.sorted() == model_trail_lines(squares, tapes)
 

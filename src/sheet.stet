@@ -60,6 +60,15 @@ pub spec fn turns_over(board: Board, sheet: Sheet) -> Bool {
   any square in sheet.squares { reaches(board, square, square, :back) }
 }
 
+// No square is on two sheets.
+pub spec fn are_apart(found: [Sheet]) -> Bool {
+  every j in 0..found.size {
+    every i in 0..j {
+      every square in found[j].squares { not found[i].squares.has(square) }
+    }
+  }
+}
+
 // Returns every sheet, in the order of their lowest squares.
 pub fn sheets(board: Board) -> List<Sheet> {
   claim every sheet in result { is_whole(board, sheet) }
@@ -72,9 +81,21 @@ pub fn sheets(board: Board) -> List<Sheet> {
     any sheet in result { sheet.squares.has(square) }
   }
 
+  claim are_apart(result)
+
   var found = List<Sheet>()
   for square in 0..board.squares.size {
-    if not found.any(sheet => sheet.squares.has(square)) { found.push(sheet_of(board, square)) }
+    invariant are_apart(found) and every sheet in found { is_whole(board, sheet) }
+
+    if found.any(sheet => sheet.squares.has(square)) { continue }
+    new_sheet = sheet_of(board, square)
+    prove every sheet in found {
+      every other in new_sheet.squares { not sheet.squares.has(other) }
+    } by {
+      routes_stay_on_sheet(board, sheet, square, other)
+    }
+
+    found.push(new_sheet)
   }
 
   found

@@ -106,3 +106,19 @@ proof fn routes_cross_tape(board: Board, square: Size, tape: Tape, face: Face) {
   if has_route(board, start, near) { routes_join(board, start, near, far) }
   if has_route(board, start, far) { routes_join(board, start, far, near) }
 }
+
+proof fn routes_stay_on_sheet(board: Board, sheet: Sheet, from: Size, to: Size) {
+  require is_whole(board, sheet),
+    reaches(board, from, to, :front) or reaches(board, from, to, :back)
+  claim sheet.squares.has(from) == sheet.squares.has(to)
+
+  start = Spot { square: from, face: :front }
+  finish = Spot { square: to, face: if reaches(board, from, to, :front) { :front } else { :back } }
+  prove every route: Route {
+    if leads(board, route, start, finish) { sheet.squares.has(from) == sheet.squares.has(to) }
+  } by {
+    prove every i in 0..route.spots.size {
+      sheet.squares.has(route.spots[i].square) == sheet.squares.has(from)
+    }
+  }
+}
