@@ -27,6 +27,7 @@ test "a tape is straight unless it says twist" {
 test "a tape needs two edges" {
   bad = each("", "n", "1", "0n", "-1n", "1nn", "1x", "én", "{"9".repeat(30)}n", "2n twisted")
   expect parse("tape 1n {bad}") fails :bad_tape
+  expect parse("tape {bad} 1n") fails :bad_tape
 }
 
 test "no line makes the parser panic" (verb: Bool, rest: List<u8>) {

@@ -2,8 +2,8 @@ test "a client that falls behind gets whole messages, and then a goodbye" {
   var state = Lobby {}, tx = Tx.for_test()
   id = state.connect()
   _ = state.take_outbox(id)
-  message = "x".repeat(max_outbox_size / 2)
-  for _ in 0..4 { state.tell(edit tx, id, message) }
+  message = "x".repeat(128 * 1024)  // Two of these are just the 256 KB that it may leave unread.
+  for text in [message, message, "x", message] { state.tell(edit tx, id, text) }
   expect state.take_outbox(id)
     == Outbox { text: "{message}{message}goodbye: you fell too far behind\n", is_last: true }
 }

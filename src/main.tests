@@ -216,3 +216,54 @@ test "the server tells everyone what a plain model of rooms would" (seed: Int) w
     }
   })
 }
+
+// This also pins what a seed deals, which players may have written down.
+test "the game in README.md is played as it's shown" with scenarios {
+  with_server(() => {
+    expect send("ann", "join den ann\nstart 2 4\ntape 2n 2s twist\n") == """
+      Welcome to Tape and Twist. Type help, or: join ROOM NAME
+      ann joins. Here now: ann
+      ann deals 2 squares from seed 4
+      square  front              back               free edges
+      1       n-e *** s-w *      n-w     e-s **     n e s w
+      2       n-s **  e-w        n-s     e-w ***    n e s w
+      turn: ann
+      ann tapes 2n to 2s with a twist
+      ann's ant tours 2 front n-s, 2 back n-s
+      ann earns 7 (2 crumbs + 5 for both faces of 2)
+      sheet 1: two-sided, 1 rim (1n 1e 1s 1w)
+      sheet 2: one-sided, 1 rim (2e 2w)
+      score: ann 7
+      turn: ann
+
+      """
+  })
+}
+
+test "a game without a seed gets a new one" with scenarios {
+  with_server(() => {
+    gather("den", ["ann"])
+    deals = List.filled_by(4, _ => send("ann", "leave\njoin den ann\nstart\n"))
+    expect deals.all(deal => deal.contains("ann deals 6 squares")) and Set.of(deals).size > 1
+  })
+}
+
+test "a line may have 256 bytes, and no more" with scenarios {
+  with_server(() => {
+    gather("den", ["ann"])
+    ending = each("\n", "\r\n")
+    expect send("ann", "{"help".pad_end(256)}{ending}") == view.help
+    expect send("ann", "{"help".pad_end(257)}{ending}") == view.error(:line_too_long)
+  })
+}
+
+test "someone who leaves a room has thirty idle minutes" with scenarios {
+  with_server(() => {
+    gather("den", ["ann"])
+    expect send("ann", "leave\n") == "you leave den\n"
+    wait(29m, jumps: 10)
+    expect receive("ann") == ""
+    wait(2m, jumps: 10)
+    expect receive("ann") == "goodbye: you were idle for too long\n"
+  })
+}
