@@ -119,6 +119,8 @@ pub proof fn Game.scores_add_up(self) {
 
 // Returns the tours that the move closed.
 pub fn Game.play(edit self, name: Str, move: Move) -> ignorable List<Tour> fails Refusal {
+  claim never panics
+
   // The player whose turn it is can tape any two free edges, and no other move is allowed.
   claim succeeds
     == (not (old self).is_over()

@@ -110,6 +110,7 @@ pub fn Room.start(edit self, name: Name, count: SquareCount, seed: Int) -> Text 
 }
 
 pub fn Room.play(edit self, name: Name, move: Move) -> Text fails Refusal {
+  claim terminates
   claim succeeds
     == (old @game is some(was)
       and was.players[was.turn].name == name
@@ -129,5 +130,7 @@ pub fn Room.play(edit self, name: Name, move: Move) -> Text fails Refusal {
 }
 
 pub fn Room.show(self, topic: Topic) -> Text fails Refusal {
+  claim terminates
+
   view.show(@game else fail Refusal.no_game, topic)
 }

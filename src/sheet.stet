@@ -142,6 +142,8 @@ fn sheet_of(board: Board, square: Size) -> Sheet {
 }
 
 fn reachable(board: Board, start: Spot) -> List<Spot> {
+  proved require start.square < board.squares.size
+  claim terminates
   claim every spot: Spot { result.has(spot) == has_route(board, start, spot) }
 
   proof route_to_itself(board, start)
@@ -156,6 +158,10 @@ fn reachable(board: Board, start: Spot) -> List<Spot> {
       }
     }
 
+    invariant are_on_board(board, found) and done <= 2 * board.squares.size
+    decreases 2 * board.squares.size - done
+
+    proof spots_run_out(board, found)
     here = found[done]
     nearby = neighbors(board, here)
     prove every next in nearby { has_route(board, start, next) } by {
@@ -165,6 +171,7 @@ fn reachable(board: Board, start: Spot) -> List<Spot> {
 
     for at, next in nearby {
       invariant every i in 0..at { found.has(nearby[i]) }
+      invariant are_on_board(board, found)
 
       found.push_unique(next)
     }

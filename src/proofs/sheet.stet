@@ -122,3 +122,16 @@ proof fn routes_stay_on_sheet(board: Board, sheet: Sheet, from: Size, to: Size) 
     }
   }
 }
+
+// They're all different, and each is on one of the board's squares.
+spec fn are_on_board(board: Board, spots: [Spot]) -> Bool {
+  spots.all_distinct(spot => spot) and every spot in spots { spot.square < board.squares.size }
+}
+
+// A square has only two faces.
+proof fn spots_run_out(board: Board, spots: [Spot]) {
+  require are_on_board(board, spots)
+  claim spots.size <= 2 * board.squares.size
+
+  pigeonhole_in_range(spots, spot => 2 * spot.square + Int(spot.face), 0, 2 * board.squares.size)
+}
