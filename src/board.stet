@@ -76,15 +76,12 @@ pub fn Board.free_edges(self) -> List<Edge> {
 
   var edges = List<Edge>()
   for square in 0..@squares.size {
-    invariant every edge: Edge { edges.has(edge) == (@is_free(edge) and edge.square < square) }
     invariant edges.all_distinct(edge => edge)
 
     for at, side in Side.all {
       invariant every edge: Edge {
         edges.has(edge) == (@is_free(edge) and number_of(edge) < 4 * square + at)
       }
-
-      invariant edges.all_distinct(edge => edge)
 
       edge = Edge { square, side }
       if @is_free(edge) { edges.push(edge) }

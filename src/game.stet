@@ -193,14 +193,6 @@ fn next_seat(players: [Player], seat: Size) -> Size {
   claim if seat < players.size { is_next(players, seat, result) }
 
   for step in 1..players.size {
-    invariant if seat < players.size {
-      every other in 0..players.size {
-        if seat < other < seat + step or other + players.size < seat + step {
-          players[other].is_away
-        }
-      }
-    }
-
     next = (seat + step) % players.size
     if not players[next].is_away { return next }
   }

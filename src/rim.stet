@@ -69,8 +69,6 @@ pub fn rims(board: Board, piece: Sheet) -> List<List<Edge>> {
   var found = List<List<Edge>>()
   free = board.free_edges()
   for at, edge in free {
-    invariant every rim in found { is_rim(board, rim) }
-    invariant are_apart(found)
     invariant every rim in found {
       every each in rim { board.is_free(each) and piece.squares.has(each.square) }
     }

@@ -171,7 +171,6 @@ fn reachable(board: Board, start: Spot) -> List<Spot> {
 
     for at, next in nearby {
       invariant every i in 0..at { found.has(nearby[i]) }
-      invariant are_on_board(board, found)
 
       found.push_unique(next)
     }

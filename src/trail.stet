@@ -39,7 +39,6 @@ pub fn follow(board: Board, start: End) -> Walk {
   loop {
     // The steps so far follow the trail from its start, with no stretch twice.
     invariant is_walk(board, steps) and steps[0] == start and never_repeats(board, steps)
-    invariant steps.size <= 8 * board.squares.size
     decreases 8 * board.squares.size - steps.size
 
     next = board.across(board.far_end(steps[steps.size - 1]))

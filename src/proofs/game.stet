@@ -6,10 +6,5 @@ proof fn earnings_add_up(tours: [Tour], seats: Int) {
   claim range_list(0, seats).sum(seat => earnings(tours, seat))
     == tours.sum(each => if each.ant < seats { worth(each) } else { 0 })
 
-  if seats > 0 {
-    earnings_add_up(tours, seats - 1)
-    prove tours.sum(each => if each.ant < seats { worth(each) } else { 0 })
-      == tours.sum(each => if each.ant < seats - 1 { worth(each) } else { 0 })
-        + earnings(tours, seats - 1)
-  }
+  if seats > 0 { earnings_add_up(tours, seats - 1) }
 }

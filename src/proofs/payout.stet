@@ -66,9 +66,7 @@ proof fn loop_keeps_its_ant(board: Board, tape: Tape, ring: [End], ant: Size) {
     board.can_join(tape.first, tape.second)
   claim is_ant_of(board.tapes + [tape], ring, ant)
 
-  prove every step in ring { board.is_taped(step.edge) } by {
-    loop_has_no_way_out(board, ring, step)
-  }
+  prove every step in ring { board.is_taped(step.edge) }
 
   prove times_across(ring, tape) == 0
   prove every seat: Size {

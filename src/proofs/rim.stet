@@ -8,7 +8,8 @@ spec fn mirror(board: Board, end: End) -> End {
   beyond(board, End { edge: end.edge, face: end.face.opposite() })
 }
 
-proof fn step_facts(board: Board, end: End) {
+// A step can be undone by its mirror image, and never turns the finger round or leaves the board.
+proof fn step_is_reversible(board: Board, end: End) {
   claim mirror(board, mirror(board, end)) == end
   claim mirror(board, end) != end and mirror(board, end) != next(board, end)
   claim next(board, mirror(board, next(board, end))) == mirror(board, end)
@@ -19,8 +20,8 @@ proof fn step_facts(board: Board, end: End) {
 proof fn steps_never_merge(board: Board, a: End, b: End) {
   claim if next(board, a) == next(board, b) { a == b }
 
-  step_facts(board, a)
-  step_facts(board, b)
+  step_is_reversible(board, a)
+  step_is_reversible(board, b)
 }
 
 // A track that hasn't passed any place twice, in either direction.
@@ -39,15 +40,17 @@ proof fn track_goes_on(board: Board, ends: [End], end: End) {
   claim is_under_way(board, ends + [end])
 
   spec last = ends.size - 1
-  step_facts(board, ends[last])
+  step_is_reversible(board, ends[last])
   prove every i in 1..ends.size { end != ends[i] } by {
     steps_never_merge(board, ends[last], ends[i - 1])
   }
 
   prove every i in 0..ends.size { end != mirror(board, ends[i]) } by {
-    step_facts(board, ends[i])
+    step_is_reversible(board, ends[i])
+
+    // A track that ran back over itself here would have done so one step earlier too.
     if i < last {
-      step_facts(board, ends[i + 1])
+      step_is_reversible(board, ends[i + 1])
       prove ends[i + 1] != mirror(board, ends[last])
     }
   }
@@ -67,8 +70,6 @@ proof fn lap_is_rim(board: Board, ends: [End]) {
   }
 
   prove free.all_distinct(end => end.edge)
-  spec track = Track { ends }
-  prove is_lap(board, track.ends) and free_edges_on(board, ends) == free_edges_on(board, track.ends)
 }
 
 proof fn rim_stays_on_sheet(board: Board, piece: Sheet, rim: [Edge], edge: Edge) {
@@ -100,10 +101,6 @@ proof fn lap_is_closed(board: Board, lap: [End], end: End) {
   require is_lap(board, lap)
   claim lap.has(next(board, end)) == lap.has(end)
 
-  if lap.find(end) is some(at) {
-    prove next(board, end) == lap[if at == lap.size - 1 { 0 } else { at + 1 }]
-  }
-
   if lap.find(next(board, end)) is some(at) {
     steps_never_merge(board, end, lap[if at == 0 { lap.size - 1 } else { at - 1 }])
   }
@@ -117,9 +114,9 @@ proof fn track_stays_on_lap(board: Board, lap: [End], ends: [End]) {
   prove every i in 1..ends.size {
     is_on(board, lap, ends[i]) == is_on(board, lap, ends[i - 1])
   } by {
-    step_facts(board, ends[i - 1])
+    step_is_reversible(board, ends[i - 1])
     lap_is_closed(board, lap, ends[i - 1])
-    lap_is_closed(board, lap, mirror(board, ends[i]))
+    lap_is_closed(board, lap, mirror(board, ends[i]))  // The lap may run the other way.
   }
 }
 

@@ -101,10 +101,15 @@ proof fn routes_cross_tape(board: Board, square: Size, tape: Tape, face: Face) {
   start = Spot { square, face: :front }
   near = Spot { square: tape.first.square, face }
   far = Spot { square: tape.second.square, face: tape.face_after(face) }
-  route_of_one_step(board, near, far)
-  route_of_one_step(board, far, near)
-  if has_route(board, start, near) { routes_join(board, start, near, far) }
-  if has_route(board, start, far) { routes_join(board, start, far, near) }
+
+  // The tape can be crossed in either direction.
+  if has_route(board, start, near) {
+    route_of_one_step(board, near, far)
+    routes_join(board, start, near, far)
+  } else if has_route(board, start, far) {
+    route_of_one_step(board, far, near)
+    routes_join(board, start, far, near)
+  }
 }
 
 proof fn routes_stay_on_sheet(board: Board, sheet: Sheet, from: Size, to: Size) {
