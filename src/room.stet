@@ -1,7 +1,7 @@
 // A room, the people in it and their game. Each change returns what everyone there should be told.
 import ./board { Tape }
 import ./command { Name, Topic }
-import ./game { Game, Move }
+import ./game { Game, Move, is_next }
 import ./paper { SquareCount }
 import ./refusal { Refusal }
 import ./view
@@ -41,7 +41,7 @@ pub fn Room.new() -> Room { Room {} }
 pub fn Room.enter(edit self, take guest: Guest) -> Text fails Refusal {
   claim succeeds == ((old @guests).size < 16 and not is_here(old @guests, guest.name))
   claim if succeeds { @guests == old @guests + [guest] }
-  claim is_undisturbed(old @game, @game, @guests)
+  claim is_undisturbed(old @game, @game, @guests) and @deals == old @deals
   claim if fails { identical(self, old self) }
 
   if @guests.any(other => other.name == guest.name) { fail Refusal.name_taken }
@@ -53,7 +53,7 @@ pub fn Room.enter(edit self, take guest: Guest) -> Text fails Refusal {
 
 pub fn Room.leave(edit self, name: Name) -> Text {
   claim @guests == (old @guests).filter(guest => guest.name != name)
-  claim is_undisturbed(old @game, @game, @guests)
+  claim is_undisturbed(old @game, @game, @guests) and @deals == old @deals
 
   @guests.retain(guest => guest.name != name)
   "{name} leaves\n{set_away(edit @game, name, true)}"
@@ -117,11 +117,15 @@ pub fn Room.play(edit self, name: Name, move: Move) -> Text fails Refusal {
       and was.board.can_join(move.first, move.second))
   claim if succeeds and old @game is some(was) {
     @game is some(now)
+      and is_next(now.players, was.turn, now.turn)
+      and now.players == was.players
+      and now.board.squares == was.board.squares
       and now.board.tapes
         == was.board.tapes
           + [Tape { first: move.first, second: move.second, join: move.join, seat: was.turn }]
   }
 
+  claim @guests == old @guests and @deals == old @deals
   claim if fails { identical(self, old self) }
 
   edit current = @game else fail Refusal.no_game
