@@ -20,6 +20,9 @@
 4. A tour pays each crumb on it once, and one bonus for each square that it visits on both faces.
 5. A sheet's rims are its free edges, each listed once, in the order that they run.
 6. Nobody tapes out of turn, and a refused move changes nothing.
+7. Nobody's coming or going takes the turn from a player who is in the room.
+8. A score is what that player's tours are worth, and the highest wins once no edge is free.
+9. The same number of squares and the same seed give the same deal, in any game of any room.
 
 ## Other rules that a player would notice
 

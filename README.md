@@ -58,27 +58,61 @@ Here's the start of a game, with `>` before what's typed:
 
 ## What's proved
 
-These hold for every deal and every sequence of moves:
+These hold for every deal, every sequence of moves, and whoever comes and goes.
+
+**Tapes and turns**
 
 - Each edge is taped at most once, and a move never takes a tape off.
-- Until the game is over, a move is accepted exactly when it's that player's turn and it names two
-  different free edges. A refused move leaves the game as it was.
+- A move is accepted exactly when it's that player's turn and it names two different free edges. A
+  refused move leaves the game as it was.
+- After a move, the turn goes to the next player who is in the room. Nobody's coming or going takes
+  the turn from a player who is there, or changes the tapes, the seats or the tours.
+- A game is over exactly when no edge is free, and until then it has a legal move.
+
+**Sheets and rims**
+
 - A sheet is found to be one-sided exactly when some route across it returns to a square's opposite
-  face. Every square is on a sheet, and a sheet has just the squares that routes connect.
-- Every loop is recorded as a tour for one of the players, and nothing but a loop is. No stretch of
-  trail is paid twice, within a tour or between tours.
+  face. Every square is on just one sheet, and a sheet has just the squares that routes connect.
+- Each of a sheet's free edges is on just one of its rims, once, and nothing else is on any. A rim
+  has its edges in the order that a finger passes them on one whole lap.
+
+**Tours and scores**
+
+- An ant follows the trails that are printed. Every loop is recorded as a tour, and nothing but a
+  loop is. No stretch of trail is paid twice, within a tour or between tours.
 - A tour is worth the crumbs on its stretches, each counted once, and 5 for each square that it
-  visits on both faces.
+  visits on both faces. It's paid to the player whose tapes it crosses most often, or in a tie, to
+  whichever of them taped it first.
+- A player's score is what their tours are worth. The scores add up to what all the tours are worth,
+  and no move lowers one. The leaders are just the players with the highest score.
 
-## What's only tested
+**Rooms**
 
-- Whose ant a trail has, adding tours up into scores, listing each sheet just once, and when the game
-  is over. Generated games are compared after every move with a separate model.
-- The rims, against the familiar surfaces and a model of which corners meet.
-- Which two edges a printed stretch links, and that a walk round a trail or a rim comes to an end.
-- Who has the next turn, rooms, reading commands and all the text that players see. The server is run
-  on a simulated network with players who race, drop out and stop reading, and on real sockets with
-  16 players on 99 squares, and with 200 rooms at once.
+- A room lets someone in exactly when it has fewer than 16 people and none has that name.
+- It refuses to deal exactly when its game has a free edge and one of that game's players is there.
+- A deal's squares depend only on their number and the seed. It seats everyone in the room, starting
+  one place further along after each deal.
 
-Indexes and arithmetic that the compiler can't show to be safe are checked as the server runs. A
-failed check ends that one connection, and leaves the game as it was before the command.
+Working out a move, its report or a listing always comes to an end. Putting the tape on, paying its
+tours and passing the turn can't panic.
+
+## Where the proofs stop, and what's only tested
+
+The proofs are about one room and its game. They stop before the text, and before the lobby that
+takes each line to a room.
+
+- **All the text that players see,** including who is named for a tour or as the winner, which crumbs
+  `look` shows, and which open trails `trails` finds. Generated games are compared after every move
+  with a separate model, as is a long game for 16.
+- **Reading commands, passing them to the right room under the right name, and who hears what.** Long
+  random runs of joins, deals and moves go through the server, and what each client hears is compared
+  with a plain model of rooms. It's also run on a simulated network with players who race, drop out
+  and stop reading, and on real sockets with 16 players on 99 squares, and with 200 rooms at once.
+- **That the proofs' finger runs round a rim as it would on paper.** The rims are compared with the
+  familiar surfaces, and with a model of which corners meet.
+- **What a seed deals:** that it's the right number of squares, and that they vary.
+- **The limits** on a line's length, on idle time and on unread output.
+
+Other indexes and arithmetic that the compiler can't show to be safe, as in writing a move's report,
+are checked as the server runs. A failed check ends that one connection, and leaves the game as it
+was before the command.
