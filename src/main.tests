@@ -202,6 +202,33 @@ test "leaving and joining again doesn't steal a move" with scenarios {
   })
 }
 
+// Deals one square and has these two tape it up. `first` has to be the one who gets the first turn.
+fn play_short_game(first: Str, second: Str) {
+  expect send(first, "start 1\n").ends_with("turn: {first}\n")
+  _ = send(first, "tape 1n 1s\n")
+  expect send(second, "tape 1e 1w\n").contains("game over")
+}
+
+test "leaving and joining again doesn't win another first turn" with scenarios {
+  with_server(() => {
+    gather("den", ["ann", "bob"])
+    play_short_game("ann", "bob")
+    _ = send("ann", "leave\njoin den ann\n")
+    play_short_game("bob", "ann")
+  })
+}
+
+test "a newcomer doesn't give anyone two first turns in a row" with scenarios {
+  with_server(() => {
+    gather("den", ["ann", "bob"])
+    play_short_game("ann", "bob")
+    play_short_game("bob", "ann")
+    play_short_game("ann", "bob")
+    gather("den", ["cat"])
+    play_short_game("bob", "cat")
+  })
+}
+
 test "the server tells everyone what a plain model of rooms would" (seed: Int) with scenarios {
   with_server(() => {
     var rng = random.new(seed), model = Model()
