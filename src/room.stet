@@ -1,7 +1,7 @@
 // A room, the people in it and their game. Each change returns what everyone there should be told.
 import ./board { Tape }
 import ./command { Name, Topic }
-import ./game { Game, Move, is_next }
+import ./game { Game, Move, Player, is_next }
 import ./paper { SquareCount }
 import ./refusal { Refusal }
 import ./view
@@ -34,6 +34,18 @@ pub spec fn is_undisturbed(before: Game?, after: Game?, guests: [Guest]) -> Bool
     and now.players.size == was.players.size
     and (every seat in 0..was.players.size { now.players[seat].name == was.players[seat].name })
     and (now.turn == was.turn or not is_here(guests, was.players[was.turn].name))
+}
+
+// Whoever went first now goes last, and the others who are still here have all moved nearer to the
+// front. So whoever comes and goes, nobody who stays can be kept from going first.
+pub spec fn has_rotated(before: [Player], after: [Player]) -> Bool {
+  every from in 0..before.size {
+    every to in 0..after.size {
+      if after[to].name == before[from].name {
+        if from == 0 { to == after.size - 1 } else { to < from }
+      }
+    }
+  }
 }
 
 pub fn Room.new() -> Room { Room {} }
@@ -96,6 +108,9 @@ pub fn Room.start(edit self, name: Name, count: SquareCount, seed: Int) -> Text 
   }
 
   claim if succeeds { @deals == old @deals + 1 }
+  claim if succeeds and old @game is some(was) and @game is some(dealt) {
+    has_rotated(was.players, dealt.players)
+  }
 
   if @game is some(current) and not current.is_over() and not current.is_abandoned() {
     fail Refusal.game_running
