@@ -23,6 +23,8 @@
 7. Nobody's coming or going takes the turn from a player who is in the room.
 8. A score is what that player's tours are worth, and the highest wins once no edge is free.
 9. The same number of squares and the same seed give the same deal, in any game of any room.
+10. Whoever comes and goes, nobody goes first twice in a row unless they're alone, and the other
+    players who stay get nearer to going first.
 
 ## Other rules that a player would notice
 

@@ -32,9 +32,9 @@ carry up to 3 crumbs each. An edge has the same name on both faces.
 | `sheets` | Lists each sheet's rims, and whether it's one-sided |
 | `score`, `help`, `leave`, `quit` | What they say |
 
-You can play alone. The first turn rotates from one game to the next. Someone who arrives during a
-game watches until the next one. A player who leaves is skipped, and gets their seat back by joining
-under the same name.
+You can play alone. The first turn rotates: whoever went first in one game goes last in the next,
+just behind any newcomers. Someone who arrives during a game watches until the next one. A player
+who leaves is skipped, and gets their seat back by joining under the same name.
 
 Here's the start of a game, with `>` before what's typed:
 
@@ -90,8 +90,9 @@ These hold for every deal, every sequence of moves, and whoever comes and goes.
 
 - A room lets someone in exactly when it has fewer than 16 people and none has that name.
 - It refuses to deal exactly when its game has a free edge and one of that game's players is there.
-- A deal's squares depend only on their number and the seed. It seats everyone in the room, starting
-  one place further along after each deal.
+- A deal's squares depend only on their number and the seed. It seats everyone in the room, once.
+- Whoever went first in a room's last game goes last in the next, and its other players who are there
+  all move nearer to the front.
 
 Working out a move, its report or a listing always comes to an end. Putting the tape on, paying its
 tours and passing the turn can't panic.

@@ -61,7 +61,7 @@ data Visitor {
 }
 
 data Match { squares: List<Square>, seats: List<Text>, turn: Size = 0, tapes: List<Tape> = [] }
-data Room { present: List<Client> = [], deals: Int = 0, game: Match? = none }
+data Room { present: List<Client> = [], game: Match? = none }
 
 pub type Model { visitors: List<Visitor>, rooms: List<Room> }
 
@@ -188,11 +188,15 @@ fn Model.start(edit self, client: Client, count: FewSquares, seed: Int) -> Text 
   if not @is_inside(client) { return @refuse(client, line, :not_in_room) }
   if @status(room).starts_with("turn: ") { return @refuse(client, line, :game_running) }
 
-  var seats = @names_in(room)
-  for _ in 0..@rooms[room].deals { seats.push(seats.remove(0)) }
+  last_seats = @rooms[room].game?.seats else []
+  seats = @names_in(room).sorted_by(name => match last_seats.find(name) {
+    some(0) => client_count + 1
+    some(seat) => Int(seat)
+    none => client_count
+  })
+
   squares = paper.deal(count, seed)
   @rooms[room].game = Match { squares, seats }
-  @rooms[room].deals += 1
 
   heading = "{@name_of(client)} deals {count.with_noun("square", "squares")} from seed {seed}\n"
   @tell_room(room, News { start: heading, end: view.show(Game(squares, seats), :look) })

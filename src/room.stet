@@ -10,7 +10,7 @@ const max_guests = 16
 
 pub data Guest { client: Int, name: Name }
 
-pub type Room { pub readonly guests: List<Guest> = [], game: Game? = none, deals: Size = 0 }
+pub type Room { pub readonly guests: List<Guest> = [], game: Game? = none }
   claim @guests.size <= 16 and @guests.all_distinct(guest => guest.name)
 
   // Each player has one seat, and is away just when nobody of that name is in the room.
@@ -36,24 +36,12 @@ pub spec fn is_undisturbed(before: Game?, after: Game?, guests: [Guest]) -> Bool
     and (now.turn == was.turn or not is_here(guests, was.players[was.turn].name))
 }
 
-// Whoever went first now goes last, and the others who are still here have all moved nearer to the
-// front. So whoever comes and goes, nobody who stays can be kept from going first.
-pub spec fn has_rotated(before: [Player], after: [Player]) -> Bool {
-  every from in 0..before.size {
-    every to in 0..after.size {
-      if after[to].name == before[from].name {
-        if from == 0 { to == after.size - 1 } else { to < from }
-      }
-    }
-  }
-}
-
 pub fn Room.new() -> Room { Room {} }
 
 pub fn Room.enter(edit self, take guest: Guest) -> Text fails Refusal {
   claim succeeds == ((old @guests).size < 16 and not is_here(old @guests, guest.name))
   claim if succeeds { @guests == old @guests + [guest] }
-  claim is_undisturbed(old @game, @game, @guests) and @deals == old @deals
+  claim is_undisturbed(old @game, @game, @guests)
   claim if fails { identical(self, old self) }
 
   if @guests.any(other => other.name == guest.name) { fail Refusal.name_taken }
@@ -65,7 +53,7 @@ pub fn Room.enter(edit self, take guest: Guest) -> Text fails Refusal {
 
 pub fn Room.leave(edit self, name: Name) -> Text {
   claim @guests == (old @guests).filter(guest => guest.name != name)
-  claim is_undisturbed(old @game, @game, @guests) and @deals == old @deals
+  claim is_undisturbed(old @game, @game, @guests)
 
   @guests.retain(guest => guest.name != name)
   "{name} leaves\n{set_away(edit @game, name, true)}"
@@ -80,8 +68,77 @@ fn set_away(edit running: Game?, name: Name, is_away: Bool) -> Text {
   view.status(current)
 }
 
-// Everyone in the room plays, in the order that they came in. Going first is an advantage, so each
-// deal starts one place further along.
+// Each guest has one seat, and nobody else has any.
+pub spec fn seats_everyone(names: [Text], guests: [Guest]) -> Bool {
+  names.all_distinct(name => name)
+    and (every name in names { is_here(guests, name) })
+    and every guest in guests { names.has(guest.name) }
+}
+
+// Whoever went first now goes last, and the others who are still here have all moved nearer to the
+// front. So whoever comes and goes, nobody who stays can be kept from going first.
+pub spec fn has_rotated(previous: [Player], names: [Text]) -> Bool {
+  every from in 0..previous.size {
+    every to in 0..names.size {
+      if names[to] == previous[from].name {
+        if from == 0 { to == names.size - 1 } else { to < from }
+      }
+    }
+  }
+}
+
+// Going first is an advantage, so the seats are a queue for it. The last game's players keep their
+// order, newcomers follow in the order that they came in, and whoever went first goes to the back.
+fn next_seating(previous: [Player], guests: [Guest]) -> List<Text> {
+  proved require previous.all_distinct(player => player.name)
+  proved require every player in previous { player.is_away == not is_here(guests, player.name) }
+  proved require guests.all_distinct(guest => guest.name)
+  claim seats_everyone(result, guests) and has_rotated(previous, result)
+  claim if previous.is_empty() { result == guests.map(guest => guest.name) }
+
+  var names = List<Text>()
+  for seat, player in previous {
+    invariant names.size <= max(seat - 1, 0) and names.all_distinct(name => name)
+    invariant every name in names { is_here(guests, name) }
+    invariant every from in 1..seat { previous[from].is_away or names.has(previous[from].name) }
+    invariant every from in 0..previous.size {
+      every to in 0..names.size {
+        if names[to] == previous[from].name { to < from < seat }
+      }
+    }
+
+    if seat > 0 and not player.is_away { names.push(player.name) }
+  }
+
+  for at, guest in guests {
+    invariant if previous.is_empty() { names == guests[..at].map(each => each.name) }
+    invariant every i in at..guests.size {
+      not names.has(guests[i].name) or any player in previous { player.name == guests[i].name }
+    }
+
+    invariant names.all_distinct(name => name)
+    invariant every name in names { is_here(guests, name) }
+    invariant every from in 1..previous.size {
+      previous[from].is_away or names.has(previous[from].name)
+    }
+
+    invariant every i in 0..at {
+      names.has(guests[i].name) or any player in previous { player.name == guests[i].name }
+    }
+
+    invariant every from in 0..previous.size {
+      every to in 0..names.size {
+        if names[to] == previous[from].name { to < from }
+      }
+    }
+
+    if not previous.any(player => player.name == guest.name) { names.push(guest.name) }
+  }
+
+  if previous.first() is some(opener) and not opener.is_away { names.push(opener.name) }
+  names
+}
+
 pub fn Room.start(edit self, name: Name, count: SquareCount, seed: Int) -> Text fails Refusal {
   // A game can't be dealt over while it has a free edge and one of its players is here.
   claim fails
@@ -101,26 +158,23 @@ pub fn Room.start(edit self, name: Name, count: SquareCount, seed: Int) -> Text 
       and dealt.board.tapes.is_empty()
       and dealt.tours.is_empty()
       and dealt.turn == 0
-      and dealt.players.size == @guests.size
-      and every seat in 0..@guests.size {
-        dealt.players[seat].name == @guests[(seat + old @deals) % @guests.size].name
-      }
+      and seats_everyone(dealt.players.map(player => player.name), @guests)
   }
 
-  claim if succeeds { @deals == old @deals + 1 }
-  claim if succeeds and old @game is some(was) and @game is some(dealt) {
-    has_rotated(was.players, dealt.players)
+  // A room's first game is played in the order that people came in, and later ones rotate.
+  claim if succeeds and @game is some(dealt) {
+    match old @game {
+      some(was) => has_rotated(was.players, dealt.players.map(player => player.name))
+      none => dealt.players.map(player => player.name) == @guests.map(guest => guest.name)
+    }
   }
 
   if @game is some(current) and not current.is_over() and not current.is_abandoned() {
     fail Refusal.game_running
   }
 
-  names = @names()
-  first = @deals % names.size
-  dealt = Game(paper.deal(count, seed), names[first..] + names[..first])
+  dealt = Game(paper.deal(count, seed), next_seating(@game?.players else [], @guests))
   @game = dealt
-  @deals += 1
   "{name} deals {count.with_noun("square", "squares")} from seed {seed}\n{view.show(dealt, :look)}"
 }
 
@@ -140,7 +194,7 @@ pub fn Room.play(edit self, name: Name, move: Move) -> Text fails Refusal {
           + [Tape { first: move.first, second: move.second, join: move.join, seat: was.turn }]
   }
 
-  claim @guests == old @guests and @deals == old @deals
+  claim @guests == old @guests
   claim if fails { identical(self, old self) }
 
   edit current = @game else fail Refusal.no_game
