@@ -138,6 +138,19 @@ test "a player who drops out is skipped, and gets their seat back by name" with 
   })
 }
 
+test "a watcher can't take the place of a player who drops out of a full room" with scenarios {
+  with_server(() => {
+    gather("den", ["ann", "bob"])
+    _ = send("bob", "start\n")
+    for i in 0..14 { gather("den", ["w{i}"]) }
+    close("ann")
+    refusal = send("late", "join den late\n")
+    expect send("ann", "join den ann\n").contains("ann joins")
+    expect refusal == view.welcome + view.error(:room_full)
+    expect send("bob", "tape 1n 1s\n").ends_with("turn: ann\n")
+  })
+}
+
 test "a latecomer watches, and can deal once the players have gone" with scenarios {
   with_server(() => {
     gather("den", ["ann"])
