@@ -41,6 +41,14 @@ pub fn Room.new() -> Room { Room {} }
 pub fn Room.enter(edit self, take guest: Guest) -> Text fails Refusal {
   claim succeeds == ((old @guests).size < 16 and not is_here(old @guests, guest.name))
   claim if succeeds { @guests == old @guests + [guest] }
+
+  // Until their game is over, a player who has left can always come back.
+  claim if old @game is some(was)
+      and not was.is_over()
+      and any player in was.players { player.name == guest.name and player.is_away } {
+    succeeds
+  }
+
   claim is_undisturbed(old @game, @game, @guests)
   claim if fails { identical(self, old self) }
 
