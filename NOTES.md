@@ -25,11 +25,13 @@
 9. The same number of squares and the same seed give the same deal, in any game of any room.
 10. Whoever comes and goes, nobody goes first twice in a row unless they're alone, and the other
     players who stay get nearer to going first.
+11. A room holds 16 people, counting the absent players of an unfinished game, so it's never too full
+    for one of them to come back.
 
 ## Other rules that a player would notice
 
 - Commands and names are read in lower case, and a blank line is ignored.
-- A room holds 16 people. It's forgotten, with its game, when the last of them leaves.
+- A room is forgotten, with its game, when the last person leaves.
 - There are no passwords, so anyone who joins under an absent player's name gets that player's seat.
 - There's no limit on how long a turn takes. A client outside a room is dropped after 30 idle minutes.
 - A line may have 256 bytes. A longer one gets an error in a room, and ends the connection outside one.

@@ -88,7 +88,9 @@ These hold for every deal, every sequence of moves, and whoever comes and goes.
 
 **Rooms**
 
-- A room lets someone in exactly when it has fewer than 16 people and none has that name.
+- A room has 16 places, and keeps one for each player who has left a game that isn't over. So that
+  player can always come back. Anyone else is let in exactly when a place is free and nobody there has
+  that name.
 - It refuses to deal exactly when its game has a free edge and one of that game's players is there.
 - A deal's squares depend only on their number and the seed. It seats everyone in the room, once.
 - Whoever went first in a room's last game goes last in the next, and its other players who are there

@@ -151,6 +151,19 @@ test "a watcher can't take the place of a player who drops out of a full room" w
   })
 }
 
+test "a place is kept for an absent player only until the game is over" with scenarios {
+  with_server(() => {
+    gather("den", ["ann", "bob"])
+    _ = send("bob", "start 1\n")
+    close("ann")
+    for i in 0..14 { gather("den", ["w{i}"]) }
+    expect send("late", "join den late\n") == view.welcome + view.error(:room_full)
+    expect send("bob", "tape 1n 1s\ntape 1e 1w\n").contains("game over")
+    gather("den", ["late"])
+    expect send("ann", "join den ann\n") == view.welcome + view.error(:room_full)
+  })
+}
+
 test "a latecomer watches, and can deal once the players have gone" with scenarios {
   with_server(() => {
     gather("den", ["ann"])

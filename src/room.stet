@@ -11,7 +11,7 @@ const max_guests = 16
 pub data Guest { client: Int, name: Name }
 
 pub type Room { pub readonly guests: List<Guest> = [], game: Game? = none }
-  claim @guests.size <= 16 and @guests.all_distinct(guest => guest.name)
+  claim @guests.size + kept_places(@game) <= 16 and @guests.all_distinct(guest => guest.name)
 
   // Each player has one seat, and is away just when nobody of that name is in the room.
   claim if @game is some(current) { has_attendance(current, @guests) }
@@ -23,6 +23,18 @@ pub spec fn is_here(guests: [Guest], name: Str) -> Bool {
 pub spec fn has_attendance(current: Game, guests: [Guest]) -> Bool {
   current.players.all_distinct(player => player.name)
     and every player in current.players { player.is_away == not is_here(guests, player.name) }
+}
+
+// A room keeps a place for each player who has left a game that isn't over.
+pub spec fn kept_places(running: Game?) -> Int {
+  current = running else return 0
+  if current.is_over() { 0 } else { current.players.count(player => player.is_away) }
+}
+
+pub spec fn is_awaited(running: Game?, name: Str) -> Bool {
+  running is some(current)
+    and not current.is_over()
+    and any player in current.players { player.name == name and player.is_away }
 }
 
 // The board, the tours and the seats are as they were, and so is the turn if its player is here.
@@ -39,24 +51,31 @@ pub spec fn is_undisturbed(before: Game?, after: Game?, guests: [Guest]) -> Bool
 pub fn Room.new() -> Room { Room {} }
 
 pub fn Room.enter(edit self, take guest: Guest) -> Text fails Refusal {
-  claim succeeds == ((old @guests).size < 16 and not is_here(old @guests, guest.name))
-  claim if succeeds { @guests == old @guests + [guest] }
-
   // Until their game is over, a player who has left can always come back.
-  claim if old @game is some(was)
-      and not was.is_over()
-      and any player in was.players { player.name == guest.name and player.is_away } {
+  claim if is_awaited(old @game, guest.name) { succeeds }
+  claim if not is_awaited(old @game, guest.name) {
     succeeds
+      == ((old @guests).size + kept_places(old @game) < 16 and not is_here(old @guests, guest.name))
   }
 
+  claim if succeeds { @guests == old @guests + [guest] }
   claim is_undisturbed(old @game, @game, @guests)
   claim if fails { identical(self, old self) }
 
   if @guests.any(other => other.name == guest.name) { fail Refusal.name_taken }
-  if @guests.size >= max_guests { fail Refusal.room_full }
+  if not @has_place_for(guest.name) { fail Refusal.room_full }
   @guests.push(guest)
   status = set_away(edit @game, guest.name, false)
   "{guest.name} joins. Here now: {@names().join(", ")}\n{status}"
+}
+
+fn Room.has_place_for(self, name: Name) -> Bool {
+  if @game is some(current) and not current.is_over() {
+    return current.players.any(player => player.name == name)
+      or @guests.size + current.players.count(player => player.is_away) < max_guests
+  }
+
+  @guests.size < max_guests
 }
 
 pub fn Room.leave(edit self, name: Name) -> Text {
