@@ -204,6 +204,20 @@ test "a watcher who stops reading holds nobody up, and is let go" with scenarios
   })
 }
 
+test "a stranger who keeps coming and going can't end a game on a slow link" with scenarios {
+  with_server(() => {
+    gather("den", ["ann"])
+    _ = send("ann", "start\n")
+
+    // Ann's link stalls for a few seconds, in which there's over 400 KB of news.
+    visits = "join den {"e".repeat(20)}\nleave\n".repeat(200)
+    for _ in 0..20 { _ = send("eve", visits) }
+
+    expect receive("ann").lines().last() == "turn: ann"
+    expect send("ann", "tape 1n 1s\n").starts_with("ann tapes 1n to 1s")
+  })
+}
+
 test "a seed repeats its deal in a room's later games, and in another room" with scenarios {
   with_server(() => {
     gather("den", ["ann"])
