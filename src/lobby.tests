@@ -1,3 +1,6 @@
+import random
+import ./boards { move }
+
 test "a client that falls behind gets whole messages, and then a goodbye" {
   var state = Lobby {}, tx = Tx.for_test()
   id = state.connect()
@@ -15,4 +18,32 @@ test "nothing is kept of a client or a room once everyone has gone" {
   state.disconnect(edit tx, id)
   state.disconnect(edit tx, id)
   expect state.clients.is_empty() and state.rooms.is_empty()
+}
+
+// Any command that leaves its connection open. Most are comings and goings, which nothing paces.
+fn random_command(edit rng: random.Rng, name: Name) -> Command {
+  square = rng.between(1, 99)
+  match rng.below(10) {
+    0..=3 => :join("den", name)
+    4..=6 => :leave
+    7 => :start(rng.between(1, 99), square)
+    8 => :tape(move("{square}n {square}s twist"))
+    else => :show(:score)
+  }
+}
+
+test "nothing that others do disconnects a player who is slow to read" (seed: Int) {
+  var state = Lobby {}, tx = Tx.for_test(), rng = random.new(seed)
+  others = List.filled_by(15, _ => state.connect())
+  for id in others { state.run(edit tx, id, :join("den", id.zero_pad(20))) }
+  slow = state.connect()
+  state.run(edit tx, slow, :join("den", "ann"))
+
+  for _ in 0..6000 {
+    id = others[rng.below(others.size)]
+    state.run(edit tx, id, random_command(edit rng, id.zero_pad(20))) catch _ {}
+    _ = state.take_outbox(id)
+  }
+
+  expect not state.take_outbox(slow).is_last
 }
