@@ -20,7 +20,7 @@
 4. A tour pays each crumb on it once, and one bonus for each square that it visits on both faces.
 5. A sheet's rims are its free edges, each listed once, in the order that they run.
 6. Nobody tapes out of turn, and a refused move changes nothing.
-7. Nobody's coming or going takes the turn from a player who is in the room.
+7. Nobody's coming or going takes the turn from a player who is in the room, or fills their outbox.
 8. A score is what that player's tours are worth, and the highest wins once no edge is free.
 9. The same number of squares and the same seed give the same deal, in any game of any room.
 10. Whoever comes and goes, nobody goes first twice in a row unless they're alone, and the other
@@ -35,4 +35,7 @@
 - There are no passwords, so anyone who joins under an absent player's name gets that player's seat.
 - There's no limit on how long a turn takes. A client outside a room is dropped after 30 idle minutes.
 - A line may have 256 bytes. A longer one gets an error in a room, and ends the connection outside one.
-- A client that leaves more than 256 KB unread is disconnected.
+- A client is disconnected once the server holds more than 256 KB for it, or has been unable to send
+  it anything for a minute.
+- A client that's 16 KB behind isn't told of each coming and going. It gets `People came and went`
+  instead, with who is here now and how the game stands.

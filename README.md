@@ -114,7 +114,8 @@ takes each line to a room.
 - **That the proofs' finger runs round a rim as it would on paper.** The rims are compared with the
   familiar surfaces, and with a model of which corners meet.
 - **What a seed deals:** that it's the right number of squares, and that they vary.
-- **The limits** on a line's length, on idle time and on unread output.
+- **The limits** on a line's length, on idle time and on unread output, and that other people's
+  commands can't push a slow player over the last of those.
 
 Other indexes and arithmetic that the compiler can't show to be safe, as in writing a move's report,
 are checked as the server runs. A failed check ends that one connection, and leaves the game as it

@@ -12,6 +12,10 @@ const random_seeds = 1_000_000  // A seed is shown so that it can be typed in ag
 // A client that falls further behind than this is disconnected.
 pub const max_outbox_size = 256 << 10
 
+// A client that's this far behind isn't told of each coming and going. Anyone can cause any number
+// of those, so they mustn't be able to fill an outbox.
+const max_backlog_for_visits = 16 << 10
+
 // Its key for a client's id is woken when that client has something to be sent.
 pub const output_added = tasks.Notify.new()
 
@@ -19,7 +23,7 @@ pub const output_added = tasks.Notify.new()
 pub data Outbox { text: Text = "", is_last: Bool = false }
 
 data Place { room: Name, name: Name }
-data Client { outbox: Outbox = Outbox {}, place: Place? = none }
+data Client { outbox: Outbox = Outbox {}, place: Place? = none, has_missed_visits: Bool = false }
 
 pub shared port Shared = SharedState<Lobby>
 
@@ -54,7 +58,14 @@ pub fn Lobby.is_in_room(self, id: Int) -> Bool { @clients.at(id).place is not no
 pub fn Lobby.has_output(self, id: Int) -> Bool { @clients.at(id).outbox.text != "" }
 
 pub fn Lobby.take_outbox(edit self, id: Int) -> Outbox {
-  replace(edit @clients.at_to_edit(id).outbox, Outbox {})
+  edit client = @clients.at_to_edit(id)
+  var outbox = replace(edit client.outbox, Outbox {})
+  has_missed_visits = replace(edit client.has_missed_visits, false)
+  if has_missed_visits and not outbox.is_last and client.place is some(place) {
+    outbox.text.add(@rooms.at(place.room).catch_up())
+  }
+
+  outbox
 }
 
 pub fn Lobby.run(edit self, edit tx: Tx, id: Int, request: Command) fails Refusal {
@@ -87,14 +98,14 @@ fn Lobby.join(edit self, edit tx: Tx, id: Int, place: Place) {
   if @is_in_room(id) { fail Refusal.already_in_room }
   news = @rooms.get_or_insert(place.room, Room()).enter(Guest { client: id, name: place.name })
   @clients.at_to_edit(id).place = place
-  @tell_room(edit tx, place.room, news)
+  @tell_of_visit(edit tx, place.room, news)
 }
 
 fn Lobby.leave(edit self, edit tx: Tx, id: Int, place: Place) {
   news = @rooms.at_to_edit(place.room).leave(place.name)
   @clients.at_to_edit(id).place = none
   @tell(edit tx, id, "you leave {place.room}\n")
-  @tell_room(edit tx, place.room, news)
+  @tell_of_visit(edit tx, place.room, news)
   if @rooms.at(place.room).guests.is_empty() { @rooms.remove(place.room) }
 }
 
@@ -108,4 +119,15 @@ pub fn Lobby.tell(edit self, edit tx: Tx, id: Int, text: Str) {
 
 fn Lobby.tell_room(edit self, edit tx: Tx, room_name: Name, text: Str) {
   for id in @rooms.at(room_name).guests.map(guest => guest.client) { @tell(edit tx, id, text) }
+}
+
+// Tells a room that someone came or went. Whoever is far behind catches up in `take_outbox`.
+fn Lobby.tell_of_visit(edit self, edit tx: Tx, room_name: Name, text: Str) {
+  for id in @rooms.at(room_name).guests.map(guest => guest.client) {
+    if @clients.at(id).outbox.text.size < max_backlog_for_visits {
+      @tell(edit tx, id, text)
+    } else if not @clients.at(id).has_missed_visits {  // An edit would copy the outbox each time.
+      @clients.at_to_edit(id).has_missed_visits = true
+    }
+  }
 }

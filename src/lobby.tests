@@ -20,6 +20,29 @@ test "nothing is kept of a client or a room once everyone has gone" {
   expect state.clients.is_empty() and state.rooms.is_empty()
 }
 
+test "a client that's far behind hears every move, and then who is here and whose turn it is" {
+  var state = Lobby {}, tx = Tx.for_test()
+  (ann, bob, cat) = (state.connect(), state.connect(), state.connect())
+  state.run(edit tx, bob, :join("den", "bob"))
+  state.run(edit tx, ann, :join("den", "ann"))
+  state.run(edit tx, bob, :start(2, 4))
+  for id in [ann, bob] { _ = state.take_outbox(id) }
+
+  backlog = "x".repeat(16 * 1024)
+  state.tell(edit tx, ann, backlog)
+  state.run(edit tx, bob, :tape(move("1n 1s twist")))
+  report = state.take_outbox(bob).text
+  state.run(edit tx, cat, :join("den", "cat"))
+  expect state.take_outbox(bob).text == "cat joins. Here now: bob, ann, cat\nturn: ann\n"
+  state.disconnect(edit tx, bob)
+  expect state.take_outbox(ann).text
+    == "{backlog}{report}People came and went. Here now: ann, cat\nturn: ann\n"
+
+  state.tell(edit tx, ann, backlog[1..])
+  state.disconnect(edit tx, cat)
+  expect state.take_outbox(ann).text == "{backlog[1..]}cat leaves\nturn: ann\n"
+}
+
 // Any command that leaves its connection open. Most are comings and goings, which nothing paces.
 fn random_command(edit rng: random.Rng, name: Name) -> Command {
   square = rng.between(1, 99)

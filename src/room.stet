@@ -86,6 +86,12 @@ pub fn Room.leave(edit self, name: Name) -> Text {
   "{name} leaves\n{set_away(edit @game, name, true)}"
 }
 
+// What to tell someone who has missed some comings and goings.
+pub fn Room.catch_up(self) -> Text {
+  status = if @game is some(current) { view.status(current) } else { "" }
+  "People came and went. Here now: {@names().join(", ")}\n{status}"
+}
+
 fn Room.names(self) -> List<Text> { @guests.map(guest => guest.name) }
 
 // Returns how the game stands afterward, if there is one.
