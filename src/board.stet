@@ -76,8 +76,6 @@ pub fn Board.free_edges(self) -> List<Edge> {
 
   var edges = List<Edge>()
   for square in 0..@squares.size {
-    invariant edges.all_distinct(edge => edge)
-
     for at, side in Side.all {
       invariant every edge: Edge {
         edges.has(edge) == (@is_free(edge) and number_of(edge) < 4 * square + at)

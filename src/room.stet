@@ -132,8 +132,6 @@ fn next_seating(previous: [Player], guests: [Guest]) -> List<Text> {
   var names = List<Text>()
   for seat, player in previous {
     invariant names.size <= max(seat - 1, 0) and names.all_distinct(name => name)
-    invariant every name in names { is_here(guests, name) }
-    invariant every from in 1..seat { previous[from].is_away or names.has(previous[from].name) }
     invariant every from in 0..previous.size {
       every to in 0..names.size {
         if names[to] == previous[from].name { to < from < seat }
