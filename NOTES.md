@@ -11,6 +11,14 @@
 - **How large is the bonus?** The spec gives no figure. Here it's 5 points for each square whose
   front and back are both on the tour.
 - **When does a game end?** Here it ends when no edge is free, and the highest score wins.
+- **Should a game wait for a player who drops out?** Here they're skipped at once, so a lone opponent
+  can make every remaining move and win, and a game is lost when its last person drops. It also lets
+  a player pass a turn, by leaving and joining again. The alternative is to wait a while for them.
+- **Should a turn have a time limit?** Here it has none, so a player who stays and never moves holds
+  up the game, and the others have to move to another room.
+- **Should names and rooms be protected?** Here there are no passwords, and nobody can be thrown out.
+  Anyone who joins under an absent player's name gets that seat and its score, and its owner is then
+  refused. A stranger can also fill a room, or clutter its screens by coming and going.
 
 ## Rules that must always hold
 
@@ -32,8 +40,7 @@
 
 - Commands and names are read in lower case, and a blank line is ignored.
 - A room is forgotten, with its game, when the last person leaves.
-- There are no passwords, so anyone who joins under an absent player's name gets that player's seat.
-- There's no limit on how long a turn takes. A client outside a room is dropped after 30 idle minutes.
+- A client outside a room is dropped after 30 idle minutes.
 - A line may have 256 bytes. A longer one gets an error in a room, and ends the connection outside one.
 - A client is disconnected once the server holds more than 256 KB for it, or has been unable to send
   it anything for a minute.
