@@ -34,7 +34,8 @@ carry up to 3 crumbs each. An edge has the same name on both faces.
 
 You can play alone. The first turn rotates: whoever went first in one game goes last in the next,
 just behind any newcomers. Someone who arrives during a game watches until the next one. A player
-who leaves is skipped, and gets their seat back by joining under the same name.
+who leaves is skipped, and gets their seat back by joining under the same name, as long as
+someone has stayed in the room.
 
 Here's the start of a game, with `>` before what's typed:
 
@@ -88,9 +89,9 @@ These hold for every deal, every sequence of moves, and whoever comes and goes.
 
 **Rooms**
 
-- A room has 16 places, and keeps one for each player who has left a game that isn't over. So that
-  player can always come back. Anyone else is let in exactly when a place is free and nobody there has
-  that name.
+- A room has 16 places, and keeps one for each player who has left a game that isn't over. So it's
+  never too full for someone who joins under that player's name. Anyone else is let in exactly when
+  a place is free and nobody there has their name.
 - It refuses to deal exactly when its game has a free edge and one of that game's players is there.
 - A deal's squares depend only on their number and the seed. It seats everyone in the room, once.
 - Whoever went first in a room's last game goes last in the next, and its other players who are there

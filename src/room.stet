@@ -51,7 +51,7 @@ pub spec fn is_undisturbed(before: Game?, after: Game?, guests: [Guest]) -> Bool
 pub fn Room.new() -> Room { Room {} }
 
 pub fn Room.enter(edit self, take guest: Guest) -> Text fails Refusal {
-  // Until their game is over, a player who has left can always come back.
+  // Until their game is over, there's a place for anyone under an absent player's name.
   claim if is_awaited(old @game, guest.name) { succeeds }
   claim if not is_awaited(old @game, guest.name) {
     succeeds
