@@ -334,3 +334,38 @@ test "someone who leaves a room has thirty idle minutes" with scenarios {
     expect receive("ann") == "goodbye: you were idle for too long\n"
   })
 }
+
+// Has ann deal to herself and bob, who are in the den, and make the first move.
+fn open_game() {
+  _ = send("ann", "start 2 4\n")
+  expect send("ann", "tape 2n 2s twist\n").ends_with("score: ann 7, bob 0\nturn: bob\n")
+  _ = receive("bob")
+}
+
+test "a player who drops out keeps their turn" with scenarios {
+  with_server(() => {
+    gather("den", ["ann", "bob"])
+    open_game()
+    close("bob")
+    expect receive("ann") == "bob leaves\nturn: bob (away)\n"
+    expect send("ann", "tape 1n 1s\n") == "error: it isn't your turn\n"
+
+    notice = "bob joins. Here now: ann, bob\nturn: bob\n"
+    expect send("bob", "join den bob\n") == view.welcome + notice
+    expect receive("ann") == notice
+    _ = send("bob", "tape 1n 1s\n")
+    _ = send("ann", "tape 1e 2e\n")
+    expect send("bob", "tape 1w 2w twist\n")
+      .ends_with("score: ann 7, bob 19\ngame over: bob wins\n")
+  })
+}
+
+test "a player can't pass by going and coming back" with scenarios {
+  with_server(() => {
+    gather("den", ["ann", "bob"])
+    open_game()
+    _ = send("bob", each("leave\n", "quit\n"))
+    expect send("back", "join den bob\n").ends_with("turn: bob\n")
+    expect send("ann", "tape 1n 1s\n").ends_with(view.error(:not_your_turn))
+  })
+}
