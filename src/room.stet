@@ -16,6 +16,9 @@ pub type Room { pub readonly guests: List<Guest> = [], game: Game? = none }
   // Each player has one seat, and is away just when nobody of that name is in the room.
   claim if @game is some(current) { has_attendance(current, @guests) }
 
+  // Only a deal or a tape changes the game, so nobody's coming or going can move the turn.
+  claim every method except [start, play] { is_undisturbed(old @game, @game) }
+
 pub spec fn is_here(guests: [Guest], name: Str) -> Bool {
   any guest in guests { guest.name == name }
 }
@@ -37,15 +40,15 @@ pub spec fn is_awaited(running: Game?, name: Str) -> Bool {
     and any player in current.players { player.name == name and player.is_away }
 }
 
-// The board, the tours and the seats are as they were, and so is the turn if its player is here.
-pub spec fn is_undisturbed(before: Game?, after: Game?, guests: [Guest]) -> Bool {
+// The board, the tours, the seats and the turn are as they were.
+pub spec fn is_undisturbed(before: Game?, after: Game?) -> Bool {
   was = before else return after is none
   now = after else return false
   now.board == was.board
     and now.tours == was.tours
     and now.players.size == was.players.size
     and (every seat in 0..was.players.size { now.players[seat].name == was.players[seat].name })
-    and (now.turn == was.turn or not is_here(guests, was.players[was.turn].name))
+    and now.turn == was.turn
 }
 
 pub fn Room.new() -> Room { Room {} }
@@ -59,7 +62,6 @@ pub fn Room.enter(edit self, take guest: Guest) -> Text fails Refusal {
   }
 
   claim if succeeds { @guests == old @guests + [guest] }
-  claim is_undisturbed(old @game, @game, @guests)
   claim if fails { identical(self, old self) }
 
   if @guests.any(other => other.name == guest.name) { fail Refusal.name_taken }
@@ -80,7 +82,6 @@ fn Room.has_place_for(self, name: Name) -> Bool {
 
 pub fn Room.leave(edit self, name: Name) -> Text {
   claim @guests == (old @guests).filter(guest => guest.name != name)
-  claim is_undisturbed(old @game, @game, @guests)
 
   @guests.retain(guest => guest.name != name)
   "{name} leaves\n{set_away(edit @game, name, true)}"
