@@ -2,18 +2,6 @@
 
 ## Open questions about the spec
 
-- **Whose ant walks a loop?** The spec says "its ant", and not how a trail gets one. Here it's the
-  ant of the player whose tapes the trail crosses most often, and a tie goes to whichever of them
-  taped it first. So a loop can pay someone other than the player who closed it. If the closer were
-  paid, almost any trail could be taken by the next tape, and nobody would build a long tour.
-  Between two simple bots on six squares, paying the closer gave the second player nearly every
-  game. This rule gives the first player 60 to 85% of them, so the first turn rotates.
-- **How large is the bonus?** The spec gives no figure. Here it's 5 points for each square whose
-  front and back are both on the tour.
-- **When does a game end?** Here it ends when no edge is free, and the highest score wins.
-- **Should a game wait for a player who drops out?** Here they're skipped at once, so a lone opponent
-  can make every remaining move and win, and a game is lost when its last person drops. It also lets
-  a player pass a turn, by leaving and joining again. The alternative is to wait a while for them.
 - **Should a turn have a time limit?** Here it has none, so a player who stays and never moves holds
   up the game, and the others have to move to another room.
 - **Should names and rooms be protected?** Here there are no passwords, and nobody can be thrown out.
@@ -28,7 +16,7 @@
 4. A tour pays each crumb on it once, and one bonus for each square that it visits on both faces.
 5. A sheet's rims are its free edges, each listed once, in the order that they run.
 6. Nobody tapes out of turn, and a refused move changes nothing.
-7. Nobody's coming or going takes the turn from a player who is in the room, or fills their outbox.
+7. Nobody's coming or going moves the turn, or fills anyone's outbox.
 8. A score is what that player's tours are worth, and the highest wins once no edge is free.
 9. The same number of squares and the same seed give the same deal, in any game of any room.
 10. Whoever comes and goes, nobody goes first twice in a row unless they're alone, and the other

@@ -34,8 +34,9 @@ carry up to 3 crumbs each. An edge has the same name on both faces.
 
 You can play alone. The first turn rotates: whoever went first in one game goes last in the next,
 just behind any newcomers. Someone who arrives during a game watches until the next one. A player
-who leaves is skipped, and gets their seat back by joining under the same name, as long as
-someone has stayed in the room.
+who leaves or drops out keeps their turns, which are shown as `turn: bob (away)`. They get their
+seat back by joining under the same name, as long as someone has stayed in the room. A game whose
+players have all left is paused, and can be dealt over.
 
 Here's the start of a game, with `>` before what's typed:
 
@@ -66,8 +67,8 @@ These hold for every deal, every sequence of moves, and whoever comes and goes.
 - Each edge is taped at most once, and a move never takes a tape off.
 - A move is accepted exactly when it's that player's turn and it names two different free edges. A
   refused move leaves the game as it was.
-- After a move, the turn goes to the next player who is in the room. Nobody's coming or going takes
-  the turn from a player who is there, or changes the tapes, the seats or the tours.
+- After a move, the turn goes to the next player, even one who is away. Nobody's coming or going
+  moves the turn, or changes the tapes, the seats or the tours.
 - A game is over exactly when no edge is free, and until then it has a legal move.
 
 **Sheets and rims**

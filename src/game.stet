@@ -19,9 +19,6 @@ pub type Game {
 }
   claim @turn < @players.size
 
-  // The game never waits for someone who is away while another player is here.
-  claim not @players[@turn].is_away or every player in @players { player.is_away }
-
   // A closed tour pays once, and every crumb on it is counted once.
   claim are_fair(@board, @tours)
 
@@ -61,7 +58,7 @@ pub fn Game.is_over(self) -> Bool {
 }
 
 pub fn Game.is_abandoned(self) -> Bool {
-  claim result == @players[@turn].is_away
+  claim result == every player in @players { player.is_away }
 
   @players.all(player => player.is_away)
 }
@@ -133,7 +130,7 @@ pub fn Game.play(edit self, name: Str, move: Move) -> ignorable List<Tour> fails
   }
 
   claim if succeeds { @tours == old @tours + result }
-  claim if succeeds { is_next(@players, old @turn, @turn) }
+  claim if succeeds { @turn == (old @turn + 1) % @players.size }
   claim @players == old @players and @board.squares == old @board.squares
   claim if fails { identical(self, old self) }
 
@@ -153,49 +150,19 @@ pub fn Game.play(edit self, name: Str, move: Move) -> ignorable List<Tour> fails
   already_paid = @tours.size
   tape_and_pay(edit @board, edit @tours, tape)
   prove every each in @tours { worth(each) >= 0 }
-  @turn = next_seat(@players, @turn)
+  @turn = (@turn + 1) % @players.size
   copy @tours[already_paid..]
 }
 
-// A player who is away keeps their seat, but their turns are skipped. This does nothing for
-// someone who is only watching.
+// A player who is away keeps their seat and their turns. This does nothing for someone who is only
+// watching.
 pub fn Game.set_away(edit self, name: Str, is_away: Bool) {
-  claim identical(self, Game { ..old self, players: @players, turn: @turn })
+  claim identical(self, Game { ..old self, players: @players })
   claim @players == match (old @players).find_where(player => player.name == name) {
     some(seat) => (old @players).with_item_at(seat, Player { ..(old @players)[seat], is_away })
     none => old @players
   }
 
-  // Nobody can take the turn from a player who is here, by coming or by going.
-  claim if not @players[old @turn].is_away { @turn == old @turn }
-  claim if @players[old @turn].is_away { is_next(@players, old @turn, @turn) }
-
   seat = @players.find_where(player => player.name == name) else return
   @players[seat].is_away = is_away
-  if @players[@turn].is_away { @turn = next_seat(@players, @turn) }
-}
-
-// Going round the table from `from`, the turn passes over `seat` before it comes to `to`.
-pub spec fn is_between(from: Int, seat: Int, to: Int) -> Bool {
-  if from < to { from < seat < to } else { seat > from or seat < to }
-}
-
-// The turn skips only players who are away, and stops at one who is here. If they're all away, it
-// stays where it was.
-pub spec fn is_next(players: [Player], from: Size, to: Size) -> Bool {
-  to < players.size
-    and (to == from or not players[to].is_away)
-    and every seat in 0..players.size { not is_between(from, seat, to) or players[seat].is_away }
-}
-
-// The first player after `seat` who isn't away, or `seat` itself if there's no other.
-fn next_seat(players: [Player], seat: Size) -> Size {
-  claim if seat < players.size { is_next(players, seat, result) }
-
-  for step in 1..players.size {
-    next = (seat + step) % players.size
-    if not players[next].is_away { return next }
-  }
-
-  seat
 }

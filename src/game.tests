@@ -15,26 +15,22 @@ test "players take turns until no edge is free" {
   expect game.play("ann", move("1e 1w twist")) fails :game_over
 }
 
-test "a player is skipped while they're away" {
+test "the turn comes to a player who is away, and waits for them" {
   var game = new_game(3, ["ann", "bob", "cat"])
-  game.set_away("ann", true)
-  game.play("bob", move("1n 1s twist"))
-  game.play("cat", move("2n 2s twist"))
-  expect game.turn == 1
-
-  game.set_away("ann", false)
-  game.set_away("cat", true)
-  game.play("bob", move("3n 3s twist"))
-  expect game.turn == 0
+  game.set_away("bob", true)
+  game.play("ann", move("1n 1s twist"))
+  expect game.play("cat", move("2n 2s twist")) fails :not_your_turn
+  game.set_away("bob", false)
+  game.play("bob", move("2n 2s twist"))
+  expect game.turn == 2
 }
 
-test "whoever comes back to an abandoned game has the turn" {
+test "whoever comes back to an abandoned game finds the turn where it was" {
   var game = new_game(1, ["ann", "bob", "cat"])
   for name in ["ann", "bob", "cat"] { game.set_away(name, true) }
   expect game.is_abandoned()
-  name = each("ann", "bob", "cat")
-  game.set_away(name, false)
-  expect game.players[game.turn].name == name
+  game.set_away(each("ann", "bob", "cat"), false)
+  expect game.turn == 0 and not game.is_abandoned()
 }
 
 test "one tape can close a loop on each face" {

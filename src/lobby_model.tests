@@ -115,23 +115,9 @@ fn Model.client_on_turn(self, room: Size) -> Client? {
   @rooms[room].present.first_where(client => @name_of(client) == game.seats[game.turn])
 }
 
-// Gives the turn to the first player who is here, looking round the table from this many seats on.
-fn Model.pass_turn(edit self, room: Size, seats_on: Size) {
-  here = @names_in(room)
-  edit game = @rooms[room].game else return
-  for step in seats_on..seats_on + game.seats.size {
-    seat = (game.turn + step) % game.seats.size
-    if here.has(game.seats[seat]) {
-      game.turn = seat
-      return
-    }
-  }
-}
-
 fn Model.standing(self, room: Size) -> Text {
   game = @rooms[room].game else return ""
-  turn = @client_on_turn(room).map(_ => game.turn)
-  model_standing(game.squares, game.tapes, game.seats, turn)
+  model_standing(game.squares, game.tapes, game.seats, game.turn, @names_in(room))
 }
 
 fn Model.status(self, room: Size) -> Text { @standing(room).cut('\n').1 else "" }
@@ -157,7 +143,6 @@ fn Model.join(edit self, client: Client, place: Place) -> Text {
   if @names_in(room).has(place.name.name) { return @refuse(client, line, :name_taken) }
   @visitors[client].place = place
   @rooms[room].present.push(client)
-  @pass_turn(room, 0)
   greeting = "{place.name.name} joins. Here now: {@names_in(room).join(", ")}\n"
   @tell_room(room, News { start: greeting, end: @status(room) })
   line
@@ -168,7 +153,6 @@ fn Model.leave(edit self, client: Client) -> Text {
   room = @room_of(client)
   @rooms[room].present.retain(other => other != client)
   if @rooms[room].present.is_empty() { @rooms[room] = Room {} }
-  @pass_turn(room, 0)
   @tell(client, "you leave {@visitors[client].place.room.name}\n")
   @tell_room(room, News { start: "{@name_of(client)} leaves\n", end: @status(room) })
   "leave"
@@ -228,8 +212,8 @@ fn Model.tape(edit self, client: Client, choice: Choice) -> Text {
   if game.seats[game.turn] != name { return @refuse(client, line, :not_your_turn) }
 
   game.tapes.push(Tape { first, second, join: choice.join, seat: game.turn })
+  game.turn = (game.turn + 1) % game.seats.size
   @rooms[room].game = game
-  @pass_turn(room, 1)
   how = if choice.join == :twist { "with a twist" } else { "straight" }
   heading = "{name} tapes {from} to {to} {how}\n"
   @tell_room(room, News { start: heading, end: @standing(room), is_whole: false })

@@ -126,14 +126,14 @@ test "a game is dealt to the room, and played in turns to its end" with scenario
   })
 }
 
-test "a player who drops out is skipped, and gets their seat back by name" with scenarios {
+test "the turn comes to an absent player, who gets their seat back by name" with scenarios {
   with_server(() => {
     gather("den", ["ann", "bob"])
-    _ = send("bob", "start\n")
-    close("ann")
-    expect receive("bob") == "ann leaves\nturn: bob\n"
-    expect send("bob", "tape 1n 1s\n").ends_with("turn: bob\n")
-    gather("den", ["ann"])
+    _ = send("ann", "start\n")
+    close("bob")
+    expect receive("ann") == "bob leaves\nturn: ann\n"
+    expect send("ann", "tape 1n 1s\n").ends_with("turn: bob (away)\n")
+    gather("den", ["bob"])
     expect send("bob", "tape 2n 2s\n").ends_with("turn: ann\n")
   })
 }
@@ -147,18 +147,18 @@ test "a watcher can't take the place of a player who drops out of a full room" w
     refusal = send("late", "join den late\n")
     expect send("ann", "join den ann\n").contains("ann joins")
     expect refusal == view.welcome + view.error(:room_full)
-    expect send("bob", "tape 1n 1s\n").ends_with("turn: ann\n")
+    expect send("ann", "tape 1n 1s\n").ends_with("turn: bob\n")
   })
 }
 
 test "a place is kept for an absent player only until the game is over" with scenarios {
   with_server(() => {
     gather("den", ["ann", "bob"])
-    _ = send("bob", "start 1\n")
+    _ = send("ann", "start 1\ntape 1n 1s\n")
     close("ann")
     for i in 0..14 { gather("den", ["w{i}"]) }
     expect send("late", "join den late\n") == view.welcome + view.error(:room_full)
-    expect send("bob", "tape 1n 1s\ntape 1e 1w\n").contains("game over")
+    expect send("bob", "tape 1e 1w\n").contains("game over")
     gather("den", ["late"])
     expect send("ann", "join den ann\n") == view.welcome + view.error(:room_full)
   })

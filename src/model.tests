@@ -213,13 +213,20 @@ fn model_sheet_lines(table: Board) -> Text {
   text
 }
 
-// What `score` shows, which also ends a move's report. `turn` is none if the players have all left.
-pub fn model_standing(squares: [Square], tapes: [Tape], names: [Text], turn: Size?) -> Text {
+// What `score` shows, which also ends a move's report. `here` is who is in the room.
+pub fn model_standing(
+  squares: [Square],
+  tapes: [Tape],
+  names: [Text],
+  turn: Size,
+  here: [Text],
+) -> Text {
   scores = model_scores(squares, tapes, names.size)
   line = "score: {List.filled_by(names.size, seat => "{names[seat]} {scores[seat]}").join(", ")}"
   if tapes.size < 2 * squares.size {
-    seat = turn else return "{line}\ngame paused: its players have all left (try: start)\n"
-    return "{line}\nturn: {names[seat]}\n"
+    if here.has(names[turn]) { return "{line}\nturn: {names[turn]}\n" }
+    if names.any(name => here.has(name)) { return "{line}\nturn: {names[turn]} (away)\n" }
+    return "{line}\ngame paused: its players have all left (try: start)\n"
   }
 
   var winners = List<Text>()
@@ -277,7 +284,7 @@ fn check_text(squares: [Square], players: Size, choices: [Choice]) {
     loops = model_loops(squares, tapes)
     expect announced.size == loops.size and loops.all(each => announced.has(each))
 
-    standing = model_standing(squares, tapes, names, (at + 1) % players)
+    standing = model_standing(squares, tapes, names, (at + 1) % players, here: names)
     sheet_lines = model_sheet_lines(played.board)
     expect report.cut('\n').1
       == tour_lines.map(line => "{line}\n").join("") + sheet_lines + standing

@@ -1,7 +1,7 @@
 // A room, the people in it and their game. Each change returns what everyone there should be told.
 import ./board { Tape }
 import ./command { Name, Topic }
-import ./game { Game, Move, Player, is_next }
+import ./game { Game, Move, Player }
 import ./paper { SquareCount }
 import ./refusal { Refusal }
 import ./view
@@ -218,7 +218,7 @@ pub fn Room.play(edit self, name: Name, move: Move) -> Text fails Refusal {
       and was.board.can_join(move.first, move.second))
   claim if succeeds and old @game is some(was) {
     @game is some(now)
-      and is_next(now.players, was.turn, now.turn)
+      and now.turn == (was.turn + 1) % was.players.size
       and now.players == was.players
       and now.board.squares == was.board.squares
       and now.board.tapes

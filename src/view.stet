@@ -54,7 +54,8 @@ pub fn status(current: Game) -> Text {
     return "game paused: its players have all left (try: start)\n"
   }
 
-  "turn: {current.players[current.turn].name}\n"
+  player = current.players[current.turn]
+  "turn: {player.name}{if player.is_away { " (away)" } else { "" }}\n"
 }
 
 fn verdict(leaders: [Text]) -> Text {
