@@ -2,7 +2,7 @@
 // race can be repeated.
 import random
 import tasks
-import server/scenarios { checkpoint, close, send_sigterm, wait, write_bytes }
+import server/scenarios { Checkpoint, checkpoint, close, send_sigterm, wait, write_bytes }
 import ./lobby_model { Model, client_count, random_action }
 import ./view
 
@@ -335,11 +335,14 @@ test "someone who leaves a room has thirty idle minutes" with scenarios {
   })
 }
 
-// Has ann deal to herself and bob, who are in the den, and make the first move.
-fn open_game() {
+// Has ann deal to herself and bob, who are in the den, and make the first move. Returns when that
+// move was made.
+fn open_game() -> ignorable Checkpoint {
   _ = send("ann", "start 2 4\n")
+  taped = checkpoint()
   expect send("ann", "tape 2n 2s twist\n").ends_with("score: ann 7, bob 0\nturn: bob\n")
   _ = receive("bob")
+  taped
 }
 
 test "a player who drops out keeps their turn" with scenarios {
@@ -367,5 +370,57 @@ test "a player can't pass by going and coming back" with scenarios {
     _ = send("bob", each("leave\n", "quit\n"))
     expect send("back", "join den bob\n").ends_with("turn: bob\n")
     expect send("ann", "tape 1n 1s\n").ends_with(view.error(:not_your_turn))
+  })
+}
+
+// Waits until this long after a checkpoint.
+fn wait_until(since: Checkpoint, time: Duration) {
+  wait(time - Duration.from_ms(checkpoint().at - since.at))
+}
+
+const too_early = "error: a turn can't be skipped until it has lasted 60 seconds\n"
+
+test "a turn can be skipped after 60 seconds, which coming back doesn't restart" with scenarios {
+  with_server(() => {
+    gather("den", ["ann", "bob"])
+    taped = open_game()
+    wait_until(taped, 50s)
+    expect send("bob", "leave\njoin den bob\n").ends_with("turn: bob\n")
+    _ = receive("ann")
+    wait_until(taped, 59s)
+    expect send("ann", "skip\n") == too_early
+    wait_until(taped, 60s)
+    expect send("ann", "skip\n") == "ann skips bob\nturn: ann\n"
+    expect receive("bob") == "ann skips bob\nturn: ann\n"
+    expect send("ann", "tape 1n 1s\n").ends_with("turn: bob\n")
+    expect send("ann", "skip\n") == too_early
+  })
+}
+
+test "only another player can skip a turn, and it doesn't run out by itself" with scenarios {
+  with_server(() => {
+    gather("den", ["ann", "bob"])
+    taped = open_game()
+    gather("den", ["cat"])
+    _ = receive("bob")
+    wait_until(taped, 90s)
+    expect send("cat", "skip\n") == "error: you're watching this game, and can play in the next\n"
+    expect send("bob", "skip\n") == "error: it's your own turn\n"
+    expect send("bob", "tape 1n 1s\n").starts_with("bob tapes 1n to 1s")
+  })
+}
+
+test "a player who is skipped while absent is passed over until they join again" with scenarios {
+  with_server(() => {
+    gather("den", ["ann", "bob"])
+    taped = open_game()
+    _ = send("bob", "leave\n")
+    _ = receive("ann")
+    wait_until(taped, 60s)
+    expect send("ann", "skip\n") == "ann skips bob\nturn: ann\n"
+    expect send("ann", "tape 1n 1s\n").ends_with("turn: ann\n")
+    expect send("bob", "join den bob\n").ends_with("turn: ann\n")
+    _ = send("bob", "leave\n")
+    expect send("ann", "tape 1e 2e\n").ends_with("turn: bob (away)\n")
   })
 }
