@@ -424,3 +424,36 @@ test "a player who is skipped while absent is passed over until they join again"
     expect send("ann", "tape 1e 2e\n").ends_with("turn: bob (away)\n")
   })
 }
+
+// Anything that a player can do without making a move.
+fn stall(edit rng: random.Rng, name: Str) {
+  lines = ["leave", "quit", "join den {name}", "leave\njoin den {name}", "tape 1n 1n", "start"]
+  match lines.get(rng.below(lines.size + 2)) {
+    some(line) => if write_bytes(name, "{line}\n", 1s).is_closed() { close(name) }
+    none => if rng.below(2) == 0 { close(name) }
+  }
+}
+
+test "a stalled turn holds a game up for only a minute" (seed: Int) with scenarios {
+  with_server(() => {
+    var rng = random.new(seed)
+    others = List.filled_by(rng.between(1, 4), i => "p{i}")
+    var names = others + ["ann"]
+    rng.shuffle(edit names)
+    gather("den", names.map(name => name[..]))
+    _ = send("ann", "start 2\n")
+    for move in ["1n 1s", "1e 1w", "2n 2s", "2e 2w"] {
+      for _ in others {
+        began = checkpoint()
+        wait(rng.below(50) * 1s)
+        for name in others { stall(edit rng, name) }
+        wait_until(began, 60s)
+        _ = send("ann", "skip\n")
+      }
+
+      expect send("ann", "tape {move}\n").contains("ann tapes")
+    }
+
+    expect send("ann", "score\n").contains("game over")
+  })
+}
