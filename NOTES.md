@@ -2,8 +2,6 @@
 
 ## Open questions about the spec
 
-- **Should a turn have a time limit?** Here it has none, so a player who stays and never moves holds
-  up the game, and the others have to move to another room.
 - **Should names and rooms be protected?** Here there are no passwords, and nobody can be thrown out.
   Anyone who joins under an absent player's name gets that seat and its score, and its owner is then
   refused. A stranger can also fill a room, or clutter its screens by coming and going.
@@ -16,17 +14,20 @@
 4. A tour pays each crumb on it once, and one bonus for each square that it visits on both faces.
 5. A sheet's rims are its free edges, each listed once, in the order that they run.
 6. Nobody tapes out of turn, and a refused move changes nothing.
-7. Nobody's coming or going moves the turn, or fills anyone's outbox.
+7. Nobody's coming or going moves the turn, restarts its time, or fills anyone's outbox.
 8. A score is what that player's tours are worth, and the highest wins once no edge is free.
 9. The same number of squares and the same seed give the same deal, in any game of any room.
 10. Whoever comes and goes, nobody goes first twice in a row unless they're alone, and the other
     players who stay get nearer to going first.
 11. A room holds 16 people, counting the absent players of an unfinished game, so it's never too full
     for one of them to come back.
+12. A player loses a turn only by being skipped after 60 seconds of it, or by being passed over while
+    still absent after such a skip.
 
 ## Other rules that a player would notice
 
 - Commands and names are read in lower case, and a blank line is ignored.
+- A turn's time runs on while its game is paused, so whoever comes back may be able to skip at once.
 - A room is forgotten, with its game, when the last person leaves.
 - A client outside a room is dropped after 30 idle minutes.
 - A line may have 256 bytes. A longer one gets an error in a room, and ends the connection outside one.

@@ -27,6 +27,7 @@ carry up to 3 crumbs each. An edge has the same name on both faces.
 | `join ROOM NAME` | Enters a room, or opens a new one |
 | `start [SQUARES [SEED]]` | Deals 1 to 99 squares (6 by default) for everyone in the room. A seed repeats a deal |
 | `tape EDGE EDGE [straight\|twist]` | Makes a move, which is straight by default |
+| `skip` | Skips another player's turn, once it has lasted 60 seconds |
 | `look` | Shows the squares, with a `*` for each crumb that's left |
 | `trails` | Lists the open trails that have ants, and what each is worth so far |
 | `sheets` | Lists each sheet's rims, and whether it's one-sided |
@@ -37,6 +38,11 @@ just behind any newcomers. Someone who arrives during a game watches until the n
 who leaves or drops out keeps their turns, which are shown as `turn: bob (away)`. They get their
 seat back by joining under the same name, as long as someone has stayed in the room. A game whose
 players have all left is paused, and can be dealt over.
+
+A turn never runs out by itself. Once it has lasted 60 seconds, counting from the deal, tape or skip
+that began it, any other player in the room may `skip` it. Someone who is away when they're skipped
+is passed over from then on, with no wait, until they join again. Someone who is there gets the full
+time on every turn.
 
 Here's the start of a game, with `>` before what's typed:
 
@@ -67,8 +73,12 @@ These hold for every deal, every sequence of moves, and whoever comes and goes.
 - Each edge is taped at most once, and a move never takes a tape off.
 - A move is accepted exactly when it's that player's turn and it names two different free edges. A
   refused move leaves the game as it was.
-- After a move, the turn goes to the next player, even one who is away. Nobody's coming or going
-  moves the turn, or changes the tapes, the seats or the tours.
+- After a move or a skip, the turn goes to the next player who isn't passed over, even one who is
+  away. A player is passed over just from being skipped while away until they join again.
+- A skip is accepted exactly when it's from another player of an unfinished game, 60 seconds or more
+  after the deal, tape or skip that began the turn. It changes no tape or score.
+- Nobody's coming or going moves the turn, restarts its time, or changes the tapes, the seats or the
+  tours.
 - A game is over exactly when no edge is free, and until then it has a legal move.
 
 **Sheets and rims**
@@ -109,15 +119,16 @@ takes each line to a room.
 - **All the text that players see,** including who is named for a tour or as the winner, which crumbs
   `look` shows, and which open trails `trails` finds. Generated games are compared after every move
   with a separate model, as is a long game for 16.
-- **Reading commands, passing them to the right room under the right name, and who hears what.** Long
-  random runs of joins, deals and moves go through the server, and what each client hears is compared
-  with a plain model of rooms. It's also run on a simulated network with players who race, drop out
-  and stop reading, and on real sockets with 16 players on 99 squares, and with 200 rooms at once.
+- **Reading commands, passing them to the right room with the right name and time, and who hears
+  what.** Long random runs of joins, deals, moves, waits and skips go through the server, and what
+  each client hears is compared with a plain model of rooms. It's also run on a simulated network
+  with players who race, stall, drop out and stop reading, and on real sockets with 16 players on 99
+  squares, and with 200 rooms at once.
 - **That the proofs' finger runs round a rim as it would on paper.** The rims are compared with the
   familiar surfaces, and with a model of which corners meet.
 - **What a seed deals:** that it's the right number of squares, and that they vary.
 - **The limits** on a line's length, on idle time and on unread output, and that other people's
-  commands can't push a slow player over the last of those.
+  commands can't push a slow player over the last of those, until that player is skipped.
 
 Other indexes and arithmetic that the compiler can't show to be safe, as in writing a move's report,
 are checked as the server runs. A failed check ends that one connection, and leaves the game as it

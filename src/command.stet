@@ -17,6 +17,7 @@ pub type Command =
   | join(room: Name, name: Name)
   | start(count: SquareCount, seed: Int?)
   | tape(Move)
+  | skip
   | show(Topic)
   | leave
   | help
@@ -34,6 +35,7 @@ pub fn parse(line: [u8]) -> Command fails Refusal {
     ["tape", first, second] => :tape(parse_move(first, second, "straight"))
     ["tape", first, second, join] => :tape(parse_move(first, second, join))
     ["tape", ..] => fail Refusal.bad_tape
+    ["skip"] => :skip
     ["leave"] => :leave
     ["help"] => :help
     ["quit"] => :quit

@@ -6,7 +6,10 @@ import ./paper { Edge, Square }
 import ./payout { Tour, ants_are_right, are_fair, no_loop_is_unpaid, tape_and_pay }
 import ./refusal { Refusal }
 
-pub data Player { name: Text, is_away: Bool = false }
+const min_turn_time = 60s
+
+// A player who is skipped while they're away is passed over until they come back.
+pub data Player { name: Text, is_away: Bool = false, is_passed_over: Bool = false }
 
 pub data Move { first: Edge, second: Edge, join: Join }
 
@@ -18,6 +21,10 @@ pub type Game {
   pub readonly tours: List<Tour> = [],
 }
   claim @turn < @players.size
+
+  // Only someone who is away is passed over, and the game never waits for them.
+  claim every player in @players { player.is_away or not player.is_passed_over }
+  claim not @players[@turn].is_passed_over
 
   // A closed tour pays once, and every crumb on it is counted once.
   claim are_fair(@board, @tours)
@@ -33,7 +40,8 @@ pub fn Game.new(take squares: List<Square>, names: [Text]) -> Game {
   claim result.board.squares == squares
     and result.board.tapes.is_empty()
     and result.tours.is_empty()
-  claim result.players == names.map(name => Player { name, is_away: false }) and result.turn == 0
+  claim result.players == names.map(name => Player { name, is_away: false, is_passed_over: false })
+    and result.turn == 0
 
   Game { board: Board(squares), players: names.map(name => Player { name }) }
 }
@@ -130,7 +138,7 @@ pub fn Game.play(edit self, name: Str, move: Move) -> ignorable List<Tour> fails
   }
 
   claim if succeeds { @tours == old @tours + result }
-  claim if succeeds { @turn == (old @turn + 1) % @players.size }
+  claim if succeeds { is_next(@players, old @turn, @turn) }
   claim @players == old @players and @board.squares == old @board.squares
   claim if fails { identical(self, old self) }
 
@@ -143,15 +151,60 @@ pub fn Game.play(edit self, name: Str, move: Move) -> ignorable List<Tour> fails
 
   claim every seat: Size { earnings(@tours, seat) >= earnings(old @tours, seat) }
 
-  if @is_over() { fail Refusal.game_over }
-  if not @players.any(player => player.name == name) { fail Refusal.only_watching }
+  @check_playing(name)
   if @players[@turn].name != name { fail Refusal.not_your_turn }
   tape = Tape { first: move.first, second: move.second, join: move.join, seat: @turn }
   already_paid = @tours.size
   tape_and_pay(edit @board, edit @tours, tape)
   prove every each in @tours { worth(each) >= 0 }
-  @turn = (@turn + 1) % @players.size
+  @turn = next_seat(@players, @turn)
   copy @tours[already_paid..]
+}
+
+// Ends another player's turn, which has `lasted` this long. Returns that player's name.
+pub fn Game.skip(edit self, name: Str, lasted: Duration) -> ignorable Text fails Refusal {
+  // Whoever skips is here, so there's always someone for the turn to go to.
+  proved require every player in @players { player.name != name or not player.is_away }
+  claim never panics
+  claim succeeds == can_skip(old self, name, lasted)
+  claim if succeeds {
+    is_skipped(old self, self) and result == @players[old @turn].name
+  }
+
+  claim if fails { identical(self, old self) }
+
+  @check_playing(name)
+  skipped = @players[@turn].name
+  if skipped == name { fail Refusal.own_turn }
+  if lasted < min_turn_time { fail Refusal.too_early }
+  @players[@turn].is_passed_over = @players[@turn].is_away
+  @turn = next_seat(@players, @turn)
+  skipped
+}
+
+fn Game.check_playing(self, name: Str) fails Refusal {
+  if @is_over() { fail Refusal.game_over }
+  if not @players.any(player => player.name == name) { fail Refusal.only_watching }
+}
+
+// Any player can skip a turn that isn't their own, once it has lasted 60 seconds.
+pub spec fn can_skip(current: Game, name: Str, lasted: Duration) -> Bool {
+  not current.is_over()
+    and (any player in current.players { player.name == name })
+    and current.players[current.turn].name != name
+    and lasted >= 60s
+}
+
+// The turn has gone to someone else, and its player is passed over if they were away. Nothing else
+// has changed.
+pub spec fn is_skipped(was: Game, now: Game) -> Bool {
+  skipped = was.players[was.turn]
+  now.board == was.board
+    and now.tours == was.tours
+    and now.players
+      == was.players.with_item_at(was.turn, Player { ..skipped, is_passed_over: skipped.is_away })
+    and now.turn != was.turn
+    and is_next(now.players, was.turn, now.turn)
 }
 
 // A player who is away keeps their seat and their turns. This does nothing for someone who is only
@@ -159,10 +212,40 @@ pub fn Game.play(edit self, name: Str, move: Move) -> ignorable List<Tour> fails
 pub fn Game.set_away(edit self, name: Str, is_away: Bool) {
   claim identical(self, Game { ..old self, players: @players })
   claim @players == match (old @players).find_where(player => player.name == name) {
-    some(seat) => (old @players).with_item_at(seat, Player { ..(old @players)[seat], is_away })
+    some(seat) => (old @players).with_item_at(seat, Player {
+      name,
+      is_away,
+      is_passed_over: is_away and (old @players)[seat].is_passed_over,
+    })
     none => old @players
   }
 
   seat = @players.find_where(player => player.name == name) else return
   @players[seat].is_away = is_away
+  if not is_away { @players[seat].is_passed_over = false }
+}
+
+// Going round the table from `from`, the turn passes `seat` before it comes to `to`.
+pub spec fn is_between(from: Int, seat: Int, to: Int) -> Bool {
+  if from < to { from < seat < to } else { seat > from or seat < to }
+}
+
+// The turn goes past just the players who are passed over.
+pub spec fn is_next(players: [Player], from: Size, to: Size) -> Bool {
+  to < players.size and not players[to].is_passed_over and every seat in 0..players.size {
+    not is_between(from, seat, to) or players[seat].is_passed_over
+  }
+}
+
+// The first player after `seat` who isn't passed over, or `seat` itself if there's no other.
+fn next_seat(players: [Player], seat: Size) -> Size {
+  proved require seat < players.size and any player in players { not player.is_passed_over }
+  claim is_next(players, seat, result)
+
+  for step in 1..players.size {
+    next = (seat + step) % players.size
+    if not players[next].is_passed_over { return next }
+  }
+
+  seat
 }

@@ -33,6 +33,21 @@ test "whoever comes back to an abandoned game finds the turn where it was" {
   expect game.turn == 0 and not game.is_abandoned()
 }
 
+test "a turn can be skipped from its sixtieth second" {
+  var game = new_game(1, ["ann", "bob"])
+  expect game.skip("bob", 60s - 1us) fails :too_early
+  expect game.skip("bob", 60s) == "ann" and game.turn == 1
+}
+
+test "several players can be passed over, but not one who was there when skipped" {
+  var game = new_game(2, ["ann", "bob", "cat", "dan"])
+  for name in ["ann", "bob"] { game.set_away(name, true) }
+  for _ in 0..3 { game.skip("dan", 60s) }
+  game.set_away("cat", true)
+  game.play("dan", move("1n 1s twist"))
+  expect game.players[game.turn].name == "cat"
+}
+
 test "one tape can close a loop on each face" {
   var game = new_game(1, ["ann", "bob"])
   game.play("ann", move("1n 1s straight"))

@@ -74,12 +74,17 @@ pub fn Lobby.run(edit self, edit tx: Tx, id: Int, request: Command) fails Refusa
     :start(count, chosen_seed) => {
       place = @place_of(id)
       seed = chosen_seed else Random.below(random_seeds)
-      news = @rooms.at_to_edit(place.room).start(place.name, count, seed)
+      news = @rooms.at_to_edit(place.room).start(place.name, count, seed, Clock.monotonic())
       @tell_room(edit tx, place.room, news)
     }
     :tape(move) => {
       place = @place_of(id)
-      news = @rooms.at_to_edit(place.room).play(place.name, move)
+      news = @rooms.at_to_edit(place.room).play(place.name, move, Clock.monotonic())
+      @tell_room(edit tx, place.room, news)
+    }
+    :skip => {
+      place = @place_of(id)
+      news = @rooms.at_to_edit(place.room).skip(place.name, Clock.monotonic())
       @tell_room(edit tx, place.room, news)
     }
     :show(topic) => @tell(edit tx, id, @rooms.at(@place_of(id).room).show(topic))

@@ -46,15 +46,17 @@ test "a client that's far behind hears every move, and then who is here and whos
 // Any command that leaves its connection open. Most are comings and goings, which nothing paces.
 fn random_command(edit rng: random.Rng, name: Name) -> Command {
   square = rng.between(1, 99)
-  match rng.below(10) {
+  match rng.below(11) {
     0..=3 => :join("den", name)
     4..=6 => :leave
     7 => :start(rng.between(1, 99), square)
     8 => :tape(move("{square}n {square}s twist"))
+    9 => :skip
     else => :show(:score)
   }
 }
 
+// No time passes here. Once a player can be skipped, the game goes on as it does for a watcher.
 test "nothing that others do disconnects a player who is slow to read" (seed: Int) {
   var state = Lobby {}, tx = Tx.for_test(), rng = random.new(seed)
   others = List.filled_by(15, _ => state.connect())

@@ -25,6 +25,7 @@ pub type Action =
   | start(Client, FewSquares, seed: Int)
   | tape(Client, Choice)
   | take_turn(Client, Choice)  // Whoever has the turn in this client's room tapes.
+  | skip(Client)
   | score(Client)
 
 // Most of these are in the den, and more come than go, so that it lasts through several games.
@@ -36,7 +37,7 @@ pub fn random_action(edit rng: random.Rng) -> Action {
     join: Join.all[rng.below(2)],
   }
 
-  match rng.below(20) {
+  match rng.below(24) {
     0..=2 => :join(client, :den, PlayerName.all[rng.below(3)])
     3 => :join(client, :attic, PlayerName.all[rng.below(3)])
     4..=6 => :come_back(client)
@@ -45,6 +46,7 @@ pub fn random_action(edit rng: random.Rng) -> Action {
     10..=12 => :start(client, rng.between(1, 3), rng.below(1000))
     13 | 14 => :tape(client, choice)
     15..=18 => :take_turn(client, choice)
+    19..=22 => :skip(client)
     else => :score(client)
   }
 }
@@ -60,10 +62,18 @@ data Visitor {
   news: News = News {},
 }
 
-data Match { squares: List<Square>, seats: List<Text>, turn: Size = 0, tapes: List<Tape> = [] }
+data Match {
+  squares: List<Square>,
+  seats: List<Text>,
+  turn: Size = 0,
+  deadline: Moment,
+  passed_over: List<Text> = [],
+  tapes: List<Tape> = [],
+}
+
 data Room { present: List<Client> = [], game: Match? = none }
 
-pub type Model { visitors: List<Visitor>, rooms: List<Room> }
+pub type Model { visitors: List<Visitor>, rooms: List<Room>, now: Moment = Moment.epoch() }
 
 pub fn Model.new() -> Model {
   Model { visitors: List.filled(client_count, Visitor {}), rooms: List.filled(2, Room {}) }
@@ -82,7 +92,8 @@ pub fn Model.expect_heard(edit self, client: Client, heard: Str) {
 }
 
 // Returns the connection to type on, and what to type. It's none if there's nothing to do.
-pub fn Model.act(edit self, action: Action) -> (Text, Text)? {
+pub fn Model.act(edit self, action: Action, now: Moment) -> (Text, Text)? {
+  @now = now
   (client, line): (Client, Text) = match action {
     :join(client, room, name) => (client, @join(client, Place { room, name }))
     :come_back(client) => (client, @join(client, @visitors[client].place))
@@ -94,6 +105,7 @@ pub fn Model.act(edit self, action: Action) -> (Text, Text)? {
       mover = try @client_on_turn(@room_of(client))
       (mover, @tape(mover, choice))
     }
+    :skip(client) => (client, @skip(client))
     :score(client) => (client, @score(client))
   }
 
@@ -113,6 +125,14 @@ fn Model.names_in(self, room: Size) -> List<Text> {
 fn Model.client_on_turn(self, room: Size) -> Client? {
   game = try @rooms[room].game
   @rooms[room].present.first_where(client => @name_of(client) == game.seats[game.turn])
+}
+
+fn Match.begin_next_turn(edit self, now: Moment) {
+  @deadline = now + 1m
+  loop {
+    @turn = (@turn + 1) % @seats.size
+    if not @passed_over.has(@seats[@turn]) { return }
+  }
 }
 
 fn Model.standing(self, room: Size) -> Text {
@@ -143,6 +163,10 @@ fn Model.join(edit self, client: Client, place: Place) -> Text {
   if @names_in(room).has(place.name.name) { return @refuse(client, line, :name_taken) }
   @visitors[client].place = place
   @rooms[room].present.push(client)
+  if edit @rooms[room].game is some(game) {
+    game.passed_over.retain(name => name != place.name.name)
+  }
+
   greeting = "{place.name.name} joins. Here now: {@names_in(room).join(", ")}\n"
   @tell_room(room, News { start: greeting, end: @status(room) })
   line
@@ -180,7 +204,7 @@ fn Model.start(edit self, client: Client, count: FewSquares, seed: Int) -> Text 
   })
 
   squares = paper.deal(count, seed)
-  @rooms[room].game = Match { squares, seats }
+  @rooms[room].game = Match { squares, seats, deadline: @now + 1m }
 
   heading = "{@name_of(client)} deals {count.with_noun("square", "squares")} from seed {seed}\n"
   @tell_room(room, News { start: heading, end: view.show(Game(squares, seats), :look) })
@@ -212,12 +236,30 @@ fn Model.tape(edit self, client: Client, choice: Choice) -> Text {
   if game.seats[game.turn] != name { return @refuse(client, line, :not_your_turn) }
 
   game.tapes.push(Tape { first, second, join: choice.join, seat: game.turn })
-  game.turn = (game.turn + 1) % game.seats.size
+  game.begin_next_turn(@now)
   @rooms[room].game = game
   how = if choice.join == :twist { "with a twist" } else { "straight" }
   heading = "{name} tapes {from} to {to} {how}\n"
   @tell_room(room, News { start: heading, end: @standing(room), is_whole: false })
   line
+}
+
+fn Model.skip(edit self, client: Client) -> Text {
+  room = @room_of(client)
+  name = @name_of(client)
+  if not @is_inside(client) { return @refuse(client, "skip", :not_in_room) }
+  var game = copy @rooms[room].game else return @refuse(client, "skip", :no_game)
+  if game.free_edges().is_empty() { return @refuse(client, "skip", :game_over) }
+  if not game.seats.has(name) { return @refuse(client, "skip", :only_watching) }
+  skipped = game.seats[game.turn]
+  if skipped == name { return @refuse(client, "skip", :own_turn) }
+  if @now < game.deadline { return @refuse(client, "skip", :too_early) }
+
+  if not @names_in(room).has(skipped) { game.passed_over.push(skipped) }
+  game.begin_next_turn(@now)
+  @rooms[room].game = game
+  @tell_room(room, News { start: "{name} skips {skipped}\n", end: @status(room) })
+  "skip"
 }
 
 fn Model.score(edit self, client: Client) -> Text {

@@ -102,7 +102,7 @@ test "a shutdown says goodbye, and doesn't wait for an idle player" with scenari
 test "a game is dealt to the room, and played in turns to its end" with scenarios {
   with_server(() => {
     gather("den", ["ann", "bob"])
-    expect send("ann", "tape 1n 1s\nlook\n") == view.error(:no_game).repeat(2)
+    expect send("ann", "tape 1n 1s\nskip\nlook\n") == view.error(:no_game).repeat(3)
     deal = send("bob", "start 1 7\n")
     expect deal.starts_with("bob deals 1 square from seed 7\n") and deal.ends_with("turn: ann\n")
     expect receive("ann") == deal
@@ -274,7 +274,9 @@ test "the server tells everyone what a plain model of rooms would" (seed: Int) w
     var rng = random.new(seed), model = Model()
     for client in 0..client_count { expect receive(model.connection(client)) == view.welcome }
     for _ in 0..300 {
-      (sender, line) = model.act(random_action(edit rng)) else continue
+      if rng.below(10) == 0 { wait(rng.below(70) * 1s) }
+      now = Moment.from_ms(checkpoint().at)
+      (sender, line) = model.act(random_action(edit rng), now) else continue
       reply = send(sender, line)
       for client in 0..client_count {
         connection = model.connection(client)
@@ -427,11 +429,9 @@ test "a player who is skipped while absent is passed over until they join again"
 
 // Anything that a player can do without making a move.
 fn stall(edit rng: random.Rng, name: Str) {
-  lines = ["leave", "quit", "join den {name}", "leave\njoin den {name}", "tape 1n 1n", "start"]
-  match lines.get(rng.below(lines.size + 2)) {
-    some(line) => if write_bytes(name, "{line}\n", 1s).is_closed() { close(name) }
-    none => if rng.below(2) == 0 { close(name) }
-  }
+  lines = ["", "leave", "quit", "join den {name}", "leave\njoin den {name}", "tape 1n 1n", "start"]
+  reply = write_bytes(name, "{lines[rng.below(lines.size)]}\n", 1s)
+  if reply.is_closed() or rng.below(4) == 0 { close(name) }
 }
 
 test "a stalled turn holds a game up for only a minute" (seed: Int) with scenarios {
@@ -455,5 +455,18 @@ test "a stalled turn holds a game up for only a minute" (seed: Int) with scenari
     }
 
     expect send("ann", "score\n").contains("game over")
+  })
+}
+
+test "of the players who skip a turn at once, one does" with scenarios {
+  with_server(() => {
+    names: List<Str> = ["bob", "cat", "dan"]
+    gather("den", ["ann", "bob", "cat", "dan"])
+    _ = send("ann", "start\n")
+    wait(60s)
+    replies = simulate(only: [], () => tasks.map(names, name => send(name, "skip\n")))
+    expect replies.count(reply => reply.contains("error: ")) == 2
+    heard = receive("ann")
+    expect heard.lines().size == 2 and heard.ends_with(" skips ann\nturn: bob\n")
   })
 }

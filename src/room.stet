@@ -1,7 +1,7 @@
 // A room, the people in it and their game. Each change returns what everyone there should be told.
 import ./board { Tape }
 import ./command { Name, Topic }
-import ./game { Game, Move, Player }
+import ./game { Game, Move, Player, can_skip, is_next, is_skipped }
 import ./paper { SquareCount }
 import ./refusal { Refusal }
 import ./view
@@ -10,14 +10,21 @@ const max_guests = 16
 
 pub data Guest { client: Int, name: Name }
 
-pub type Room { pub readonly guests: List<Guest> = [], game: Game? = none }
+pub type Room {
+  pub readonly guests: List<Guest> = [],
+  game: Game? = none,
+  turn_began: MonotonicTime = MonotonicTime.distant_past(),
+}
   claim @guests.size + kept_places(@game) <= 16 and @guests.all_distinct(guest => guest.name)
 
   // Each player has one seat, and is away just when nobody of that name is in the room.
   claim if @game is some(current) { has_attendance(current, @guests) }
 
-  // Only a deal or a tape changes the game, so nobody's coming or going can move the turn.
-  claim every method except [start, play] { is_undisturbed(old @game, @game) }
+  // Only a deal, a tape or a skip changes the game, so nobody's coming or going can move the turn
+  // or restart its time.
+  claim every method except [start, play, skip] {
+    is_undisturbed(old @game, @game, @guests) and @turn_began == old @turn_began
+  }
 
 pub spec fn is_here(guests: [Guest], name: Str) -> Bool {
   any guest in guests { guest.name == name }
@@ -40,15 +47,20 @@ pub spec fn is_awaited(running: Game?, name: Str) -> Bool {
     and any player in current.players { player.name == name and player.is_away }
 }
 
-// The board, the tours, the seats and the turn are as they were.
-pub spec fn is_undisturbed(before: Game?, after: Game?) -> Bool {
+// The board, the tours, the seats and the turn are as they were. So is who's passed over, apart
+// from anyone who has come back.
+pub spec fn is_undisturbed(before: Game?, after: Game?, guests: [Guest]) -> Bool {
   was = before else return after is none
   now = after else return false
   now.board == was.board
     and now.tours == was.tours
-    and now.players.size == was.players.size
-    and (every seat in 0..was.players.size { now.players[seat].name == was.players[seat].name })
     and now.turn == was.turn
+    and now.players.size == was.players.size
+    and every seat, player in was.players {
+      now.players[seat].name == player.name
+        and now.players[seat].is_passed_over
+          == (player.is_passed_over and not is_here(guests, player.name))
+    }
 }
 
 pub fn Room.new() -> Room { Room {} }
@@ -171,7 +183,8 @@ fn next_seating(previous: [Player], guests: [Guest]) -> List<Text> {
   names
 }
 
-pub fn Room.start(edit self, name: Name, count: SquareCount, seed: Int) -> Text fails Refusal {
+pub fn Room.start(edit self, name: Name, count: SquareCount, seed: Int, at: MonotonicTime) -> Text
+    fails Refusal {
   // A game can't be dealt over while it has a free edge and one of its players is here.
   claim fails
     == (old @game is some(current)
@@ -179,6 +192,7 @@ pub fn Room.start(edit self, name: Name, count: SquareCount, seed: Int) -> Text 
       and any player in current.players { is_here(@guests, player.name) })
   claim if fails { identical(self, old self) }
   claim @guests == old @guests
+  claim if succeeds { @turn_began == at }
 
   // The squares depend on the count and the seed alone, and not on what the room has played before.
   claim if succeeds {
@@ -207,10 +221,11 @@ pub fn Room.start(edit self, name: Name, count: SquareCount, seed: Int) -> Text 
 
   dealt = Game(paper.deal(count, seed), next_seating(@game?.players else [], @guests))
   @game = dealt
+  @turn_began = at
   "{name} deals {count.with_noun("square", "squares")} from seed {seed}\n{view.show(dealt, :look)}"
 }
 
-pub fn Room.play(edit self, name: Name, move: Move) -> Text fails Refusal {
+pub fn Room.play(edit self, name: Name, move: Move, at: MonotonicTime) -> Text fails Refusal {
   claim terminates
   claim succeeds
     == (old @game is some(was)
@@ -218,7 +233,7 @@ pub fn Room.play(edit self, name: Name, move: Move) -> Text fails Refusal {
       and was.board.can_join(move.first, move.second))
   claim if succeeds and old @game is some(was) {
     @game is some(now)
-      and now.turn == (was.turn + 1) % was.players.size
+      and is_next(now.players, was.turn, now.turn)
       and now.players == was.players
       and now.board.squares == was.board.squares
       and now.board.tapes
@@ -226,12 +241,28 @@ pub fn Room.play(edit self, name: Name, move: Move) -> Text fails Refusal {
           + [Tape { first: move.first, second: move.second, join: move.join, seat: was.turn }]
   }
 
+  claim if succeeds { @turn_began == at }
   claim @guests == old @guests
   claim if fails { identical(self, old self) }
 
   edit current = @game else fail Refusal.no_game
   closed = current.play(name, move)
+  @turn_began = at
   view.move_report(current, name, move, closed)
+}
+
+pub fn Room.skip(edit self, name: Name, at: MonotonicTime) -> Text fails Refusal {
+  require @guests.any(guest => guest.name == name)
+  claim succeeds == (old @game is some(was) and can_skip(was, name, at - old @turn_began))
+  claim if succeeds and old @game is some(was) { @game is some(now) and is_skipped(was, now) }
+  claim if succeeds { @turn_began == at }
+  claim @guests == old @guests
+  claim if fails { identical(self, old self) }
+
+  edit current = @game else fail Refusal.no_game
+  skipped = current.skip(name, at - @turn_began)
+  @turn_began = at
+  "{name} skips {skipped}\n{view.status(current)}"
 }
 
 pub fn Room.show(self, topic: Topic) -> Text fails Refusal {

@@ -21,6 +21,7 @@ pub const help = """
     start [SQUARES [SEED]]   deal a game for everyone in the room
     tape 1e 2w               tape square 1's east edge to square 2's west edge
     tape 1e 2w twist         the same with a half twist, which leads from front to back
+    skip                     skip another player's turn, once it has lasted 60 seconds
     look                     show the squares, with a * for each crumb
     trails                   list the open trails that have ants, and what each is worth
     sheets                   list each sheet's rims, and whether it's one-sided

@@ -57,6 +57,8 @@ test "help gives the bonus that's paid" {
   expect help.contains("and {bonus_points} for each square")
 }
 
+expect help.contains("\n  skip ")
+
 test "each open trail with an ant is listed once" {
   var current = Game([crossroads, crossroads], ["ann", "bob"])
   expect show(current, :trails) == "no open trail has an ant\n"
