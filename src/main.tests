@@ -470,3 +470,66 @@ test "of the players who skip a turn at once, one does" with scenarios {
     expect heard.lines().size == 2 and heard.ends_with(" skips ann\nturn: bob\n")
   })
 }
+
+const needs_password = "error: that name needs its password\n"
+
+test "a password keeps an absent player's seat for them" with scenarios {
+  with_server(() => {
+    expect send("ann", "join den ann plum\n") == "{view.welcome}ann joins. Here now: ann\n"
+    gather("den", ["bob"])
+    open_game()
+    _ = send("ann", "leave\n")
+    expect send("bob", "tape 1n 1s\n").ends_with("turn: ann (away)\n")
+    expect send("new", "join den ann\n") == view.welcome + needs_password
+    expect send("new", "join den ann pear\n") == needs_password
+    expect receive("bob") == ""
+    expect send("new", "join den ann PLUM\n") == "ann joins. Here now: bob, ann\nturn: ann\n"
+    expect send("new", "score\n") == "score: ann 7, bob 0\nturn: ann\n"
+  })
+}
+
+test "a password takes over from a connection that lingers, even in a full room" with scenarios {
+  with_server(() => {
+    gather("den", ["ann"])
+    expect send("bob", "join den bob fig\n").contains("bob joins")
+    open_game()
+    watchers = List.filled_by(14, i => "w{i}")
+    for name in watchers { gather("den", [name]) }
+    for name in watchers + ["ann", "bob"] { _ = receive(name) }
+
+    notice = "bob joins. Here now: ann, bob, {watchers.join(", ")}\nturn: bob\n"
+    expect send("new", "join den bob fig\n") == view.welcome + notice
+    last = write_bytes("bob", "", 1s)
+    expect last.bytes() == "goodbye: you joined from elsewhere\n" and last.is_closed()
+    close("bob")
+    wait(2m)
+    for name in watchers + ["ann"] { expect receive(name) == notice }
+    expect send("new", "tape 1n 1s\n").starts_with("bob tapes 1n to 1s")
+  })
+}
+
+test "coming back to a seat doesn't give it a password" with scenarios {
+  with_server(() => {
+    gather("den", ["ann", "bob"])
+    open_game()
+    expect send("new", "join den bob fig\n") == view.welcome + view.error(:name_taken)
+    _ = send("bob", "leave\n")
+    notice = "bob joins. Here now: ann, bob\nturn: bob\n"
+    expect send("new", "join den bob fig\n") == notice
+    expect send("bob", "join den bob fig\n") == view.error(:name_taken)
+    _ = send("new", "leave\n")
+    expect send("bob", "join den bob\n") == notice
+  })
+}
+
+test "a password stops guarding an absent player's name when the game ends" with scenarios {
+  with_server(() => {
+    expect send("ann", "join den ann plum\n").contains("ann joins")
+    gather("den", ["bob"])
+    open_game()
+    _ = send("bob", "tape 1n 1s\n")
+    _ = send("ann", "tape 1e 2e\nleave\n")
+    expect send("bob", "tape 1w 2w twist\n").contains("game over")
+    expect send("new", "join den ann\n").contains("ann joins. Here now: bob, ann\n")
+  })
+}
