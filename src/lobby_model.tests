@@ -1,5 +1,5 @@
-// A plain model of rooms, seats and turns, which says what each client should hear. It takes the
-// scores from the model of a game, and only asks the real code to draw a fresh deal.
+// A plain model of rooms, seats, turns and passwords, which says what each client should hear. It
+// takes the scores from the model of a game, and only asks the real code to draw a fresh deal.
 import random
 import ./board { Join, Tape }
 import ./boards { Choice }
@@ -15,13 +15,14 @@ pub const client_count = 4
 pub type Client = Int where 0 <= it < client_count
 pub type RoomName = den | attic
 pub type PlayerName = ann | bob | cat
+pub type Word = plum | fig
 pub type FewSquares = Int where 1 <= it <= 3
 
 pub type Action =
-  | join(Client, RoomName, PlayerName)
+  | join(Client, RoomName, PlayerName, password: Word?)
   | leave(Client)
   | quit(Client)
-  | come_back(Client)  // Joins the last room again, under the same name.
+  | come_back(Client)  // Joins the last room again, with the same name and password.
   | start(Client, FewSquares, seed: Int)
   | tape(Client, Choice)
   | take_turn(Client, Choice)  // Whoever has the turn in this client's room tapes.
@@ -37,9 +38,10 @@ pub fn random_action(edit rng: random.Rng) -> Action {
     join: Join.all[rng.below(2)],
   }
 
+  password = Word.all.get(rng.below(4))
   match rng.below(24) {
-    0..=2 => :join(client, :den, PlayerName.all[rng.below(3)])
-    3 => :join(client, :attic, PlayerName.all[rng.below(3)])
+    0..=2 => :join(client, :den, PlayerName.all[rng.below(3)], password)
+    3 => :join(client, :attic, PlayerName.all[rng.below(3)], password)
     4..=6 => :come_back(client)
     7 | 8 => :leave(client)
     9 => :quit(client)
@@ -51,13 +53,14 @@ pub fn random_action(edit rng: random.Rng) -> Action {
   }
 }
 
-data Place { room: RoomName, name: PlayerName }
+data Place { room: RoomName, name: PlayerName, password: Word? = none }
 
 // A client hears text that has this start and this end. If `is_whole`, nothing comes between.
 data News { start: Text = "", end: Text = "", is_whole: Bool = true }
 
 data Visitor {
   place: Place = Place { room: :den, name: :ann },
+  guard: Word? = none,  // What guards their name while they're inside.
   quits: Int = 0,
   news: News = News {},
 }
@@ -65,6 +68,7 @@ data Visitor {
 data Match {
   squares: List<Square>,
   seats: List<Text>,
+  guards: List<Word?>,  // What guards each seat.
   turn: Size = 0,
   deadline: Moment,
   passed_over: List<Text> = [],
@@ -73,14 +77,22 @@ data Match {
 
 data Room { present: List<Client> = [], game: Match? = none }
 
-pub type Model { visitors: List<Visitor>, rooms: List<Room>, now: Moment = Moment.epoch() }
+pub type Model {
+  visitors: List<Visitor>,
+  rooms: List<Room>,
+  now: Moment = Moment.epoch(),
+  replaced: Text? = none,
+}
 
 pub fn Model.new() -> Model {
   Model { visitors: List.filled(client_count, Visitor {}), rooms: List.filled(2, Room {}) }
 }
 
-// A client that quits connects again.
+// A client whose connection ends connects again.
 pub fn Model.connection(self, client: Client) -> Text { "c{client}-{@visitors[client].quits}" }
+
+// The connection that the last action took over from, if any.
+pub fn Model.take_replaced(edit self) -> Text? { @replaced.take() }
 
 pub fn Model.expect_heard(edit self, client: Client, heard: Str) {
   News { start, end, is_whole } = replace(edit @visitors[client].news, News {})
@@ -95,7 +107,7 @@ pub fn Model.expect_heard(edit self, client: Client, heard: Str) {
 pub fn Model.act(edit self, action: Action, now: Moment) -> (Text, Text)? {
   @now = now
   (client, line): (Client, Text) = match action {
-    :join(client, room, name) => (client, @join(client, Place { room, name }))
+    :join(client, room, name, password) => (client, @join(client, Place { room, name, password }))
     :come_back(client) => (client, @join(client, @visitors[client].place))
     :leave(client) => (client, @leave(client))
     :quit(client) => return @quit(client)
@@ -122,9 +134,24 @@ fn Model.names_in(self, room: Size) -> List<Text> {
   @rooms[room].present.map(each => @name_of(each))
 }
 
+fn Model.client_named(self, room: Size, name: Str) -> Client? {
+  @rooms[room].present.first_where(client => @name_of(client) == name)
+}
+
 fn Model.client_on_turn(self, room: Size) -> Client? {
   game = try @rooms[room].game
-  @rooms[room].present.first_where(client => @name_of(client) == game.seats[game.turn])
+  @client_named(room, game.seats[game.turn])
+}
+
+fn Model.unfinished_seat(self, room: Size, name: Str) -> Size? {
+  game = try @rooms[room].game
+  if game.free_edges().is_empty() { none } else { game.seats.find(name) }
+}
+
+fn Model.guard_on(self, room: Size, name: Str) -> Word? {
+  if @client_named(room, name) is some(holder) { return @visitors[holder].guard }
+  game = try @rooms[room].game
+  game.guards[try @unfinished_seat(room, name)]
 }
 
 fn Match.begin_next_turn(edit self, now: Moment) {
@@ -157,17 +184,33 @@ fn Model.refuse(edit self, client: Client, line: Str, refusal: Refusal) -> Text 
 }
 
 fn Model.join(edit self, client: Client, place: Place) -> Text {
-  line = "join {place.room.name} {place.name.name}"
+  name = place.name.name
+  line = "join {place.room.name} {name} {place.password?.name else ""}"
   room = Int(place.room)
   if @is_inside(client) { return @refuse(client, line, :already_in_room) }
-  if @names_in(room).has(place.name.name) { return @refuse(client, line, :name_taken) }
-  @visitors[client].place = place
-  @rooms[room].present.push(client)
-  if edit @rooms[room].game is some(game) {
-    game.passed_over.retain(name => name != place.name.name)
+  guard = @guard_on(room, name)
+  if guard is not none and place.password != guard {
+    @tell(client, "error: that name needs its password\n")
+    return line
   }
 
-  greeting = "{place.name.name} joins. Here now: {@names_in(room).join(", ")}\n"
+  if @names_in(room).find(name) is some(at) {
+    if guard is none { return @refuse(client, line, :name_taken) }
+    holder = replace(edit @rooms[room].present[at], client)
+    @replaced = @reconnect(holder)
+  } else {
+    @rooms[room].present.push(client)
+  }
+
+  @visitors[client].place = place
+  @visitors[client].guard = if @unfinished_seat(room, name) is none {
+    place.password
+  } else {
+    guard
+  }
+
+  if edit @rooms[room].game is some(game) { game.passed_over.retain(other => other != name) }
+  greeting = "{name} joins. Here now: {@names_in(room).join(", ")}\n"
   @tell_room(room, News { start: greeting, end: @status(room) })
   line
 }
@@ -183,11 +226,16 @@ fn Model.leave(edit self, client: Client) -> Text {
 }
 
 fn Model.quit(edit self, client: Client) -> (Text, Text) {
-  connection = @connection(client)
   _ = @leave(client)
+  (@reconnect(client), "quit\n")
+}
+
+// Gives a client a new connection, and returns its old one.
+fn Model.reconnect(edit self, client: Client) -> Text {
+  connection = @connection(client)
   @visitors[client].quits += 1
   @tell(client, view.welcome)
-  (connection, "quit\n")
+  connection
 }
 
 fn Model.start(edit self, client: Client, count: FewSquares, seed: Int) -> Text {
@@ -204,7 +252,8 @@ fn Model.start(edit self, client: Client, count: FewSquares, seed: Int) -> Text 
   })
 
   squares = paper.deal(count, seed)
-  @rooms[room].game = Match { squares, seats, deadline: @now + 1m }
+  guards = seats.map(name => @guard_on(room, name))
+  @rooms[room].game = Match { squares, seats, guards, deadline: @now + 1m }
 
   heading = "{@name_of(client)} deals {count.with_noun("square", "squares")} from seed {seed}\n"
   @tell_room(room, News { start: heading, end: view.show(Game(squares, seats), :look) })

@@ -269,6 +269,11 @@ test "a newcomer doesn't give anyone two first turns in a row" with scenarios {
   })
 }
 
+fn expect_replaced(connection: Str) {
+  last = write_bytes(connection, "", 1s)
+  expect last.bytes() == "goodbye: you joined from elsewhere\n" and last.is_closed()
+}
+
 test "the server tells everyone what a plain model of rooms would" (seed: Int) with scenarios {
   with_server(() => {
     var rng = random.new(seed), model = Model()
@@ -278,6 +283,7 @@ test "the server tells everyone what a plain model of rooms would" (seed: Int) w
       now = Moment.from_ms(checkpoint().at)
       (sender, line) = model.act(random_action(edit rng), now) else continue
       reply = send(sender, line)
+      if model.take_replaced() is some(connection) { expect_replaced(connection) }
       for client in 0..client_count {
         connection = model.connection(client)
         model.expect_heard(client, if connection == sender { reply } else { receive(connection) })
@@ -499,8 +505,7 @@ test "a password takes over from a connection that lingers, even in a full room"
 
     notice = "bob joins. Here now: ann, bob, {watchers.join(", ")}\nturn: bob\n"
     expect send("new", "join den bob fig\n") == view.welcome + notice
-    last = write_bytes("bob", "", 1s)
-    expect last.bytes() == "goodbye: you joined from elsewhere\n" and last.is_closed()
+    expect_replaced("bob")
     close("bob")
     wait(2m)
     for name in watchers + ["ann"] { expect receive(name) == notice }
