@@ -2,9 +2,7 @@
 
 ## Open questions about the spec
 
-- **Should names and rooms be protected?** Here there are no passwords, and nobody can be thrown out.
-  Anyone who joins under an absent player's name gets that seat and its score, and its owner is then
-  refused. A stranger can also fill a room, or clutter its screens by coming and going.
+None.
 
 ## Rules that must always hold
 
@@ -23,12 +21,17 @@
     for one of them to come back.
 12. A player loses a turn only by being skipped after 60 seconds of it, or by being passed over while
     still absent after such a skip.
+13. While a password guards a name, nobody joins under it without that password, and whoever has it
+    always gets back in.
+14. No output ever shows a password.
 
 ## Other rules that a player would notice
 
-- Commands and names are read in lower case, and a blank line is ignored.
+- Commands, names and passwords are read in lower case, and a blank line is ignored.
+- A connection that's in a room has to leave it before any `join`, even one with the right password.
+- There's no limit on wrong passwords.
 - A turn's time runs on while its game is paused, so whoever comes back may be able to skip at once.
-- A room is forgotten, with its game, when the last person leaves.
+- A room is forgotten, with its game and passwords, when the last person leaves.
 - A client outside a room is dropped after 30 idle minutes.
 - A line may have 256 bytes. A longer one gets an error in a room, and ends the connection outside one.
 - A client is disconnected once the server holds more than 256 KB for it, or has been unable to send

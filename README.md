@@ -24,7 +24,7 @@ carry up to 3 crumbs each. An edge has the same name on both faces.
 
 | Command | What it does |
 |-|-|
-| `join ROOM NAME` | Enters a room, or opens a new one |
+| `join ROOM NAME [PASSWORD]` | Enters a room, or opens a new one. A password guards your name there |
 | `start [SQUARES [SEED]]` | Deals 1 to 99 squares (6 by default) for everyone in the room. A seed repeats a deal |
 | `tape EDGE EDGE [straight\|twist]` | Makes a move, which is straight by default |
 | `skip` | Skips another player's turn, once it has lasted 60 seconds |
@@ -43,6 +43,12 @@ A turn never runs out by itself. Once it has lasted 60 seconds, counting from th
 that began it, any other player in the room may `skip` it. Someone who is away when they're skipped
 is passed over from then on, with no wait, until they join again. Someone who is there gets the full
 time on every turn.
+
+A password is written like a name, and guards your name in that room while you're there or have a
+seat in an unfinished game. With it you always get back in, even to a full room, and your old
+connection is closed if it's still there. Without one, anyone can take your seat while you're away.
+Coming back to a seat in an unfinished game never sets or changes its password, so give one when you
+first join. **A password travels unencrypted,** so don't use one that guards anything else.
 
 Here's the start of a game, with `>` before what's typed:
 
@@ -100,9 +106,13 @@ These hold for every deal, every sequence of moves, and whoever comes and goes.
 
 **Rooms**
 
-- A room has 16 places, and keeps one for each player who has left a game that isn't over. So it's
-  never too full for someone who joins under that player's name. Anyone else is let in exactly when
-  a place is free and nobody there has their name.
+- A room has 16 places, and keeps one for each player who has left a game that isn't over.
+- While a password guards a name, a room lets someone in under it exactly when they give that
+  password, however full it is. They take the place of anyone who is still there under that name.
+- A name has the password that it came in with, or none, for as long as its holder is there or has a
+  seat in an unfinished game.
+- A name with no password is let in exactly when it's an absent player's in an unfinished game, or a
+  place is free and nobody there has it.
 - It refuses to deal exactly when its game has a free edge and one of that game's players is there.
 - A deal's squares depend only on their number and the seed. It seats everyone in the room, once.
 - Whoever went first in a room's last game goes last in the next, and its other players who are there
@@ -124,6 +134,9 @@ takes each line to a room.
   each client hears is compared with a plain model of rooms. It's also run on a simulated network
   with players who race, stall, drop out and stop reading, and on real sockets with 16 players on 99
   squares, and with 200 rooms at once.
+- **That a replaced connection is closed and can do nothing more, and that no reply shows a
+  password.** The model of rooms has both. A password's type also keeps it from being printed once
+  it has been read.
 - **That the proofs' finger runs round a rim as it would on paper.** The rims are compared with the
   familiar surfaces, and with a model of which corners meet.
 - **What a seed deals:** that it's the right number of squares, and that they vary.

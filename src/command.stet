@@ -2,6 +2,7 @@
 import ./board { Join }
 import ./game { Move }
 import ./paper { Edge, Side, SquareCount }
+import ./password { Password }
 import ./refusal { Refusal }
 
 const default_squares = 6
@@ -14,7 +15,7 @@ pub type Name = Text where 1 <= it.size <= 20 and it.bytes.all(byte => name_byte
 pub type Topic = look | trails | sheets | score
 
 pub type Command =
-  | join(room: Name, name: Name)
+  | join(room: Name, name: Name, password: Password?)
   | start(count: SquareCount, seed: Int?)
   | tape(Move)
   | skip
@@ -26,7 +27,9 @@ pub type Command =
 pub fn parse(line: [u8]) -> Command fails Refusal {
   text = line.utf8_lossy().lower_ascii()
   match text.words().list() {
-    ["join", room, name] => :join(parse_name(room), parse_name(name))
+    ["join", room, name] => :join(parse_name(room), parse_name(name), none)
+    ["join", room, name, word] =>
+      :join(parse_name(room), parse_name(name), Password(parse_name(word)))
     ["join", ..] => fail Refusal.bad_join
     ["start"] => :start(default_squares, none)
     ["start", count] => :start(parse_count(count), none)

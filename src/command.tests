@@ -1,10 +1,16 @@
-expect parse("  JOIN  Den\tAnn ") == :join("den", "ann")
+expect parse("  JOIN  Den\tAnn ") == :join("den", "ann", none)
 expect parse("dance") fails :unknown_command
 expect parse([0xff, 0xfe]) fails :unknown_command
 
 test "a name is 1 to 20 plain characters" {
-  expect parse("join den {"a".repeat(20)}") is :join(_, _)
-  expect parse("join den {each("", "a".repeat(21), "error:", "zoë", "a b")}") fails :bad_join
+  expect parse("join den {"a".repeat(20)}") is :join(_, _, _)
+  expect parse("join den {each("", "a".repeat(21), "error:", "zoë", "a b c")}") fails :bad_join
+}
+
+test "a password is written and read like a name" {
+  word = each("a", "a-_9".repeat(5))
+  expect parse("join den ann {word.upper_ascii()}") == :join("den", "ann", Password(word))
+  expect parse("join den ann {each("a".repeat(21), "plum!", "zoë", "a b")}") fails :bad_join
 }
 
 test "start takes a number of squares and a seed" {

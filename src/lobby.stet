@@ -3,6 +3,7 @@
 import shared_state { SharedState, Table, Tx, Visitor }
 import tasks
 import ./command { Command, Name }
+import ./password { Password }
 import ./refusal { Refusal }
 import ./room { Guest, Room }
 import ./view
@@ -69,8 +70,11 @@ pub fn Lobby.take_outbox(edit self, id: Int) -> Outbox {
 }
 
 pub fn Lobby.run(edit self, edit tx: Tx, id: Int, request: Command) fails Refusal {
+  // A line can arrive just as its connection is replaced, and mustn't take the name back.
+  if @clients.at(id).outbox.is_last { return }
+
   match request {
-    :join(room_name, name) => @join(edit tx, id, Place { room: room_name, name })
+    :join(room_name, name, given) => @join(edit tx, id, Place { room: room_name, name }, given)
     :start(count, chosen_seed) => {
       place = @place_of(id)
       seed = chosen_seed else Random.below(random_seeds)
@@ -90,18 +94,22 @@ pub fn Lobby.run(edit self, edit tx: Tx, id: Int, request: Command) fails Refusa
     :show(topic) => @tell(edit tx, id, @rooms.at(@place_of(id).room).show(topic))
     :leave => @leave(edit tx, id, @place_of(id))
     :help => @tell(edit tx, id, view.help)
-    :quit => {
-      @tell(edit tx, id, "goodbye\n")
-      @clients.at_to_edit(id).outbox.is_last = true
-    }
+    :quit => @hang_up(edit tx, id, "goodbye\n")
   }
 }
 
 fn Lobby.place_of(self, id: Int) -> Place { @clients.at(id).place else fail Refusal.not_in_room }
 
-fn Lobby.join(edit self, edit tx: Tx, id: Int, place: Place) {
+fn Lobby.join(edit self, edit tx: Tx, id: Int, place: Place, given: Password?) {
   if @is_in_room(id) { fail Refusal.already_in_room }
-  news = @rooms.get_or_insert(place.room, Room()).enter(Guest { client: id, name: place.name })
+  edit entered = @rooms.get_or_insert(place.room, Room())
+  replaced = entered.guests.first_where(guest => guest.name == place.name)?.client
+  news = entered.enter(Guest { client: id, name: place.name }, given)
+  if replaced is some(old_id) {
+    @clients.at_to_edit(old_id).place = none  // So that it doesn't leave the room as it closes.
+    @hang_up(edit tx, old_id, "goodbye: you joined from elsewhere\n")
+  }
+
   @clients.at_to_edit(id).place = place
   @tell_of_visit(edit tx, place.room, news)
 }
@@ -115,10 +123,22 @@ fn Lobby.leave(edit self, edit tx: Tx, id: Int, place: Place) {
 }
 
 pub fn Lobby.tell(edit self, edit tx: Tx, id: Int, text: Str) {
+  if @clients.at(id).outbox.text.size + text.size > max_outbox_size {
+    return @hang_up(edit tx, id, "goodbye: you fell too far behind\n")
+  }
+
+  @post(edit tx, id, text, is_last: false)
+}
+
+fn Lobby.hang_up(edit self, edit tx: Tx, id: Int, goodbye: Str) {
+  @post(edit tx, id, goodbye, is_last: true)
+}
+
+fn Lobby.post(edit self, edit tx: Tx, id: Int, text: Str, is_last: Bool) {
   edit outbox = @clients.at_to_edit(id).outbox
   if outbox.is_last { return }
-  outbox.is_last = outbox.text.size + text.size > max_outbox_size
-  outbox.text.add(if outbox.is_last { "goodbye: you fell too far behind\n" } else { text })
+  outbox.text.add(text)
+  outbox.is_last = is_last
   tx.wake_all(output_added.derive(id))
 }
 

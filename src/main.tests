@@ -488,6 +488,8 @@ test "a password keeps an absent player's seat for them" with scenarios {
     expect send("bob", "tape 1n 1s\n").ends_with("turn: ann (away)\n")
     expect send("new", "join den ann\n") == view.welcome + needs_password
     expect send("new", "join den ann pear\n") == needs_password
+    expect send("new", "join den ann plum!\n")
+      == "error: write: join ROOM NAME [PASSWORD], each of 1 to 20 letters, digits, - or _\n"
     expect receive("bob") == ""
     expect send("new", "join den ann PLUM\n") == "ann joins. Here now: bob, ann\nturn: ann\n"
     expect send("new", "score\n") == "score: ann 7, bob 0\nturn: ann\n"
@@ -536,5 +538,17 @@ test "a password stops guarding an absent player's name when the game ends" with
     _ = send("ann", "tape 1e 2e\nleave\n")
     expect send("bob", "tape 1w 2w twist\n").contains("game over")
     expect send("new", "join den ann\n").contains("ann joins. Here now: bob, ann\n")
+  })
+}
+
+test "of those who give a name's password at once, one is left with it" with scenarios {
+  with_server(() => {
+    gather("den", ["ann"])
+    _ = send("bob", "join den bob fig\n")
+    replies = simulate(only: [], () => tasks.map_index(3, i => send("c{i}", "join den bob fig\n")))
+    expect replies.all(reply => reply.contains("bob joins"))
+    expect replies.count(reply => reply.ends_with("goodbye: you joined from elsewhere\n")) == 2
+    wait(1m)
+    expect receive("ann") == "bob joins. Here now: ann, bob\n".repeat(4)
   })
 }

@@ -3,10 +3,11 @@
 pub table Refusal | message: Str {
   unknown_command | "that isn't a command (try: help)"
   line_too_long   | "that line is too long"
-  bad_join        | "write: join ROOM NAME, each of 1 to 20 letters, digits, - or _"
+  bad_join        | "write: join ROOM NAME [PASSWORD], each of 1 to 20 letters, digits, - or _"
   not_in_room     | "you aren't in a room (try: join ROOM NAME)"
   already_in_room | "you're already in a room (try: leave)"
   name_taken      | "someone in that room has that name"
+  needs_password  | "that name needs its password"
   room_full       | "that room is full"
   no_such_square  | "there's no such square"
   same_edge       | "an edge can't be taped to itself"

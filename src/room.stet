@@ -3,6 +3,7 @@ import ./board { Tape }
 import ./command { Name, Topic }
 import ./game { Game, Move, Player, can_skip, is_next, is_skipped }
 import ./paper { SquareCount }
+import ./password { Password }
 import ./refusal { Refusal }
 import ./view
 
@@ -14,6 +15,9 @@ pub type Room {
   pub readonly guests: List<Guest> = [],
   game: Game? = none,
   turn_began: MonotonicTime = MonotonicTime.distant_past(),
+
+  // The password that each name came in with, which only counts while that name is held.
+  passwords: Map<Text, Password> = Map(),
 }
   claim @guests.size + kept_places(@game) <= 16 and @guests.all_distinct(guest => guest.name)
 
@@ -24,6 +28,13 @@ pub type Room {
   // or restart its time.
   claim every method except [start, play, skip] {
     is_undisturbed(old @game, @game, @guests) and @turn_began == old @turn_began
+  }
+
+  // As long as a name is held, nothing sets, changes or removes its password.
+  claim every method {
+    every name: Text {
+      if (old self).holds(name) and @holds(name) { @guard_on(name) == (old self).guard_on(name) }
+    }
   }
 
 pub spec fn is_here(guests: [Guest], name: Str) -> Bool {
@@ -65,28 +76,69 @@ pub spec fn is_undisturbed(before: Game?, after: Game?, guests: [Guest]) -> Bool
 
 pub fn Room.new() -> Room { Room {} }
 
-pub fn Room.enter(edit self, take guest: Guest) -> Text fails Refusal {
-  // Until their game is over, there's a place for anyone under an absent player's name.
-  claim if is_awaited(old @game, guest.name) { succeeds }
-  claim if not is_awaited(old @game, guest.name) {
+// Someone of this name is in the room, or has a seat in its unfinished game.
+fn is_held(guests: [Guest], running: Game?, name: Str) -> Bool {
+  if guests.any(guest => guest.name == name) { return true }
+  current = running else return false
+  not current.is_over() and current.players.any(player => player.name == name)
+}
+
+pub spec fn Room.holds(self, name: Str) -> Bool {
+  is_here(@guests, name) or is_awaited(@game, name)
+}
+
+// The password that guards this name, if any does.
+pub spec fn Room.guard_on(self, name: Str) -> Password? {
+  if @holds(name) { @passwords.get(name) } else { none }
+}
+
+// With the right password, a guest takes the place of one who is still here under that name.
+pub fn Room.enter(edit self, take guest: Guest, given: Password?) -> Text fails Refusal {
+  // A guarded name lets in nobody without its password, and always lets in whoever has it.
+  claim if (old self).guard_on(guest.name) is some(right) { succeeds == (given == right) }
+
+  // Any other name gets the place that's kept for it, or else a free one if nobody here has it.
+  claim if (old self).guard_on(guest.name) is none {
     succeeds
-      == ((old @guests).size + kept_places(old @game) < 16 and not is_here(old @guests, guest.name))
+      == (is_awaited(old @game, guest.name)
+        or ((old @guests).size + kept_places(old @game) < 16
+          and not is_here(old @guests, guest.name)))
   }
 
-  claim if succeeds { @guests == old @guests + [guest] }
+  // A name that wasn't held gets just the password that was given, whatever it had before.
+  claim if succeeds and not (old self).holds(guest.name) { @guard_on(guest.name) == given }
+  claim if succeeds {
+    @guests == match (old @guests).find_where(other => other.name == guest.name) {
+      some(at) => (old @guests).with_item_at(at, guest)
+      none => old @guests + [guest]
+    }
+  }
+
   claim if fails { identical(self, old self) }
 
-  if @guests.any(other => other.name == guest.name) { fail Refusal.name_taken }
-  if not @has_place_for(guest.name) { fail Refusal.room_full }
-  @guests.push(guest)
+  position = @guests.find_where(other => other.name == guest.name)
+  if not is_held(@guests, @game, guest.name) {
+    if not @has_free_place() { fail Refusal.room_full }
+    @passwords.retain((name, _) => is_held(@guests, @game, name))
+    if given is some(word) { @passwords[guest.name] = word }
+  } else if @passwords.get(guest.name) is some(right) {
+    if not right.matches(given) { fail Refusal.needs_password }
+  } else if position is not none {
+    fail Refusal.name_taken
+  }
+
+  match position {
+    some(at) => @guests[at] = guest
+    none => @guests.push(guest)
+  }
+
   status = set_away(edit @game, guest.name, false)
   "{guest.name} joins. Here now: {@names().join(", ")}\n{status}"
 }
 
-fn Room.has_place_for(self, name: Name) -> Bool {
+fn Room.has_free_place(self) -> Bool {
   if @game is some(current) and not current.is_over() {
-    return current.players.any(player => player.name == name)
-      or @guests.size + current.players.count(player => player.is_away) < max_guests
+    return @guests.size + current.players.count(player => player.is_away) < max_guests
   }
 
   @guests.size < max_guests

@@ -17,16 +17,16 @@ pub const help = """
   pays 1 point for each crumb, and 5 for each square that it visits on both faces. It pays the
   player whose tapes it crosses most often, or in a tie, whichever of them taped it first.
   Commands:
-    join ROOM NAME           enter a room, or open a new one
-    start [SQUARES [SEED]]   deal a game for everyone in the room
-    tape 1e 2w               tape square 1's east edge to square 2's west edge
-    tape 1e 2w twist         the same with a half twist, which leads from front to back
-    skip                     skip another player's turn, once it has lasted 60 seconds
-    look                     show the squares, with a * for each crumb
-    trails                   list the open trails that have ants, and what each is worth
-    sheets                   list each sheet's rims, and whether it's one-sided
-    score                    show the score, and whose turn it is
-    leave, quit              leave the room, or the server
+    join ROOM NAME [PASSWORD]   enter a room, or open a new one; a password guards your name
+    start [SQUARES [SEED]]      deal a game for everyone in the room
+    tape 1e 2w                  tape square 1's east edge to square 2's west edge
+    tape 1e 2w twist            the same with a half twist, which leads from front to back
+    skip                        skip another player's turn, once it has lasted 60 seconds
+    look                        show the squares, with a * for each crumb
+    trails                      list the open trails that have ants, and what each is worth
+    sheets                      list each sheet's rims, and whether it's one-sided
+    score                       show the score, and whose turn it is
+    leave, quit                 leave the room, or the server
 
   """
 

@@ -1,0 +1,9 @@
+test "the passwords of people who have gone don't pile up" {
+  var den = Room()
+  for id in 0..100 {
+    _ = den.enter(Guest { client: id, name: "p{id}" }, Password("plum"))
+    _ = den.leave("p{id}")
+  }
+
+  expect den.passwords.size == 1
+}
