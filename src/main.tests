@@ -552,3 +552,12 @@ test "of those who give a name's password at once, one is left with it" with sce
     expect receive("ann") == "bob joins. Here now: ann, bob\n".repeat(4)
   })
 }
+
+test "a replaced connection is closed even partway through a line" with scenarios {
+  with_server(() => {
+    _ = send("old", "join den ann plum\n")
+    expect send("old", "x".repeat(each(10, 1000))) == ""
+    expect send("new", "join den ann plum\n").contains("ann joins")
+    expect_replaced("old")
+  })
+}
