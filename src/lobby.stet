@@ -58,6 +58,8 @@ pub fn Lobby.is_in_room(self, id: Int) -> Bool { @clients.at(id).place is not no
 
 pub fn Lobby.has_output(self, id: Int) -> Bool { @clients.at(id).outbox.text != "" }
 
+pub fn Lobby.is_ending(self, id: Int) -> Bool { @clients.at(id).outbox.is_last }
+
 pub fn Lobby.take_outbox(edit self, id: Int) -> Outbox {
   edit client = @clients.at_to_edit(id)
   var outbox = replace(edit client.outbox, Outbox {})
@@ -71,7 +73,7 @@ pub fn Lobby.take_outbox(edit self, id: Int) -> Outbox {
 
 pub fn Lobby.run(edit self, edit tx: Tx, id: Int, request: Command) fails Refusal {
   // A line can arrive just as its connection is replaced, and mustn't take the name back.
-  if @clients.at(id).outbox.is_last { return }
+  if @is_ending(id) { return }
 
   match request {
     :join(room_name, name, given) => @join(edit tx, id, Place { room: room_name, name }, given)

@@ -561,3 +561,11 @@ test "a replaced connection is closed even partway through a line" with scenario
     expect_replaced("old")
   })
 }
+
+test "a long line that comes in pieces gets one error, and none of it is run" with scenarios {
+  with_server(() => {
+    gather("den", ["ann"])
+    for size in [1000, each(0, 10, 100_000)] { expect send("ann", "x".repeat(size)) == "" }
+    expect send("ann", "{each("", " leave")}\nhelp\n") == view.error(:line_too_long) + view.help
+  })
+}

@@ -54,7 +54,7 @@ fn serve_line(edit connection: listener.Connection, id: Int) {
   ) catch :too_long {
     // A stranger may be speaking some other protocol, but a player shouldn't lose a game to a slip.
     if not is_in_room { fail listener.EndReason.too_long }
-    connection.skip_line()
+    skip_line(edit connection, id)
     fail Refusal.line_too_long
   }
 
@@ -62,6 +62,22 @@ fn serve_line(edit connection: listener.Connection, id: Int) {
   if line.trim().is_empty() { return }
   request = command.parse(line)
   shared_state.change(Shared, (state, tx) => state.run(edit tx, id, request))
+}
+
+// Drops the rest of a line that's too long, or stops waiting for it if the connection is to end.
+fn skip_line(edit connection: listener.Connection, id: Int) {
+  loop {
+    connection.skip(connection.buffered().find_or_end('\n'))
+    _ = connection.read_line_or(
+      max_line_size,
+      output_added.derive(id),
+      () => shared_state.read(Shared, state => state.is_ending(id)),
+    ) catch :too_long {
+      continue
+    }
+
+    return
+  }
 }
 
 // The listener calls this whenever a connection ends, unless handle_connection returned normally.
