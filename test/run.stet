@@ -26,15 +26,17 @@ fn main() {
 // Sixteen players tape 99 squares into a Möbius band, and then close its rim square by square.
 fn play_largest_game(port: net.Port) {
   var players = List<net.Conn>()
-  for seat in 0..16 {
-    player = net.connect("127.0.0.1", port)
-    player.add("join hall p{seat}\n".bytes)
-    _ = read_through(player, "p{seat} joins")
-    players.push(player)
-  }
+  for seat in 0..16 { players.push(join_hall(port, seat)) }
 
   players[0].add("start 99\n".bytes)
   printed = read_by_all(players, "turn: p0\n").count("*")
+
+  // Each of them moves to a new connection, though the room is full.
+  for seat in 0..16 {
+    lingering = replace(edit players[seat], join_hall(port, seat))
+    _ = read_through(lingering, "goodbye: you joined from elsewhere\n")
+    if lingering.next() is not none { panic("a replaced connection stayed open") }
+  }
 
   var moves = List.filled_by(98, i => "{i + 1}e {i + 2}w")
   moves.push("99e 1w twist")
@@ -50,6 +52,13 @@ fn play_largest_game(port: net.Port) {
   }
 
   if eaten != printed { panic("the ants didn't eat exactly what was printed") }
+}
+
+fn join_hall(port: net.Port, seat: Int) -> net.Conn {
+  player = net.connect("127.0.0.1", port)
+  player.add("join hall p{seat} {seat.zero_pad(20)}\n".bytes)
+  _ = read_through(player, "p{seat} joins")
+  player
 }
 
 fn crumbs_earned(line: Str) -> Int {
