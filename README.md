@@ -82,7 +82,8 @@ These hold for every deal, every sequence of moves, and whoever comes and goes.
 - After a move or a skip, the turn goes to the next player who isn't passed over, even one who is
   away. A player is passed over just from being skipped while away until they join again.
 - A skip is accepted exactly when it's from another player of an unfinished game, 60 seconds or more
-  after the deal, tape or skip that began the turn. It changes no tape or score.
+  after the deal, tape or skip that began the turn. It changes no tape or score. That its sender is
+  in the room is checked on every call.
 - Nobody's coming or going moves the turn, restarts its time, or changes the tapes, the seats or the
   tours.
 - A game is over exactly when no edge is free, and until then it has a legal move.
@@ -135,8 +136,8 @@ takes each line to a room.
   with players who race, stall, drop out and stop reading, and on real sockets with 16 players on 99
   squares, and with 200 rooms at once.
 - **That a replaced connection is closed and can do nothing more, and that no reply shows a
-  password.** The model of rooms has both. A password's type also keeps it from being printed once
-  it has been read.
+  password.** Those runs have passwords too, and other tests have connections race for one name. A
+  password's type also keeps it from being printed once it has been read.
 - **That the proofs' finger runs round a rim as it would on paper.** The rims are compared with the
   familiar surfaces, and with a model of which corners meet.
 - **What a seed deals:** that it's the right number of squares, and that they vary.

@@ -90,6 +90,8 @@ pub fn Lobby.run(edit self, edit tx: Tx, id: Int, request: Command) fails Refusa
     }
     :skip => {
       place = @place_of(id)
+
+      // allow(slow-guard): it looks for the sender among 16 guests at most.
       news = @rooms.at_to_edit(place.room).skip(place.name, Clock.monotonic())
       @tell_room(edit tx, place.room, news)
     }
