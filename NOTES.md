@@ -2,7 +2,8 @@
 
 ## Open questions about the spec
 
-None.
+- Should bots wait while their game is paused? The ticket doesn't say. For now they take any turns
+  that are theirs, since a bot must tape on each of its turns, and stop at the first person's turn.
 
 ## Rules that must always hold
 
@@ -17,13 +18,16 @@ None.
 9. The same number of squares and the same seed give the same deal, in any game of any room.
 10. Whoever comes and goes, nobody goes first twice in a row unless they're alone, and the other
     players who stay get nearer to going first.
-11. A room holds 16 people, counting the absent players of an unfinished game, so it's never too full
-    for one of them to come back.
+11. A room holds 16 people and bots, counting the absent players of an unfinished game, so it's never
+    too full for one of them to come back.
 12. A player loses a turn only by being skipped after 60 seconds of it, or by being passed over while
     still absent after such a skip.
 13. While a password guards a name, nobody joins under it without that password, and whoever has it
     always gets back in.
 14. No output ever shows a password.
+15. A bot makes exactly one tape on each of its turns, and none at any other time. It's the tape with
+    the greatest lead, or the earliest of those, so the same deal and moves get the same replies.
+16. No bot takes a name, seat or place that a person holds, and no person takes a bot's.
 
 ## Other rules that a player would notice
 
@@ -31,10 +35,13 @@ None.
 - A connection that's in a room has to leave it before any `join`, even one with the right password.
 - There's no limit on wrong passwords.
 - A turn's time runs on while its game is paused, so whoever comes back may be able to skip at once.
-- A room is forgotten, with its game and passwords, when the last person leaves.
+- A room is forgotten, with its game, passwords and bots, when the last person leaves.
+- A room's commands don't wait for a bot that's thinking, so a tape sent then is out of turn.
+- A bot's turn can't be skipped, even if the server is so busy that it lasts 60 seconds.
+- Even on 99 squares a bot tapes within a second, and other rooms are answered within a tenth of one.
 - A client outside a room is dropped after 30 idle minutes.
 - A line may have 256 bytes. A longer one gets an error in a room, and ends the connection outside one.
 - A client is disconnected once the server holds more than 256 KB for it, or has been unable to send
   it anything for a minute.
 - A client that's 16 KB behind isn't told of each coming and going. It gets `People came and went`
-  instead, with who is here now and how the game stands.
+  instead, with who is here now and how the game stands. Adding or dismissing a bot counts as one.
