@@ -1,7 +1,9 @@
 // Boards for the tests of other modules.
+import random
 import ./board { Board, Join, Tape }
-import ./game { Move }
-import ./paper { Edge, End, Face, Print, Side, Square }
+import ./forecast { Level, Position }
+import ./game { Game, Move }
+import ./paper { Edge, End, Face, Print, Side, Square, SquareCount }
 
 // Reads an edge as a player writes it, such as "1n".
 pub fn edge(text: Str) -> Edge {
@@ -62,4 +64,31 @@ pub fn taped_by_choices(take squares: List<Square>, choices: [Choice]) -> Board 
   }
 
   made
+}
+
+// What a bot of either level would face after this many random tapes.
+pub fn random_position(
+  edit rng: random.Rng,
+  count: SquareCount,
+  players: Size,
+  tapes: Size,
+) -> Position {
+  names = List.filled_by(players, seat => "p{seat}")
+  var played = Game(paper.deal(count, rng.below(1000)), names)
+  for _ in 0..tapes {
+    choice = Choice {
+      first: u8(rng.below(256)),
+      second: u8(rng.below(256)),
+      join: Join.all[rng.below(2)],
+    }
+
+    played.play(names[played.turn], choice.move_on(played.board) else panic("no edge is free"))
+  }
+
+  Position {
+    board: played.board,
+    scores: List.filled_by(players, seat => played.score(seat)),
+    seat: played.turn,
+    level: Level.all[rng.below(2)],
+  }
 }

@@ -3,8 +3,9 @@
 import random
 import ./board { Board, Join, Tape }
 import ./boards { Choice }
-import ./game { Game }
-import ./paper { Edge, Square }
+import ./forecast { Level }
+import ./game { Game, Move }
+import ./paper { Edge, Side, Square }
 import ./rim { rims }
 import ./sheet { Sheet, sheets }
 import ./view
@@ -106,6 +107,43 @@ fn model_scores(squares: [Square], tapes: [Tape], players: Size) -> List<Int> {
   } else {
     0
   }))
+}
+
+// How far a bot in this seat would think that it's ahead.
+pub fn model_lead(
+  squares: [Square],
+  tapes: [Tape],
+  players: Size,
+  seat: Size,
+  level: Level,
+) -> Int {
+  trails = model_trails(squares, tapes)
+  var standings = List.filled_by(players, player => {
+    own = trails.filter(trail => trail.ant == player)
+    score = own.filter(trail => trail.free_ends.is_empty()).sum(trail => trail.points())
+    open = own.filter(trail => not trail.free_ends.is_empty()).sum(trail => trail.points())
+    if level == :hard { 2 * score + open } else { 2 * score }
+  })
+
+  own = standings.remove(seat)
+  own - (standings.max() else panic("no other player"))
+}
+
+// Every legal tape, in the order that a bot prefers them among equal leads.
+pub fn model_moves(count: Size, tapes: [Tape]) -> List<Move> {
+  sides: List<Side> = [:n, :e, :s, :w]
+  free = List
+    .filled_by(4 * count, at => Edge { square: at / 4, side: sides[at % 4] })
+    .filter(edge => not tapes.any(tape => tape.first == edge or tape.second == edge))
+  var moves = List<Move>()
+  for at, first in free {
+    for second in free[at + 1..] {
+      moves.push(Move { first, second, join: :straight })
+      moves.push(Move { first, second, join: :twist })
+    }
+  }
+
+  moves
 }
 
 // Returns each sheet's squares, and whether its first square's two faces are joined.
