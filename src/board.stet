@@ -73,6 +73,9 @@ pub spec fn number_of(edge: Edge) -> Int { 4 * edge.square + Int(edge.side) }
 pub fn Board.free_edges(self) -> List<Edge> {
   claim every edge: Edge { result.has(edge) == @is_free(edge) }
   claim result.all_distinct(edge => edge)
+  claim every j in 0..result.size {
+    every i in 0..j { number_of(result[i]) < number_of(result[j]) }
+  }
 
   var edges = List<Edge>()
   for square in 0..@squares.size {

@@ -146,6 +146,22 @@ pub fn model_moves(count: Size, tapes: [Tape]) -> List<Move> {
   moves
 }
 
+pub fn model_bot_move(
+  squares: [Square],
+  tapes: [Tape],
+  players: Size,
+  seat: Size,
+  level: Level,
+) -> Move {
+  moves = model_moves(squares.size, tapes)
+  leads = moves.map(move => {
+    tape = Tape { first: move.first, second: move.second, join: move.join, seat }
+    model_lead(squares, tapes + [tape], players, seat, level)
+  })
+
+  moves[leads.find_where(lead => lead == leads.max()) else panic("no legal tape")]
+}
+
 // Returns each sheet's squares, and whether its first square's two faces are joined.
 fn model_sheets(count: Size, tapes: [Tape]) -> List<(List<Int>, Bool)> {
   var pieces = Labels(count), faces = Labels(2 * count)
