@@ -1,5 +1,6 @@
 // Reads the lines that players type.
 import ./board { Join }
+import ./forecast { Level }
 import ./game { Move }
 import ./paper { Edge, Side, SquareCount }
 import ./password { Password }
@@ -19,6 +20,8 @@ pub type Command =
   | start(count: SquareCount, seed: Int?)
   | tape(Move)
   | skip
+  | add_bot(Name, Level)
+  | dismiss(Name)
   | show(Topic)
   | leave
   | help
@@ -39,6 +42,11 @@ pub fn parse(line: [u8]) -> Command fails Refusal {
     ["tape", first, second, join] => :tape(parse_move(first, second, join))
     ["tape", ..] => fail Refusal.bad_tape
     ["skip"] => :skip
+    ["bot", name] => parse_bot(name, "easy")
+    ["bot", name, level] => parse_bot(name, level)
+    ["bot", ..] => fail Refusal.bad_bot
+    ["dismiss", name] => :dismiss(Name.of(name) else fail Refusal.bad_dismiss)
+    ["dismiss", ..] => fail Refusal.bad_dismiss
     ["leave"] => :leave
     ["help"] => :help
     ["quit"] => :quit
@@ -48,6 +56,13 @@ pub fn parse(line: [u8]) -> Command fails Refusal {
 }
 
 fn parse_name(word: Str) -> Name { Name.of(word) else fail Refusal.bad_join }
+
+fn parse_bot(name: Str, level: Str) -> Command {
+  :add_bot(
+    Name.of(name) else fail Refusal.bad_bot,
+    Level.from_name(level) else fail Refusal.bad_bot,
+  )
+}
 
 fn parse_count(word: Str) -> SquareCount {
   SquareCount.of(word.to_int() else fail Refusal.bad_start) else fail Refusal.bad_start

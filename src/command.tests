@@ -36,6 +36,19 @@ test "a tape needs two edges" {
   expect parse("tape {bad} 1n") fails :bad_tape
 }
 
+test "a bot has a name, and is easy unless it's said to be hard" {
+  expect parse("bot Robo {each("", "easy")}") == :add_bot("robo", :easy)
+  expect parse("bot robo HARD") == :add_bot("robo", :hard)
+  expect parse(
+    "bot {each("", "a".repeat(21), "ro!bo hard", "robo clever", "robo hard hard")}"
+  ) fails :bad_bot
+}
+
+test "dismiss takes one name" {
+  expect parse("dismiss Robo") == :dismiss("robo")
+  expect parse("dismiss {each("", "ro!bo", "robo tin")}") fails :bad_dismiss
+}
+
 test "no line makes the parser panic" (verb: Bool, rest: List<u8>) {
   _ = parse(concat([if verb { "tape 1n " } else { "" }, rest])) catch _ {}
 }

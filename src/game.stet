@@ -9,7 +9,12 @@ import ./refusal { Refusal }
 const min_turn_time = 60s
 
 // A player who is skipped while they're away is passed over until they come back.
-pub data Player { name: Text, is_away: Bool = false, is_passed_over: Bool = false }
+pub data Player {
+  name: Text,
+  is_bot: Bool = false,
+  is_away: Bool = false,
+  is_passed_over: Bool = false,
+}
 
 pub data Move { first: Edge, second: Edge, join: Join }
 
@@ -35,15 +40,23 @@ pub type Game {
   // Every tour is paid to the player whose tapes it crosses most, or in a tie, who taped it first.
   claim ants_are_right(@board, @tours) and every tape in @board.tapes { tape.seat < @players.size }
 
-pub fn Game.new(take squares: List<Square>, names: [Text]) -> Game {
+// `bots` says which of the names are bots'.
+pub fn Game.new(take squares: List<Square>, names: [Text], bots: [Text] = []) -> Game {
   require not names.is_empty()
   claim result.board.squares == squares
     and result.board.tapes.is_empty()
     and result.tours.is_empty()
-  claim result.players == names.map(name => Player { name, is_away: false, is_passed_over: false })
-    and result.turn == 0
+  claim result.players == names.map(name => Player {
+    name,
+    is_bot: bots.has(name),
+    is_away: false,
+    is_passed_over: false,
+  }) and result.turn == 0
 
-  Game { board: Board(squares), players: names.map(name => Player { name }) }
+  Game {
+    board: Board(squares),
+    players: names.map(name => Player { name, is_bot: bots.has(name) }),
+  }
 }
 
 pub fn Game.is_over(self) -> Bool {
@@ -65,10 +78,11 @@ pub fn Game.is_over(self) -> Bool {
   @board.is_full()
 }
 
+// Bots aren't company, so it's abandoned once the people have left.
 pub fn Game.is_abandoned(self) -> Bool {
-  claim result == every player in @players { player.is_away }
+  claim result == every player in @players { player.is_bot or player.is_away }
 
-  @players.all(player => player.is_away)
+  @players.all(player => player.is_bot or player.is_away)
 }
 
 // A point for each crumb, and 5 for each square that's visited on both faces.
@@ -214,6 +228,7 @@ pub fn Game.set_away(edit self, name: Str, is_away: Bool) {
   claim @players == match (old @players).find_where(player => player.name == name) {
     some(seat) => (old @players).with_item_at(seat, Player {
       name,
+      is_bot: (old @players)[seat].is_bot,
       is_away,
       is_passed_over: is_away and (old @players)[seat].is_passed_over,
     })

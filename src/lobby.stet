@@ -95,6 +95,16 @@ pub fn Lobby.run(edit self, edit tx: Tx, id: Int, request: Command) fails Refusa
       news = @rooms.at_to_edit(place.room).skip(place.name, Clock.monotonic())
       @tell_room(edit tx, place.room, news)
     }
+    :add_bot(name, level) => {
+      place = @place_of(id)
+      news = @rooms.at_to_edit(place.room).add_bot(place.name, name, level)
+      @tell_of_visit(edit tx, place.room, news)
+    }
+    :dismiss(name) => {
+      place = @place_of(id)
+      news = @rooms.at_to_edit(place.room).dismiss(place.name, name)
+      @tell_of_visit(edit tx, place.room, news)
+    }
     :show(topic) => @tell(edit tx, id, @rooms.at(@place_of(id).room).show(topic))
     :leave => @leave(edit tx, id, @place_of(id))
     :help => @tell(edit tx, id, view.help)
@@ -107,8 +117,8 @@ fn Lobby.place_of(self, id: Int) -> Place { @clients.at(id).place else fail Refu
 fn Lobby.join(edit self, edit tx: Tx, id: Int, place: Place, given: Password?) {
   if @is_in_room(id) { fail Refusal.already_in_room }
   edit entered = @rooms.get_or_insert(place.room, Room())
-  replaced = entered.guests.first_where(guest => guest.name == place.name)?.client
-  news = entered.enter(Guest { client: id, name: place.name }, given)
+  replaced = entered.guests.first_where(guest => guest.name == place.name)?.client()
+  news = entered.enter(Guest { name: place.name, kind: :person(id) }, given)
   if replaced is some(old_id) {
     @clients.at_to_edit(old_id).place = none  // So that it doesn't leave the room as it closes.
     @hang_up(edit tx, old_id, "goodbye: you joined from elsewhere\n")
@@ -123,7 +133,7 @@ fn Lobby.leave(edit self, edit tx: Tx, id: Int, place: Place) {
   @clients.at_to_edit(id).place = none
   @tell(edit tx, id, "you leave {place.room}\n")
   @tell_of_visit(edit tx, place.room, news)
-  if @rooms.at(place.room).guests.is_empty() { @rooms.remove(place.room) }
+  if @rooms.at(place.room).clients().is_empty() { @rooms.remove(place.room) }
 }
 
 pub fn Lobby.tell(edit self, edit tx: Tx, id: Int, text: Str) {
@@ -147,12 +157,12 @@ fn Lobby.post(edit self, edit tx: Tx, id: Int, text: Str, is_last: Bool) {
 }
 
 fn Lobby.tell_room(edit self, edit tx: Tx, room_name: Name, text: Str) {
-  for id in @rooms.at(room_name).guests.map(guest => guest.client) { @tell(edit tx, id, text) }
+  for id in @rooms.at(room_name).clients() { @tell(edit tx, id, text) }
 }
 
 // Tells a room that someone came or went. Whoever is far behind catches up in `take_outbox`.
 fn Lobby.tell_of_visit(edit self, edit tx: Tx, room_name: Name, text: Str) {
-  for id in @rooms.at(room_name).guests.map(guest => guest.client) {
+  for id in @rooms.at(room_name).clients() {
     if @clients.at(id).outbox.text.size < max_backlog_for_visits {
       @tell(edit tx, id, text)
     } else if not @clients.at(id).has_missed_visits {  // An edit would copy the outbox each time.

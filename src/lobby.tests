@@ -101,3 +101,17 @@ test "joining from elsewhere over and over doesn't disconnect a player who is sl
 
   expect not state.take_outbox(slow).is_last
 }
+
+test "a client that's far behind isn't told of each bot that's added or dismissed" {
+  var state = Lobby {}, tx = Tx.for_test()
+  ann = state.connect()
+  state.run(edit tx, ann, :join("den", "ann", none))
+  state.run(edit tx, ann, :add_bot("robo", :hard))
+  _ = state.take_outbox(ann)
+
+  backlog = "x".repeat(16 * 1024)
+  state.tell(edit tx, ann, backlog)
+  (line, here) = each(("bot tin", "ann, robo (hard bot), tin (easy bot)"), ("dismiss robo", "ann"))
+  state.run(edit tx, ann, command.parse(line))
+  expect state.take_outbox(ann).text == "{backlog}People came and went. Here now: {here}\n"
+}

@@ -569,3 +569,69 @@ test "a long line that comes in pieces gets one error, and none of it is run" wi
     expect send("ann", "{each("", " leave")}\nhelp\n") == view.error(:line_too_long) + view.help
   })
 }
+
+const name_taken = "error: someone in that room has that name\n"
+const no_such_bot = "error: no bot here has that name\n"
+const game_running = "error: this game isn't over yet\n"
+const room_full = "error: that room is full\n"
+
+test "a bot that's added during a game watches it, and can be dismissed" with scenarios {
+  with_server(() => {
+    gather("den", ["ann"])
+    _ = send("ann", "start 2 4\n")
+    expect send("ann", "bot robo\n") == "ann adds robo. Here now: ann, robo (easy bot)\nturn: ann\n"
+    expect send("ann", "tape 2n 2s twist\n").ends_with("score: ann 7\nturn: ann\n")
+    wait(2m)
+    expect send("ann", "dismiss robo\n") == "ann dismisses robo\nturn: ann\n"
+    expect send("ann", "bot\nbot robo clever\nbot ro!bo\n")
+      == "error: write: bot NAME [easy|hard]\n".repeat(3)
+    expect send("ann", "dismiss\n") == "error: write: dismiss NAME\n"
+    expect send("ann", "dismiss robo\n") == no_such_bot
+    expect send("out", "bot tin\ndismiss robo\n")
+      == view.welcome + view.error(:not_in_room).repeat(2)
+  })
+}
+
+test "bots take places, but not one that's kept for an absent player" with scenarios {
+  with_server(() => {
+    gather("den", ["ann", "bob"])
+    _ = send("ann", "start\n")
+    close("bob")
+    for i in 1..=14 { expect send("ann", "bot b{i}\n").contains("ann adds b{i}.") }
+    expect send("ann", "bot b15\nbot b1\nbot bob\n") == room_full + name_taken + name_taken
+    expect send("new", "join den cat\njoin den b1\n") == view.welcome + room_full + name_taken
+    expect send("new", "join den bob\n").contains("b14 (easy bot), bob\n")
+  })
+}
+
+test "the password of someone who has gone doesn't open a bot of that name" with scenarios {
+  with_server(() => {
+    gather("den", ["ann"])
+    _ = send("bob", "join den bob fig\nleave\n")
+    expect send("ann", "bot bob\n").ends_with("Here now: ann, bob (easy bot)\n")
+    expect send("bob", "join den bob {each("", "fig", "plum")}\n") == name_taken
+  })
+}
+
+test "of the people and bots who want a name at once, one gets it" with scenarios {
+  with_server(() => {
+    gather("den", ["ann", "bob"])
+    requests = [("ann", "bot robo\n"), ("bob", "bot robo hard\n"), ("new", "join den robo\n")]
+    replies = simulate(only: [], () => tasks.map(requests, ((name, line)) => send(name, line)))
+    expect replies.count(reply => reply.contains(name_taken)) == 2
+  })
+}
+
+test "bots keep neither a game going nor a room open" with scenarios {
+  with_server(() => {
+    gather("den", ["ann"])
+    _ = send("ann", "bot robo hard\nstart 2 4\n")
+    gather("den", ["cat"])
+    _ = send("ann", "leave\n")
+    expect receive("cat") == "ann leaves\ngame paused: its players have all left (try: start)\n"
+    expect send("cat", "dismiss robo\n") == game_running
+    expect send("cat", "start 2 4\n").starts_with("cat deals 2 squares")
+    _ = send("cat", "leave\n")
+    expect send("new", "join den robo\n") == "{view.welcome}robo joins. Here now: robo\n"
+  })
+}

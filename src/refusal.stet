@@ -21,4 +21,7 @@ pub table Refusal | message: Str {
   bad_tape        | "write: tape EDGE EDGE [straight|twist], as in: tape 1e 2w twist"
   no_game         | "no game has started here (try: start)"
   game_running    | "this game isn't over yet"
+  bad_bot         | "write: bot NAME [easy|hard]"
+  bad_dismiss     | "write: dismiss NAME"
+  no_such_bot     | "no bot here has that name"
 }

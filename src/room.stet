@@ -1,6 +1,8 @@
-// A room, the people in it and their game. Each change returns what everyone there should be told.
+// A room, the people and bots in it, and their game. Each change returns what everyone there should
+// be told.
 import ./board { Tape }
 import ./command { Name, Topic }
+import ./forecast { Level }
 import ./game { Game, Move, Player, can_skip, is_next, is_skipped }
 import ./paper { SquareCount }
 import ./password { Password }
@@ -9,7 +11,14 @@ import ./view
 
 const max_guests = 16
 
-pub data Guest { client: Int, name: Name }
+pub type Kind = person(client: Int) | bot(Level)
+pub data Guest { name: Name, kind: Kind }
+
+pub fn Guest.client(self) -> Int? {
+  if @kind is :person(id) { id } else { none }
+}
+
+fn Guest.is_bot(self) -> Bool { @kind is :bot(_) }
 
 pub type Room {
   pub readonly guests: List<Guest> = [],
@@ -24,11 +33,28 @@ pub type Room {
   // Each player has one seat, and is away just when nobody of that name is in the room.
   claim if @game is some(current) { has_attendance(current, @guests) }
 
+  // Until a game is over, each bot's seat has that bot in the room, and no person's seat has one.
+  claim if @game is some(current) and not current.is_over() {
+    every player in current.players { player.is_bot == has_bot(@guests, player.name) }
+  }
+
+  // As long as a name is held, it never passes from a person to a bot, or from a bot to a person.
+  claim every method {
+    every name: Text {
+      if (old self).holds(name) and @holds(name) {
+        has_bot(@guests, name) == has_bot(old @guests, name)
+      }
+    }
+  }
+
   // Only a deal, a tape or a skip changes the game, so nobody's coming or going can move the turn
   // or restart its time.
   claim every method except [start, play, skip] {
     is_undisturbed(old @game, @game, @guests) and @turn_began == old @turn_began
   }
+
+  // No password guards a bot's name, so none can take its place.
+  claim every guest in @guests { guest.kind is :person(_) or not @passwords.has(guest.name) }
 
   // As long as a name is held, nothing sets, changes or removes its password.
   claim every method {
@@ -41,6 +67,10 @@ pub spec fn is_here(guests: [Guest], name: Str) -> Bool {
   any guest in guests { guest.name == name }
 }
 
+pub spec fn has_bot(guests: [Guest], name: Str) -> Bool {
+  any guest in guests { guest.name == name and guest.kind is :bot(_) }
+}
+
 pub spec fn has_attendance(current: Game, guests: [Guest]) -> Bool {
   current.players.all_distinct(player => player.name)
     and every player in current.players { player.is_away == not is_here(guests, player.name) }
@@ -50,6 +80,12 @@ pub spec fn has_attendance(current: Game, guests: [Guest]) -> Bool {
 pub spec fn kept_places(running: Game?) -> Int {
   current = running else return 0
   if current.is_over() { 0 } else { current.players.count(player => player.is_away) }
+}
+
+pub spec fn is_seated(running: Game?, name: Str) -> Bool {
+  running is some(current)
+    and not current.is_over()
+    and any player in current.players { player.name == name }
 }
 
 pub spec fn is_awaited(running: Game?, name: Str) -> Bool {
@@ -78,7 +114,10 @@ pub fn Room.new() -> Room { Room {} }
 
 // Someone of this name is in the room, or has a seat in its unfinished game.
 fn is_held(guests: [Guest], running: Game?, name: Str) -> Bool {
-  if guests.any(guest => guest.name == name) { return true }
+  guests.any(guest => guest.name == name) or has_seat(running, name)
+}
+
+fn has_seat(running: Game?, name: Str) -> Bool {
   current = running else return false
   not current.is_over() and current.players.any(player => player.name == name)
 }
@@ -94,6 +133,11 @@ pub spec fn Room.guard_on(self, name: Str) -> Password? {
 
 // With the right password, a guest takes the place of one who is still here under that name.
 pub fn Room.enter(edit self, take guest: Guest, given: Password?) -> Text fails Refusal {
+  require guest.kind is :person(_)
+
+  // Nobody gets in under a bot's name.
+  claim if has_bot(old @guests, guest.name) { fails }
+
   // A guarded name lets in nobody without its password, and always lets in whoever has it.
   claim if (old self).guard_on(guest.name) is some(right) { succeeds == (given == right) }
 
@@ -133,7 +177,7 @@ pub fn Room.enter(edit self, take guest: Guest, given: Password?) -> Text fails 
   }
 
   status = set_away(edit @game, guest.name, false)
-  "{guest.name} joins. Here now: {@names().join(", ")}\n{status}"
+  "{guest.name} joins. Here now: {@who_is_here()}\n{status}"
 }
 
 fn Room.has_free_place(self) -> Bool {
@@ -144,7 +188,43 @@ fn Room.has_free_place(self) -> Bool {
   @guests.size < max_guests
 }
 
+// `name` is whoever adds it.
+pub fn Room.add_bot(edit self, name: Name, bot_name: Name, level: Level) -> Text fails Refusal {
+  claim succeeds
+    == (not (old self).holds(bot_name) and (old @guests).size + kept_places(old @game) < 16)
+  claim if succeeds {
+    @guests == old @guests + [Guest { name: bot_name, kind: :bot(level) }]
+  }
+
+  claim if fails { identical(self, old self) }
+
+  if is_held(@guests, @game, bot_name) { fail Refusal.name_taken }
+  if not @has_free_place() { fail Refusal.room_full }
+  @passwords.swap_remove(bot_name)  // Someone who has gone may have left one.
+  @guests.push(Guest { name: bot_name, kind: :bot(level) })
+  status = set_away(edit @game, bot_name, false)
+  "{name} adds {bot_name}. Here now: {@who_is_here()}\n{status}"
+}
+
+pub fn Room.dismiss(edit self, name: Name, bot_name: Name) -> Text fails Refusal {
+  claim succeeds == (has_bot(old @guests, bot_name) and not is_seated(old @game, bot_name))
+  claim if succeeds {
+    @guests == (old @guests).filter(guest => guest.name != bot_name)
+  }
+
+  claim if fails { identical(self, old self) }
+
+  if not @guests.any(guest => guest.name == bot_name and guest.is_bot()) {
+    fail Refusal.no_such_bot
+  }
+
+  if has_seat(@game, bot_name) { fail Refusal.game_running }
+  @guests.retain(guest => guest.name != bot_name)
+  "{name} dismisses {bot_name}\n{set_away(edit @game, bot_name, true)}"
+}
+
 pub fn Room.leave(edit self, name: Name) -> Text {
+  require not @guests.any(guest => guest.name == name and guest.is_bot())
   claim @guests == (old @guests).filter(guest => guest.name != name)
 
   @guests.retain(guest => guest.name != name)
@@ -154,10 +234,20 @@ pub fn Room.leave(edit self, name: Name) -> Text {
 // What to tell someone who has missed some comings and goings.
 pub fn Room.catch_up(self) -> Text {
   status = if @game is some(current) { view.status(current) } else { "" }
-  "People came and went. Here now: {@names().join(", ")}\n{status}"
+  "People came and went. Here now: {@who_is_here()}\n{status}"
 }
 
-fn Room.names(self) -> List<Text> { @guests.map(guest => guest.name) }
+fn Room.who_is_here(self) -> Text {
+  names = @guests.map(guest => match guest.kind {
+    :person(_) => "{guest.name}"
+    :bot(level) => "{guest.name} ({level.name} bot)"
+  })
+
+  names.join(", ")
+}
+
+// The clients of the people who are here.
+pub fn Room.clients(self) -> List<Int> { @guests.filter_map(guest => guest.client()) }
 
 // Returns how the game stands afterward, if there is one.
 fn set_away(edit running: Game?, name: Name, is_away: Bool) -> Text {
@@ -237,11 +327,12 @@ fn next_seating(previous: [Player], guests: [Guest]) -> List<Text> {
 
 pub fn Room.start(edit self, name: Name, count: SquareCount, seed: Int, at: MonotonicTime) -> Text
     fails Refusal {
-  // A game can't be dealt over while it has a free edge and one of its players is here.
+  // A game can't be dealt over while it has a free edge and a person who plays in it is here.
   claim fails
-    == (old @game is some(current)
-      and not current.is_over()
-      and any player in current.players { is_here(@guests, player.name) })
+    == (old @game is some(current) and not current.is_over() and any player in current.players {
+      is_here(@guests, player.name) and not has_bot(@guests, player.name)
+    })
+
   claim if fails { identical(self, old self) }
   claim @guests == old @guests
   claim if succeeds { @turn_began == at }
@@ -271,7 +362,8 @@ pub fn Room.start(edit self, name: Name, count: SquareCount, seed: Int, at: Mono
     fail Refusal.game_running
   }
 
-  dealt = Game(paper.deal(count, seed), next_seating(@game?.players else [], @guests))
+  bots = @guests.filter(guest => guest.is_bot()).map(guest => guest.name)
+  dealt = Game(paper.deal(count, seed), next_seating(@game?.players else [], @guests), bots)
   @game = dealt
   @turn_began = at
   "{name} deals {count.with_noun("square", "squares")} from seed {seed}\n{view.show(dealt, :look)}"

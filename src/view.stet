@@ -16,12 +16,15 @@ pub const help = """
   Take turns taping two free edges together, until none is left. A trail that closes into a loop
   pays 1 point for each crumb, and 5 for each square that it visits on both faces. It pays the
   player whose tapes it crosses most often, or in a tie, whichever of them taped it first.
+  An easy bot (the default) only looks at the scores. A hard bot also wins and defends open trails.
   Commands:
     join ROOM NAME [PASSWORD]   enter a room, or open a new one; a password guards your name
     start [SQUARES [SEED]]      deal a game for everyone in the room
     tape 1e 2w                  tape square 1's east edge to square 2's west edge
     tape 1e 2w twist            the same with a half twist, which leads from front to back
     skip                        skip another player's turn, once it has lasted 60 seconds
+    bot NAME [easy|hard]        add a computer player, which plays from the next deal
+    dismiss NAME                send a bot away, unless it has a seat in an unfinished game
     look                        show the squares, with a * for each crumb
     trails                      list the open trails that have ants, and what each is worth
     sheets                      list each sheet's rims, and whether it's one-sided

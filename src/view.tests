@@ -58,6 +58,7 @@ test "help gives the bonus that's paid" {
 }
 
 expect help.contains("\n  skip ")
+expect help.contains("\n  bot NAME [easy|hard] ") and help.contains("\n  dismiss NAME ")
 
 test "each open trail with an ant is listed once" {
   var current = Game([crossroads, crossroads], ["ann", "bob"])
