@@ -191,6 +191,7 @@ pub fn Game.skip(edit self, name: Str, lasted: Duration) -> ignorable Text fails
   skipped = @players[@turn].name
   if skipped == name { fail Refusal.own_turn }
   if lasted < min_turn_time { fail Refusal.too_early }
+  if @players[@turn].is_bot { fail Refusal.bots_turn }
   @players[@turn].is_passed_over = @players[@turn].is_away
   @turn = next_seat(@players, @turn)
   skipped
@@ -201,11 +202,12 @@ fn Game.check_playing(self, name: Str) fails Refusal {
   if not @players.any(player => player.name == name) { fail Refusal.only_watching }
 }
 
-// Any player can skip a turn that isn't their own, once it has lasted 60 seconds.
+// Any player can skip a turn that isn't their own or a bot's, once it has lasted 60 seconds.
 pub spec fn can_skip(current: Game, name: Str, lasted: Duration) -> Bool {
   not current.is_over()
     and (any player in current.players { player.name == name })
     and current.players[current.turn].name != name
+    and not current.players[current.turn].is_bot
     and lasted >= 60s
 }
 

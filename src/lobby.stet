@@ -1,8 +1,10 @@
 // The state that all connections share: the rooms, and what each client has yet to be sent. A
 // change runs on a draft, so one that's refused or panics leaves everything as it was.
-import shared_state { SharedState, Table, Tx, Visitor }
+import shared_state { KeyQueue, SharedState, Table, Tx, Visitor }
 import tasks
+import ./bot { Plan }
 import ./command { Command, Name }
+import ./forecast { Position }
 import ./password { Password }
 import ./refusal { Refusal }
 import ./room { Guest, Room }
@@ -20,6 +22,10 @@ const max_backlog_for_visits = 16 << 10
 // Its key for a client's id is woken when that client has something to be sent.
 pub const output_added = tasks.Notify.new()
 
+pub const bot_turn_added = tasks.Notify.new()
+
+pub data BotTurn { room: Text, position: Position }
+
 // What a client has yet to be sent. If `is_last` is set, its connection ends after that.
 pub data Outbox { text: Text = "", is_last: Bool = false }
 
@@ -31,12 +37,14 @@ pub shared port Shared = SharedState<Lobby>
 pub type Lobby {
   clients: Table<Int, Client> = Table(),
   rooms: Table<Text, Room> = Table(),
+  bot_turns: KeyQueue<Text> = KeyQueue(),  // Rooms where a bot has yet to start thinking.
   last_id: Int = 0,
 }
 
 fn Lobby.visit_tables(edit self, edit visitor: Visitor) {
   @clients.visit(edit visitor)
   @rooms.visit(edit visitor)
+  @bot_turns.visit(edit visitor)
 }
 
 pub fn new() -> SharedState<Lobby> { shared_state.new(Lobby {}, Lobby.visit_tables) }
@@ -81,19 +89,19 @@ pub fn Lobby.run(edit self, edit tx: Tx, id: Int, request: Command) fails Refusa
       place = @place_of(id)
       seed = chosen_seed else Random.below(random_seeds)
       news = @rooms.at_to_edit(place.room).start(place.name, count, seed, Clock.monotonic())
-      @tell_room(edit tx, place.room, news)
+      @tell_of_turn(edit tx, place.room, news)
     }
     :tape(move) => {
       place = @place_of(id)
       news = @rooms.at_to_edit(place.room).play(place.name, move, Clock.monotonic())
-      @tell_room(edit tx, place.room, news)
+      @tell_of_turn(edit tx, place.room, news)
     }
     :skip => {
       place = @place_of(id)
 
       // allow(slow-guard): it looks for the sender among 16 guests at most.
       news = @rooms.at_to_edit(place.room).skip(place.name, Clock.monotonic())
-      @tell_room(edit tx, place.room, news)
+      @tell_of_turn(edit tx, place.room, news)
     }
     :add_bot(name, level) => {
       place = @place_of(id)
@@ -110,6 +118,22 @@ pub fn Lobby.run(edit self, edit tx: Tx, id: Int, request: Command) fails Refusa
     :help => @tell(edit tx, id, view.help)
     :quit => @hang_up(edit tx, id, "goodbye\n")
   }
+}
+
+// Takes the turn that has waited longest. A room in line may since have been dealt over or
+// forgotten.
+pub fn Lobby.next_bot_turn(edit self) -> BotTurn? {
+  loop {
+    room_name = try @bot_turns.pop_front()
+    if @rooms.get(room_name)?.bot_position() is some(position) {
+      return BotTurn { room: room_name, position }
+    }
+  }
+}
+
+pub fn Lobby.play_bot(edit self, edit tx: Tx, room_name: Str, chosen: Plan) {
+  news = @rooms.get_to_edit(room_name)?.play_bot(chosen, Clock.monotonic()) else return
+  @tell_of_turn(edit tx, room_name, news)
 }
 
 fn Lobby.place_of(self, id: Int) -> Place { @clients.at(id).place else fail Refusal.not_in_room }
@@ -156,8 +180,13 @@ fn Lobby.post(edit self, edit tx: Tx, id: Int, text: Str, is_last: Bool) {
   tx.wake_all(output_added.derive(id))
 }
 
-fn Lobby.tell_room(edit self, edit tx: Tx, room_name: Name, text: Str) {
+// Tells a room of a deal, a tape or a skip, and puts the next turn in line if it's a bot's.
+fn Lobby.tell_of_turn(edit self, edit tx: Tx, room_name: Str, text: Str) {
   for id in @rooms.at(room_name).clients() { @tell(edit tx, id, text) }
+  if @rooms.at(room_name).is_bots_turn() {
+    @bot_turns.push_back(room_name)
+    tx.wake_all(bot_turn_added)
+  }
 }
 
 // Tells a room that someone came or went. Whoever is far behind catches up in `take_outbox`.

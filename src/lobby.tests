@@ -1,4 +1,5 @@
 import random
+import ./bot
 import ./boards { move }
 
 test "a client that falls behind gets whole messages, and then a goodbye" {
@@ -114,4 +115,80 @@ test "a client that's far behind isn't told of each bot that's added or dismisse
   (line, here) = each(("bot tin", "ann, robo (hard bot), tin (easy bot)"), ("dismiss robo", "ann"))
   state.run(edit tx, ann, command.parse(line))
   expect state.take_outbox(ann).text == "{backlog}People came and went. Here now: {here}\n"
+}
+
+// Runs each line as a command of this client's.
+fn Lobby.type_lines(edit self, id: Int, lines: [Str]) {
+  var tx = Tx.for_test()
+  for line in lines { @run(edit tx, id, command.parse(line)) }
+}
+
+// Ann has just taped, so it's robo's turn, and cat is watching. Returns their clients.
+fn Lobby.reach_bots_turn(edit self) -> (Int, Int) {
+  (ann, cat) = (@connect(), @connect())
+  @type_lines(ann, ["join den ann", "bot robo hard", "start 2 4", "tape 2n 2s twist"])
+  @type_lines(cat, ["join den cat"])
+  for id in [ann, cat] { _ = @take_outbox(id) }
+  (ann, cat)
+}
+
+fn Lobby.think(edit self) -> Plan {
+  bot.plan((@next_bot_turn() else panic("no bot's turn")).position)
+}
+
+test "a bot tapes once however long it thinks, and the next turn's time starts then" {
+  var state = Lobby {}, tx = Tx.for_test()
+  (ann, bob) = (state.connect(), state.connect())
+  state.type_lines(ann, ["join den ann", "bot robo"])
+  state.type_lines(bob, ["join den bob"])
+  state.type_lines(ann, ["start 2 4", "tape 2n 2s twist"])
+  chosen = state.think()
+  expect state.next_bot_turn() is none
+  expect state.type_lines(ann, ["tape 1n 1s"]) fails :not_your_turn
+  expect state.type_lines(ann, ["skip"]) fails :too_early
+  _ = tasks.sleep(2m)
+  expect state.type_lines(ann, ["skip"]) fails :bots_turn
+
+  for _ in 0..2 { state.play_bot(edit tx, "den", chosen) }
+  expect state.take_outbox(ann).text.count("robo tapes") == 1
+  _ = tasks.sleep(59s)
+  expect state.type_lines(ann, ["skip"]) fails :too_early
+  _ = tasks.sleep(1s)
+  state.type_lines(ann, ["skip"])
+}
+
+test "a bot still takes its turn if the game is paused while it thinks" {
+  var state = Lobby {}, tx = Tx.for_test()
+  (ann, cat) = state.reach_bots_turn()
+  chosen = state.think()
+  state.type_lines(ann, ["leave"])
+  state.play_bot(edit tx, "den", chosen)
+  heard = state.take_outbox(cat).text
+  expect heard.contains("robo tapes 1n to 1s with a twist\n")
+  expect heard.ends_with("game paused: its players have all left (try: start)\n")
+  expect state.next_bot_turn() is none
+}
+
+test "a tape that was meant for one game doesn't land in the next" {
+  var state = Lobby {}, tx = Tx.for_test()
+  (ann, cat) = state.reach_bots_turn()
+  stale = state.think()
+  state.type_lines(ann, ["leave"])
+  reopening: List<Str> = ["leave", "join den cat", "bot robo easy", "start 2 4", "tape 2n 2s twist"]
+  state.type_lines(cat, each(["start 2 4"], reopening))
+  _ = state.take_outbox(cat)
+  state.play_bot(edit tx, "den", stale)
+  expect not state.has_output(cat)
+
+  state.play_bot(edit tx, "den", state.think())
+  expect state.take_outbox(cat).text.starts_with("robo tapes ")
+}
+
+test "nothing is kept of a room that's forgotten on a bot's turn" {
+  var state = Lobby {}, tx = Tx.for_test()
+  (ann, cat) = state.reach_bots_turn()
+  begun = if each(true, false) { state.think() } else { none }
+  for id in [ann, cat] { state.disconnect(edit tx, id) }
+  if begun is some(chosen) { state.play_bot(edit tx, "den", chosen) }
+  expect state.next_bot_turn() is none and state.rooms.is_empty() and state.bot_turns.is_empty()
 }

@@ -8,6 +8,7 @@ import tasks
 import server/listener
 import ./lobby { Shared }
 import ./talk
+import ./thinking
 
 data Options is cli.Cli {
   listen: net.Address,  // where players connect
@@ -24,6 +25,7 @@ fn main() {
       port => Console.line("listening on {address.line_with_port(port)}"),
       connection => talk.handle_connection(edit connection),
       talk.send_goodbye,
+      background: thinking.run_bots,
     )
     if not has_listened { tasks.quit(1) }
   }

@@ -630,8 +630,96 @@ test "bots keep neither a game going nor a room open" with scenarios {
     _ = send("ann", "leave\n")
     expect receive("cat") == "ann leaves\ngame paused: its players have all left (try: start)\n"
     expect send("cat", "dismiss robo\n") == game_running
-    expect send("cat", "start 2 4\n").starts_with("cat deals 2 squares")
+    expect send("cat", "start 2 4\n").ends_with("score: robo 0, cat 0\nturn: cat\n")
     _ = send("cat", "leave\n")
     expect send("new", "join den robo\n") == "{view.welcome}robo joins. Here now: robo\n"
+  })
+}
+
+// Has ann add these bots to the den, and deal.
+fn deal_with_bots(bots: [Str], deal: Str) {
+  for each in bots { _ = send("ann", "bot {each}\n") }
+  expect send("ann", "start {deal}\n").ends_with("turn: ann\n")
+}
+
+test "a hard bot replies by itself, with the earliest of its best tapes" with scenarios {
+  with_server(() => {
+    gather("den", ["ann"])
+    expect send("ann", "bot robo hard\n") == "ann adds robo. Here now: ann, robo (hard bot)\n"
+    _ = send("ann", "start 2 4\n")
+    first = send("ann", "tape 2n 2s twist\n")
+    expect first.contains("turn: robo\nrobo tapes 1n to 1s with a twist\n")
+    expect first.ends_with("score: ann 7, robo 0\nturn: ann\n")
+
+    second = send("ann", "tape 2e 2w twist\n")
+    expect second.contains("turn: robo\nrobo tapes 1e to 1w straight\n")
+    expect second.contains("robo earns 11 (6 crumbs + 5 for both faces of 1)\n")
+    expect second.ends_with("score: ann 15, robo 11\ngame over: ann wins\n")
+  })
+}
+
+test "an easy bot takes what it can score, or else makes the lesser gift" with scenarios {
+  with_server(() => {
+    gather("den", ["ann"])
+    expect send("ann", "bot robo\n") == "ann adds robo. Here now: ann, robo (easy bot)\n"
+    _ = send("ann", "start 2 4\n")
+    first = send("ann", "tape 2n 2s twist\n")
+    expect first.contains("robo tapes 2e to 2w with a twist\n") and first.contains("robo earns 8 ")
+
+    second = send("ann", "tape 1n 1s\n")
+    expect second.contains("robo tapes 1e to 1w straight\n")
+    expect second.ends_with("score: ann 13, robo 8\ngame over: ann wins\n")
+  })
+}
+
+test "a hard bot takes a trail over" with scenarios {
+  with_server(() => {
+    gather("den", ["ann"])
+    deal_with_bots(["robo hard"], "6 11")
+    expect send("ann", "tape 1n 2s twist\n").contains("robo tapes 4n to 4w with a twist\n")
+    reply = send("ann", "tape 5n 5s twist\n")
+    expect reply.contains("robo tapes 4e to 5e straight\n")
+    expect reply.contains("robo earns 19 (9 crumbs + 10 for both faces of 4, 5)\n")
+  })
+}
+
+test "bots tape one after another, stay until the game is over, and are rotated" with scenarios {
+  with_server(() => {
+    gather("den", ["ann"])
+    deal_with_bots(["robo hard", "tin easy"], "2 4")
+    expect send("ann", "tape 2n 2s twist\n").lines().filter(line => line.contains(" tapes ")) == [
+      "ann tapes 2n to 2s with a twist",
+      "robo tapes 1n to 1s with a twist",
+      "tin tapes 2e to 2w with a twist",
+    ]
+    expect send("ann", "dismiss tin\n") == game_running
+    expect send("ann", "tape 1e 1w\n")
+      .ends_with("score: ann 7, robo 11, tin 8\ngame over: robo wins\n")
+    expect send("ann", "dismiss tin\n") == "ann dismisses tin\ngame over: robo wins\n"
+
+    rematch = send("ann", "start 2 4\n")
+    expect rematch.contains("turn: robo\nrobo tapes 1n to 1s with a twist\n")
+    expect rematch.ends_with("score: robo 0, ann 0\nturn: ann\n")
+  })
+}
+
+test "people and bots keep their own names, and a skip can begin a bot's turn" with scenarios {
+  with_server(() => {
+    gather("den", ["ann", "bob"])
+    deal_with_bots(["robo hard"], "2 4")
+    taped = checkpoint()
+    _ = send("ann", "tape 2n 2s twist\n")
+    _ = send("bob", "leave\n")
+    _ = receive("ann")
+    expect send("ann", "bot bob\n") == name_taken
+    expect send("new", "join den robo\njoin den robo fig\n") == view.welcome + name_taken.repeat(2)
+    expect send("ann", "dismiss bob\ndismiss ann\n") == no_such_bot.repeat(2)
+
+    wait_until(taped, 60s)
+    expect send("ann", "skip\n")
+      .starts_with("ann skips bob\nturn: robo\nrobo tapes 1n to 1s with a twist\n")
+    last = send("ann", "tape 2e 2w twist\n")
+    expect last.contains("turn: robo\nrobo tapes ")
+    expect last.ends_with("score: ann 15, bob 0, robo 11\ngame over: ann wins\n")
   })
 }

@@ -17,6 +17,7 @@ pub table Refusal | message: Str {
   not_your_turn   | "it isn't your turn"
   own_turn        | "it's your own turn"
   too_early       | "a turn can't be skipped until it has lasted 60 seconds"
+  bots_turn       | "a bot's turn can't be skipped"
   bad_start       | "write: start [SQUARES [SEED]], with 1 to 99 squares and a whole number as the seed"
   bad_tape        | "write: tape EDGE EDGE [straight|twist], as in: tape 1e 2w twist"
   no_game         | "no game has started here (try: start)"

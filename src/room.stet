@@ -1,9 +1,10 @@
 // A room, the people and bots in it, and their game. Each change returns what everyone there should
 // be told.
 import ./board { Tape }
+import ./bot { Plan }
 import ./command { Name, Topic }
-import ./forecast { Level }
-import ./game { Game, Move, Player, can_skip, is_next, is_skipped }
+import ./forecast { Level, Position }
+import ./game { Game, Move, Player, can_skip, earnings, is_next, is_skipped }
 import ./paper { SquareCount }
 import ./password { Password }
 import ./refusal { Refusal }
@@ -49,7 +50,7 @@ pub type Room {
 
   // Only a deal, a tape or a skip changes the game, so nobody's coming or going can move the turn
   // or restart its time.
-  claim every method except [start, play, skip] {
+  claim every method except [start, play, play_bot, skip] {
     is_undisturbed(old @game, @game, @guests) and @turn_began == old @turn_began
   }
 
@@ -369,21 +370,23 @@ pub fn Room.start(edit self, name: Name, count: SquareCount, seed: Int, at: Mono
   "{name} deals {count.with_noun("square", "squares")} from seed {seed}\n{view.show(dealt, :look)}"
 }
 
+// The player whose turn it was has put on this one tape, and the turn has gone to the next.
+pub spec fn is_taped(was: Game, move: Move, now: Game) -> Bool {
+  is_next(now.players, was.turn, now.turn)
+    and now.players == was.players
+    and now.board.squares == was.board.squares
+    and now.board.tapes
+      == was.board.tapes
+        + [Tape { first: move.first, second: move.second, join: move.join, seat: was.turn }]
+}
+
 pub fn Room.play(edit self, name: Name, move: Move, at: MonotonicTime) -> Text fails Refusal {
   claim terminates
   claim succeeds
     == (old @game is some(was)
       and was.players[was.turn].name == name
       and was.board.can_join(move.first, move.second))
-  claim if succeeds and old @game is some(was) {
-    @game is some(now)
-      and is_next(now.players, was.turn, now.turn)
-      and now.players == was.players
-      and now.board.squares == was.board.squares
-      and now.board.tapes
-        == was.board.tapes
-          + [Tape { first: move.first, second: move.second, join: move.join, seat: was.turn }]
-  }
+  claim if succeeds and old @game is some(was) { @game is some(now) and is_taped(was, move, now) }
 
   claim if succeeds { @turn_began == at }
   claim @guests == old @guests
@@ -393,6 +396,54 @@ pub fn Room.play(edit self, name: Name, move: Move, at: MonotonicTime) -> Text f
   closed = current.play(name, move)
   @turn_began = at
   view.move_report(current, name, move, closed)
+}
+
+// It's the turn of a bot that's here, and this is its level, its seat, the board and the scores.
+pub spec fn is_faced(running: Game?, guests: [Guest], position: Position) -> Bool {
+  current = running else return false
+  not current.is_over()
+    and (any guest in guests {
+      guest.name == current.players[current.turn].name and guest.kind == :bot(position.level)
+    })
+    and position.seat == current.turn
+    and position.board == current.board
+    and position.scores.size == current.players.size
+    and every seat, score in position.scores { score == earnings(current.tours, seat) }
+}
+
+pub fn Room.is_bots_turn(self) -> Bool {
+  @game is some(current) and current.players[current.turn].is_bot and not current.is_over()
+}
+
+// What the bot whose turn it is has to think about.
+pub fn Room.bot_position(self) -> Position? {
+  claim (result is not none) == @is_bots_turn()
+  claim every position: Position { (result == position) == is_faced(@game, @guests, position) }
+
+  if not @is_bots_turn() { return none }
+  current = try @game
+  mover = @guests.first_where(guest => guest.name == current.players[current.turn].name)
+  some(:bot(level)) = mover?.kind else panic("a bot stays until its game is over")
+  scores = List.filled_by(current.players.size, seat => current.score(seat))
+  Position { board: current.board, scores, seat: current.turn, level }
+}
+
+// Does nothing if the plan is out of date, as it is if the game was dealt over while its bot
+// thought.
+pub fn Room.play_bot(edit self, chosen: Plan, at: MonotonicTime) -> Text? {
+  claim (result is not none) == is_faced(old @game, @guests, chosen.position)
+  claim if result is none { identical(self, old self) }
+  claim if result is not none and old @game is some(was) {
+    @game is some(now) and is_taped(was, chosen.move, now) and @turn_began == at
+  }
+
+  claim @guests == old @guests
+
+  if @bot_position() != chosen.position { return none }
+  current = try @game
+  @play(current.players[current.turn].name, chosen.move, at) catch _ {
+    panic("a plan's tape is legal")
+  }
 }
 
 pub fn Room.skip(edit self, name: Name, at: MonotonicTime) -> Text fails Refusal {
