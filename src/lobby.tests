@@ -47,12 +47,14 @@ test "a client that's far behind hears every move, and then who is here and whos
 // Any command that leaves its connection open. Most are comings and goings, which nothing paces.
 fn random_command(edit rng: random.Rng, name: Name) -> Command {
   square = rng.between(1, 99)
-  match rng.below(11) {
+  match rng.below(13) {
     0..=3 => :join("den", name, none)
     4..=6 => :leave
     7 => :start(rng.between(1, 99), square)
     8 => :tape(move("{square}n {square}s twist"))
     9 => :skip
+    10 => :add_bot("b{rng.below(3)}", :easy)
+    11 => :dismiss("b{rng.below(3)}")
     else => :show(:score)
   }
 }
@@ -68,6 +70,10 @@ test "nothing that others do disconnects a player who is slow to read" (seed: In
   for _ in 0..6000 {
     id = others[rng.below(others.size)]
     state.run(edit tx, id, random_command(edit rng, id.zero_pad(20))) catch _ {}
+    while state.next_bot_turn() is some(turn) {
+      state.play_bot(edit tx, turn.room, bot.plan(turn.position))
+    }
+
     _ = state.take_outbox(id)
   }
 

@@ -1,10 +1,12 @@
-// A plain model of rooms, seats, turns and passwords, which says what each client should hear. It
-// takes the scores from the model of a game, and only asks the real code to draw a fresh deal.
+// A plain model of rooms, seats, turns, passwords and bots, which says what each client should
+// hear. It takes the scores and the bots' tapes from the model of a game, and only asks the real
+// code to draw a fresh deal.
 import random
 import ./board { Join, Tape }
 import ./boards { Choice }
-import ./game { Game }
-import ./model { model_standing }
+import ./forecast { Level }
+import ./game { Game, Move }
+import ./model { model_bot_move, model_standing }
 import ./paper { Edge, Side, Square }
 import ./refusal { Refusal }
 import ./view
@@ -14,7 +16,7 @@ pub const client_count = 4
 // There are few of each, so that actions often meet.
 pub type Client = Int where 0 <= it < client_count
 pub type RoomName = den | attic
-pub type PlayerName = ann | bob | cat
+pub type PlayerName = ann | bob | cat | robo  // People and bots both try each of these.
 pub type Word = plum | fig
 pub type FewSquares = Int where 1 <= it <= 3
 
@@ -28,6 +30,8 @@ pub type Action =
   | take_turn(Client, Choice)  // Whoever has the turn in this client's room tapes.
   | skip(Client)
   | score(Client)
+  | add_bot(Client, PlayerName, Level)
+  | dismiss(Client, PlayerName)
 
 // Most of these are in the den, and more come than go, so that it lasts through several games.
 pub fn random_action(edit rng: random.Rng) -> Action {
@@ -38,10 +42,11 @@ pub fn random_action(edit rng: random.Rng) -> Action {
     join: Join.all[rng.below(2)],
   }
 
+  name = PlayerName.all[rng.below(4)]
   password = Word.all.get(rng.below(4))
-  match rng.below(24) {
-    0..=2 => :join(client, :den, PlayerName.all[rng.below(3)], password)
-    3 => :join(client, :attic, PlayerName.all[rng.below(3)], password)
+  match rng.below(28) {
+    0..=2 => :join(client, :den, name, password)
+    3 => :join(client, :attic, name, password)
     4..=6 => :come_back(client)
     7 | 8 => :leave(client)
     9 => :quit(client)
@@ -49,6 +54,8 @@ pub fn random_action(edit rng: random.Rng) -> Action {
     13 | 14 => :tape(client, choice)
     15..=18 => :take_turn(client, choice)
     19..=22 => :skip(client)
+    23 | 24 => :add_bot(client, name, Level.all[rng.below(2)])
+    25 | 26 => :dismiss(client, name)
     else => :score(client)
   }
 }
@@ -62,7 +69,7 @@ data Visitor {
   place: Place = Place { room: :den, name: :ann },
   guard: Word? = none,  // What guards their name while they're inside.
   quits: Int = 0,
-  news: News = News {},
+  news: List<News> = [],
 }
 
 data Match {
@@ -75,7 +82,9 @@ data Match {
   tapes: List<Tape> = [],
 }
 
-data Room { present: List<Client> = [], game: Match? = none }
+type Occupant = person(Client) | bot(name: Text, level: Level)
+
+data Room { present: List<Occupant> = [], game: Match? = none }
 
 pub type Model {
   visitors: List<Visitor>,
@@ -95,12 +104,15 @@ pub fn Model.connection(self, client: Client) -> Text { "c{client}-{@visitors[cl
 pub fn Model.take_replaced(edit self) -> Text? { @replaced.take() }
 
 pub fn Model.expect_heard(edit self, client: Client, heard: Str) {
-  News { start, end, is_whole } = replace(edit @visitors[client].news, News {})
-  if is_whole {
-    expect heard == start + end
-  } else {
-    expect heard.first_bytes(start.size) == start and heard.last_bytes(end.size) == end
+  var rest = heard
+  for News { start, end, is_whole } in replace(edit @visitors[client].news, []) {
+    expect rest.first_bytes(start.size) == start
+    (between, after) = rest[start.size..].cut_text(end)
+    expect after is not none and (between == "" or not is_whole)
+    rest = after else ""
   }
+
+  expect rest == ""
 }
 
 // Returns the connection to type on, and what to type. It's none if there's nothing to do.
@@ -119,8 +131,11 @@ pub fn Model.act(edit self, action: Action, now: Moment) -> (Text, Text)? {
     }
     :skip(client) => (client, @skip(client))
     :score(client) => (client, @score(client))
+    :add_bot(client, name, level) => (client, @add_bot(client, name.name, level))
+    :dismiss(client, name) => (client, @dismiss(client, name.name))
   }
 
+  @let_bots_play(@room_of(client))
   (@connection(client), "{line}\n")
 }
 
@@ -128,14 +143,37 @@ fn Model.room_of(self, client: Client) -> Size { Int(@visitors[client].place.roo
 
 fn Model.name_of(self, client: Client) -> Text { @visitors[client].place.name.name }
 
-fn Model.is_inside(self, client: Client) -> Bool { @rooms[@room_of(client)].present.has(client) }
+fn Model.is_inside(self, client: Client) -> Bool {
+  @rooms[@room_of(client)].present.has(:person(client))
+}
 
 fn Model.names_in(self, room: Size) -> List<Text> {
-  @rooms[room].present.map(each => @name_of(each))
+  @rooms[room].present.map(each => match each {
+    :person(client) => @name_of(client)
+    :bot(name, _) => name
+  })
+}
+
+fn Model.clients_in(self, room: Size) -> List<Client> {
+  @rooms[room].present.filter_map(each => if each is :person(client) { client } else { none })
+}
+
+fn Model.level_of(self, room: Size, name: Str) -> Level? {
+  :bot(_, level) = @rooms[room].present[try @names_in(room).find(name)] else return none
+  level
+}
+
+fn Model.here_now(self, room: Size) -> Text {
+  marked = @names_in(room).map(name => match @level_of(room, name) {
+    some(level) => "{name} ({level.name} bot)"
+    none => name
+  })
+
+  "Here now: {marked.join(", ")}\n"
 }
 
 fn Model.client_named(self, room: Size, name: Str) -> Client? {
-  @rooms[room].present.first_where(client => @name_of(client) == name)
+  @clients_in(room).first_where(client => @name_of(client) == name)
 }
 
 fn Model.client_on_turn(self, room: Size) -> Client? {
@@ -164,17 +202,19 @@ fn Match.begin_next_turn(edit self, now: Moment) {
 
 fn Model.standing(self, room: Size) -> Text {
   game = @rooms[room].game else return ""
-  model_standing(game.squares, game.tapes, game.seats, game.turn, @names_in(room))
+  people = @clients_in(room).map(client => @name_of(client))
+  bots = @names_in(room).filter(name => not people.has(name))
+  model_standing(game.squares, game.tapes, game.seats, game.turn, people, bots)
 }
 
 fn Model.status(self, room: Size) -> Text { @standing(room).cut('\n').1 else "" }
 
 fn Model.tell(edit self, client: Client, text: Str) {
-  @visitors[client].news = News { start: text }
+  @visitors[client].news = [News { start: text }]
 }
 
 fn Model.tell_room(edit self, room: Size, news: News) {
-  for client in copy @rooms[room].present { @visitors[client].news = news }
+  for client in @clients_in(room) { @visitors[client].news.push(news) }
 }
 
 // Returns the line that was refused.
@@ -196,10 +236,11 @@ fn Model.join(edit self, client: Client, place: Place) -> Text {
 
   if @names_in(room).find(name) is some(at) {
     if guard is none { return @refuse(client, line, :name_taken) }
-    holder = replace(edit @rooms[room].present[at], client)
+    :person(holder) =
+      replace(edit @rooms[room].present[at], :person(client)) else panic("a bot has no password")
     @replaced = @reconnect(holder)
   } else {
-    @rooms[room].present.push(client)
+    @rooms[room].present.push(:person(client))
   }
 
   @visitors[client].place = place
@@ -210,7 +251,7 @@ fn Model.join(edit self, client: Client, place: Place) -> Text {
   }
 
   if edit @rooms[room].game is some(game) { game.passed_over.retain(other => other != name) }
-  greeting = "{name} joins. Here now: {@names_in(room).join(", ")}\n"
+  greeting = "{name} joins. {@here_now(room)}"
   @tell_room(room, News { start: greeting, end: @status(room) })
   line
 }
@@ -218,8 +259,8 @@ fn Model.join(edit self, client: Client, place: Place) -> Text {
 fn Model.leave(edit self, client: Client) -> Text {
   if not @is_inside(client) { return @refuse(client, "leave", :not_in_room) }
   room = @room_of(client)
-  @rooms[room].present.retain(other => other != client)
-  if @rooms[room].present.is_empty() { @rooms[room] = Room {} }
+  @rooms[room].present.retain(other => other != :person(client))
+  if @clients_in(room).is_empty() { @rooms[room] = Room {} }
   @tell(client, "you leave {@visitors[client].place.room.name}\n")
   @tell_room(room, News { start: "{@name_of(client)} leaves\n", end: @status(room) })
   "leave"
@@ -272,24 +313,63 @@ fn Model.tape(edit self, client: Client, choice: Choice) -> Text {
   room = @room_of(client)
   name = @name_of(client)
   if not @is_inside(client) { return @refuse(client, "tape 1n 1s", :not_in_room) }
-  var game = copy @rooms[room].game else return @refuse(client, "tape 1n 1s", :no_game)
+  game = copy @rooms[room].game else return @refuse(client, "tape 1n 1s", :no_game)
   var free = game.free_edges()
   if free.is_empty() { return @refuse(client, "tape 1n 1s", :game_over) }
 
   first = free.remove(choice.first % free.size)
   second = free[choice.second % free.size]
-  [from, to] =
-    [first, second].map(edge => "{edge.square + 1}{edge.side.name}") else panic("not two")
-  line = "tape {from} {to} {choice.join.name}"
+  line = "tape {edge_name(first)} {edge_name(second)} {choice.join.name}"
   if not game.seats.has(name) { return @refuse(client, line, :only_watching) }
   if game.seats[game.turn] != name { return @refuse(client, line, :not_your_turn) }
 
-  game.tapes.push(Tape { first, second, join: choice.join, seat: game.turn })
+  @put_on(room, game, Move { first, second, join: choice.join })
+  line
+}
+
+fn Model.put_on(edit self, room: Size, take game: Match, move: Move) {
+  Move { first, second, join } = move
+  how = if join == :twist { "with a twist" } else { "straight" }
+  heading = "{game.seats[game.turn]} tapes {edge_name(first)} to {edge_name(second)} {how}\n"
+  game.tapes.push(Tape { first, second, join, seat: game.turn })
   game.begin_next_turn(@now)
   @rooms[room].game = game
-  how = if choice.join == :twist { "with a twist" } else { "straight" }
-  heading = "{name} tapes {from} to {to} {how}\n"
   @tell_room(room, News { start: heading, end: @standing(room), is_whole: false })
+}
+
+fn Model.let_bots_play(edit self, room: Size) {
+  while copy @rooms[room].game is some(game) and not game.free_edges().is_empty() {
+    level = @level_of(room, game.seats[game.turn]) else return
+    @put_on(room, game, model_bot_move(game.squares, game.tapes, game.seats.size, game.turn, level))
+  }
+}
+
+fn Model.add_bot(edit self, client: Client, name: Str, level: Level) -> Text {
+  line = "bot {name} {level.name}"
+  room = @room_of(client)
+  if not @is_inside(client) { return @refuse(client, line, :not_in_room) }
+  if @names_in(room).has(name) or @unfinished_seat(room, name) is not none {
+    return @refuse(client, line, :name_taken)
+  }
+
+  @rooms[room].present.push(:bot(name, level))
+  @tell_room(room, News {
+    start: "{@name_of(client)} adds {name}. {@here_now(room)}",
+    end: @status(room),
+  })
+
+  line
+}
+
+fn Model.dismiss(edit self, client: Client, name: Str) -> Text {
+  line = "dismiss {name}"
+  room = @room_of(client)
+  if not @is_inside(client) { return @refuse(client, line, :not_in_room) }
+  level = @level_of(room, name) else return @refuse(client, line, :no_such_bot)
+  if @unfinished_seat(room, name) is not none { return @refuse(client, line, :game_running) }
+
+  @rooms[room].present.retain(other => other != :bot(name, level))
+  @tell_room(room, News { start: "{@name_of(client)} dismisses {name}\n", end: @status(room) })
   line
 }
 

@@ -267,20 +267,24 @@ fn model_sheet_lines(table: Board) -> Text {
   text
 }
 
-// What `score` shows, which also ends a move's report. `here` is who is in the room.
+// What `score` shows, which also ends a move's report. `here` is the people who are in the room.
 pub fn model_standing(
   squares: [Square],
   tapes: [Tape],
   names: [Text],
   turn: Size,
   here: [Text],
+  bots: [Text] = [],
 ) -> Text {
   scores = model_scores(squares, tapes, names.size)
   line = "score: {List.filled_by(names.size, seat => "{names[seat]} {scores[seat]}").join(", ")}"
   if tapes.size < 2 * squares.size {
-    if here.has(names[turn]) { return "{line}\nturn: {names[turn]}\n" }
-    if names.any(name => here.has(name)) { return "{line}\nturn: {names[turn]} (away)\n" }
-    return "{line}\ngame paused: its players have all left (try: start)\n"
+    if not names.any(name => here.has(name)) {
+      return "{line}\ngame paused: its players have all left (try: start)\n"
+    }
+
+    if (here + bots).has(names[turn]) { return "{line}\nturn: {names[turn]}\n" }
+    return "{line}\nturn: {names[turn]} (away)\n"
   }
 
   var winners = List<Text>()
