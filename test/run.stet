@@ -3,6 +3,7 @@
 import exec
 import net
 import settings
+import tasks
 import unix
 
 fn main() {
@@ -15,6 +16,12 @@ fn main() {
 
   play_largest_game(port)
   play_many_rooms(port)
+  tasks.cancel_when(
+    () => play_against_bots(port),
+    () => time_another_room(port) catch e {
+      if not tasks.is_canceled() { panic("the other room failed: {e}") }
+    },
+  )
 
   // On Windows, :term is a kill.
   stopped = exec.stop(server, :term, 10s)
@@ -74,6 +81,67 @@ fn play_many_rooms(port: net.Port) {
   }
 
   for client in clients { _ = read_through(client, "game over: ann wins\n") }
+}
+
+// Ann plays fifteen hard bots on 99 squares, and always tapes the first two free edges.
+fn play_against_bots(port: net.Port) {
+  ann = net.connect("127.0.0.1", port)
+  ann.add("join den ann\n".bytes)
+  for number in 1..=16 { ann.add("bot b{number} hard\n".bytes) }
+  if read_through(ann, "that room is full\n").count("ann adds") != 15 {
+    panic("wrong number of bots")
+  }
+
+  bob = net.connect("127.0.0.1", port)
+  bob.add("join den bob\n".bytes)
+  _ = read_through(bob, "error: that room is full\n")
+
+  ann.add("start 99 1\n".bytes)
+  var free = List.filled_by(4 * 99, at => "{at / 4 + 1}{["n", "e", "s", "w"][at % 4]}")
+  var unread = "", turn_began = Clock.monotonic(), tapes = 0
+  loop {
+    match read_line(ann, edit unread).words().list() {
+      ["turn:", name] => {
+        turn_began = Clock.monotonic()
+        if name == "ann" { ann.add("tape {free[0]} {free[1]}\n".bytes) }
+      }
+      [name, "tapes", first, "to", second, ..] => {
+        if Clock.monotonic() - turn_began > 1s { panic("a tape took over a second") }
+        if name != if tapes % 16 == 0 { "ann" } else { "b{tapes % 16}" } {
+          panic("a tape was out of turn")
+        }
+
+        free.retain(edge => edge != first and edge != second)
+        tapes += 1
+      }
+      ["game", "over:", ..] => break
+      ["error:", ..] => panic("a tape was refused")
+      else => {}
+    }
+  }
+
+  if tapes != 198 or not free.is_empty() { panic("the game ended early") }
+}
+
+// Keeps asking for the score until it's canceled.
+fn time_another_room(port: net.Port) {
+  zed = net.connect("127.0.0.1", port)
+  zed.add("join attic zed\nstart\n".bytes)
+  _ = read_through(zed, "turn: zed\n")
+  while tasks.sleep(2ms) is :woke {
+    asked = Clock.monotonic()
+    zed.add("score\n".bytes)
+    _ = read_through(zed, "turn: zed\n")
+    if Clock.monotonic() - asked > 100ms { panic("another room had to wait for the bots") }
+  }
+}
+
+fn read_line(client: net.Conn, edit unread: Text) -> Text {
+  if not unread.contains("\n") { unread.add(read_through(client, "\n")) }
+  whole = replace(edit unread, "")
+  (line, rest) = whole.cut('\n')
+  unread.add(rest else "")
+  line
 }
 
 // Has every player read as far as `marker`, and returns what the first of them received.
