@@ -1,6 +1,5 @@
 // Works out the lead that a tape would give a bot, without putting the tape on. There can be over
 // 150,000 tapes to weigh, so each open trail is walked just once, and summed up.
-import arrays
 import ./board { Board }
 import ./game { Move }
 import ./paper { End, Face, max_squares }
@@ -90,15 +89,8 @@ fn summarize(board: Board, steps: [End], seats: Size) -> Summary {
 
 // The bot's standing after this legal move, less the highest standing of any other player.
 pub fn Forecast.lead_after(self, move: Move) -> Int {
-  [one, other] = arrays.map(Face.all, face => [
-    @trail_at[end_number(End { edge: move.first, face })],
-    @trail_at[
-      end_number(End {
-        edge: move.second,
-        face: if move.join == :straight { face } else { face.opposite() },
-      })
-    ],
-  ])
+  one = @linked_from(move, :front)
+  other = @linked_from(move, :back)
 
   // A tape makes a link on each face. If the two share a trail, they end up on the same one.
   var standings = copy @standings
@@ -111,6 +103,15 @@ pub fn Forecast.lead_after(self, move: Move) -> Int {
 
   own = standings.swap_remove(@seat)
   own - (standings.max() else panic("whoever deals has a seat too"))
+}
+
+// The two trails that a tape links, going from this face of its first edge.
+fn Forecast.linked_from(self, move: Move, face: Face) -> [Size; 2] {
+  beyond = if move.join == :straight { face } else { face.opposite() }
+  [
+    @trail_at[end_number(End { edge: move.first, face })],
+    @trail_at[end_number(End { edge: move.second, face: beyond })],
+  ]
 }
 
 // Updates the standings as the bot's tape makes some trails into one. `linked` has a trail once for

@@ -153,6 +153,7 @@ fn Lobby.join(edit self, edit tx: Tx, id: Int, place: Place, given: Password?) {
 }
 
 fn Lobby.leave(edit self, edit tx: Tx, id: Int, place: Place) {
+  // allow(slow-guard): it looks for the leaver among 16 guests at most.
   news = @rooms.at_to_edit(place.room).leave(place.name)
   @clients.at_to_edit(id).place = none
   @tell(edit tx, id, "you leave {place.room}\n")

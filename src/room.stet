@@ -441,6 +441,8 @@ pub fn Room.play_bot(edit self, chosen: Plan, at: MonotonicTime) -> Text? {
 
   if @bot_position() != chosen.position { return none }
   current = try @game
+
+  // allow(slow-guard): it checks a name of 20 bytes at most.
   @play(current.players[current.turn].name, chosen.move, at) catch _ {
     panic("a plan's tape is legal")
   }
