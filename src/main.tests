@@ -723,3 +723,31 @@ test "people and bots keep their own names, and a skip can begin a bot's turn" w
     expect last.ends_with("score: ann 15, bob 0, robo 11\ngame over: ann wins\n")
   })
 }
+
+test "rooms whose bots think at once all get the same replies" with scenarios {
+  with_server(() => {
+    for i in 0..6 {
+      _ = send("c{i}", "join room{i} ann\nbot robo hard\nbot tin\nstart 2 4\n")
+    }
+
+    replies = simulate(only: [], () => tasks.map_index(6, i => send("c{i}", "tape 2n 2s twist\n")))
+    expect replies[0].count(" tapes ") == 3 and replies[0].ends_with("turn: ann\n")
+    expect replies.all(reply => reply == replies[0])
+  })
+}
+
+test "a game that's dealt over while its bots think gets just its own tapes" with scenarios {
+  with_server(() => {
+    gather("den", ["ann"])
+    deal_with_bots(["robo hard", "tin easy"], "6 11")
+    gather("den", ["cat"])
+    requests = [("ann", "tape 1n 2s twist\nleave\n"), ("cat", "start 2 4\n".repeat(8))]
+    replies = simulate(only: [], () => tasks.map(requests, ((name, lines)) => send(name, lines)))
+
+    // Cat's deals may all have come before ann left.
+    heard = replies[1] + send("cat", "start 2 4\n")
+    new_game = heard.cut_text("cat deals").1 else panic("cat didn't deal")
+    expect new_game.lines().filter(line => line.contains(" tapes "))
+      == ["robo tapes 1n to 1s with a twist", "tin tapes 2e to 2w with a twist"]
+  })
+}
