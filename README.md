@@ -28,16 +28,18 @@ carry up to 3 crumbs each. An edge has the same name on both faces.
 | `start [SQUARES [SEED]]` | Deals 1 to 99 squares (6 by default) for everyone in the room. A seed repeats a deal |
 | `tape EDGE EDGE [straight\|twist]` | Makes a move, which is straight by default |
 | `skip` | Skips another player's turn, once it has lasted 60 seconds |
+| `bot NAME [easy\|hard]` | Adds a computer player, which is easy by default |
+| `dismiss NAME` | Sends a bot away, unless it has a seat in an unfinished game |
 | `look` | Shows the squares, with a `*` for each crumb that's left |
 | `trails` | Lists the open trails that have ants, and what each is worth so far |
 | `sheets` | Lists each sheet's rims, and whether it's one-sided |
 | `score`, `help`, `leave`, `quit` | What they say |
 
-You can play alone. The first turn rotates: whoever went first in one game goes last in the next,
-just behind any newcomers. Someone who arrives during a game watches until the next one. A player
-who leaves or drops out keeps their turns, which are shown as `turn: bob (away)`. They get their
-seat back by joining under the same name, as long as someone has stayed in the room. A game whose
-players have all left is paused, and can be dealt over.
+You can play alone, or against [bots](#bots). The first turn rotates: whoever went first in one game
+goes last in the next, just behind any newcomers. Someone who arrives during a game watches until
+the next one. A player who leaves or drops out keeps their turns, which are shown as `turn: bob
+(away)`. They get their seat back by joining under the same name, as long as someone has stayed in
+the room. A game whose players have all left is paused, and can be dealt over.
 
 A turn never runs out by itself. Once it has lasted 60 seconds, counting from the deal, tape or skip
 that began it, any other player in the room may `skip` it. Someone who is away when they're skipped
@@ -70,6 +72,28 @@ Here's the start of a game, with `>` before what's typed:
     score: ann 7
     turn: ann
 
+## Bots
+
+Anyone in a room can add a bot or dismiss one. A bot takes one of the room's 16 places, under a name
+that nobody there holds, and is listed as `robo (hard bot)`. It watches until the next deal, and is
+then seated and rotated like anyone else. It tapes by itself when its turn comes, and never skips or
+deals.
+
+A bot looks at how the game would stand after each legal tape:
+
+- To an **easy** bot, a player's standing is twice their score.
+- To a **hard** bot, it's that plus the worth of each open trail that has their ant, as `trails`
+  would list it. So a hard bot builds trails, and takes yours over.
+- Its lead is its own standing less the highest of any other player's, present or not. It makes the
+  tape with the greatest lead, even if that's below zero.
+- Among equal leads it takes the earliest first edge, then the earliest second edge, then straight
+  before twist. Edges go by square and then `n`, `e`, `s`, `w`, and it names the earlier one first.
+
+So the same deal and the same moves always get the same replies.
+
+Bots aren't company. A game is paused once all the people who play in it have left, and a room is
+forgotten, with its bots, when its last person goes.
+
 ## What's proved
 
 These hold for every deal, every sequence of moves, and whoever comes and goes.
@@ -81,9 +105,9 @@ These hold for every deal, every sequence of moves, and whoever comes and goes.
   refused move leaves the game as it was.
 - After a move or a skip, the turn goes to the next player who isn't passed over, even one who is
   away. A player is passed over just from being skipped while away until they join again.
-- A skip is accepted exactly when it's from another player of an unfinished game, 60 seconds or more
-  after the deal, tape or skip that began the turn. It changes no tape or score. That its sender is
-  in the room is checked on every call.
+- A skip is accepted exactly when the turn isn't a bot's, and it's from another player of an
+  unfinished game, 60 seconds or more after the deal, tape or skip that began the turn. It changes
+  no tape or score. That its sender is in the room is checked on every call.
 - Nobody's coming or going moves the turn, restarts its time, or changes the tapes, the seats or the
   tours.
 - A game is over exactly when no edge is free, and until then it has a legal move.
@@ -114,22 +138,34 @@ These hold for every deal, every sequence of moves, and whoever comes and goes.
   seat in an unfinished game.
 - A name with no password is let in exactly when it's an absent player's in an unfinished game, or a
   place is free and nobody there has it.
-- It refuses to deal exactly when its game has a free edge and one of that game's players is there.
+- It refuses to deal exactly when its game has a free edge and a person who plays in it is there.
 - A deal's squares depend only on their number and the seed. It seats everyone in the room, once.
-- Whoever went first in a room's last game goes last in the next, and its other players who are there
-  all move nearer to the front.
+- Whoever went first in a room's last game goes last in the next, and its other players who are
+  there all move nearer to the front.
 
-Working out a move, its report or a listing always comes to an end. Putting the tape on, paying its
-tours and passing the turn can't panic.
+**Bots**
+
+- A bot is added exactly when a place is free and nobody of that name is there or has a seat in an
+  unfinished game. It's dismissed exactly when it's there and has no such seat.
+- Nobody joins under a bot's name, with any password. While a name is held, it never passes between
+  a person and a bot. A bot is never away from an unfinished game.
+- A bot chooses a legal tape, and names the earlier edge first. No tape has a greater lead, and no
+  earlier one has the same. Working out each tape's lead is only tested.
+- A room accepts a bot's choice exactly when it's a bot's turn, and the choice was made for that
+  bot's level and seat, and for the board and scores as they now are. It then puts on just that
+  tape, passes the turn and restarts its time.
+
+Working out a person's move, any move's report or a listing always comes to an end. Putting the tape
+on, paying its tours and passing the turn can't panic.
 
 ## Where the proofs stop, and what's only tested
 
 The proofs are about one room and its game. They stop before the text, and before the lobby that
 takes each line to a room.
 
-- **All the text that players see,** including who is named for a tour or as the winner, which crumbs
-  `look` shows, and which open trails `trails` finds. Generated games are compared after every move
-  with a separate model, as is a long game for 16.
+- **All the text that players see,** including who is named for a tour or as the winner, which
+  crumbs `look` shows, and which open trails `trails` finds. Generated games are compared after
+  every move with a separate model, as is a long game for 16.
 - **Reading commands, passing them to the right room with the right name and time, and who hears
   what.** Long random runs of joins, deals, moves, waits and skips go through the server, and what
   each client hears is compared with a plain model of rooms. It's also run on a simulated network
@@ -138,6 +174,12 @@ takes each line to a room.
 - **That a replaced connection is closed and can do nothing more, and that no reply shows a
   password.** Those runs have passwords too, and other tests have connections race for one name. A
   password's type also keeps it from being printed once it has been read.
+- **The lead that a bot sees in a tape.** It's compared with a model that puts the tape on and finds
+  all the trails afresh, for every tape of small games and for some on 99 squares.
+- **That a bot gets to think on each of its turns, and does so in time.** The runs against the model
+  of rooms have bots, and other tests deal a game over or empty its room while one thinks. On real
+  sockets, 15 hard bots on 99 squares each tape within a second, while another room is answered
+  within a tenth of one.
 - **That the proofs' finger runs round a rim as it would on paper.** The rims are compared with the
   familiar surfaces, and with a model of which corners meet.
 - **What a seed deals:** that it's the right number of squares, and that they vary.
@@ -146,4 +188,4 @@ takes each line to a room.
 
 Other indexes and arithmetic that the compiler can't show to be safe, as in writing a move's report,
 are checked as the server runs. A failed check ends that one connection, and leaves the game as it
-was before the command.
+was before the command. One that fails on a bot's turn is logged, and that game goes no further.
