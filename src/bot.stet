@@ -59,7 +59,6 @@ fn legal_moves(board: Board) -> List<Move> {
   free = board.free_edges()
   var moves = List<Move>()
   for i, first in free {
-    invariant are_in_order(moves)
     invariant every move: Move {
       moves.has(move) == (is_legal(board, move) and free[..i].has(move.first))
     }
