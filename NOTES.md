@@ -2,8 +2,9 @@
 
 ## Open questions about the spec
 
-- Should bots wait while their game is paused? The ticket doesn't say. For now they take any turns
-  that are theirs, since a bot must tape on each of its turns, and stop at the first person's turn.
+- May a watcher `rename` into an absent player's seat that a password guards? The ticket gives them
+  any absent player's seat, but rule 13 outranks it. For now they get a guarded one only if their own
+  name has the same password, and otherwise `error: that name needs its password`.
 
 ## Rules that must always hold
 
@@ -13,21 +14,23 @@
 4. A tour pays each crumb on it once, and one bonus for each square that it visits on both faces.
 5. A sheet's rims are its free edges, each listed once, in the order that they run.
 6. Nobody tapes out of turn, and a refused move changes nothing.
-7. Nobody's coming or going moves the turn, restarts its time, or fills anyone's outbox.
+7. Nobody's coming, going or change of name moves the turn, restarts its time, changes a score, or
+   fills anyone's outbox.
 8. A score is what that player's tours are worth, and the highest wins once no edge is free.
 9. The same number of squares and the same seed give the same deal, in any game of any room.
-10. Whoever comes and goes, nobody goes first twice in a row unless they're alone, and the other
-    players who stay get nearer to going first.
+10. Whoever comes, goes or changes their name, nobody goes first twice in a row unless they're alone,
+    and the other players who stay get nearer to going first.
 11. A room holds 16 people and bots, counting the absent players of an unfinished game, so it's never
     too full for one of them to come back.
 12. A player loses a turn only by being skipped after 60 seconds of it, or by being passed over while
     still absent after such a skip.
-13. While a password guards a name, nobody joins under it without that password, and whoever has it
-    always gets back in.
+13. While a password guards a name, nobody joins under it or changes to it without that password, and
+    whoever has it always gets back in.
 14. No output ever shows a password.
 15. A bot makes exactly one tape on each of its turns, and none at any other time. It's the tape with
     the greatest lead, or the earliest of those, so the same deal and moves get the same replies.
 16. No bot takes a name, seat or place that a person holds, and no person takes a bot's.
+17. No two in a room ever have the same name, and nobody has two seats.
 
 ## Other rules that a player would notice
 
@@ -36,6 +39,13 @@
 - There's no limit on wrong passwords.
 - A turn's time runs on while its game is paused, so whoever comes back may be able to skip at once.
 - A room is forgotten, with its game, passwords and bots, when the last person leaves.
+- `rename` is refused for a seat in an unfinished game first, then for a name that's here, even with
+  its password, and then for a missing password.
+- A watcher who renames into a seat that has no password is left with none.
+- A player's place in the rotation follows them to a new name. Someone who has left is known only by
+  the name that they left under, so their place goes to whoever takes that name and has no place of
+  their own. If two left under one name, it's the place of the later one.
+- In a paused game, bots take the turns that are theirs, and stop at the first person's.
 - A room's commands don't wait for a bot that's thinking, so a tape sent then is out of turn.
 - A bot's turn can't be skipped, even if the server is so busy that it lasts 60 seconds.
 - Even on 99 squares a bot tapes within a second, and other rooms are answered within a tenth of one.
@@ -44,4 +54,5 @@
 - A client is disconnected once the server holds more than 256 KB for it, or has been unable to send
   it anything for a minute.
 - A client that's 16 KB behind isn't told of each coming and going. It gets `People came and went`
-  instead, with who is here now and how the game stands. Adding or dismissing a bot counts as one.
+  instead, with who is here now and how the game stands. Adding or dismissing a bot counts as one,
+  and so does a change of name.
