@@ -8,6 +8,7 @@ import ./game { Game, Move, Player, can_skip, earnings, is_next, is_skipped }
 import ./paper { SquareCount }
 import ./password { Password }
 import ./refusal { Refusal }
+import ./rotation { Rotation, has_rotated }
 import ./view
 
 const max_guests = 16
@@ -25,6 +26,7 @@ pub type Room {
   pub readonly guests: List<Guest> = [],
   game: Game? = none,
   turn_began: MonotonicTime = MonotonicTime.distant_past(),
+  rotation: Rotation = Rotation([]),
 
   // The password that each name came in with, which only counts while that name is held.
   passwords: Map<Text, Password> = Map(),
@@ -33,6 +35,11 @@ pub type Room {
 
   // Each player has one seat, and is away just when nobody of that name is in the room.
   claim if @game is some(current) { has_attendance(current, @guests) }
+
+  // The rotation goes by the seats of the last deal.
+  claim every name: Text {
+    @rotation.seat_of(name) == @game?.players.find_where(player => player.name == name)
+  }
 
   // Until a game is over, each bot's seat has that bot in the room, and no person's seat has one.
   claim if @game is some(current) and not current.is_over() {
@@ -264,68 +271,6 @@ pub spec fn seats_everyone(names: [Text], guests: [Guest]) -> Bool {
     and every guest in guests { names.has(guest.name) }
 }
 
-// Whoever went first now goes last, and the others who are still here have all moved nearer to the
-// front. So whoever comes and goes, nobody who stays can be kept from going first.
-pub spec fn has_rotated(previous: [Player], names: [Text]) -> Bool {
-  every from in 0..previous.size {
-    every to in 0..names.size {
-      if names[to] == previous[from].name {
-        if from == 0 { to == names.size - 1 } else { to < from }
-      }
-    }
-  }
-}
-
-// Going first is an advantage, so the seats are a queue for it. The last game's players keep their
-// order, newcomers follow in the order that they came in, and whoever went first goes to the back.
-fn next_seating(previous: [Player], guests: [Guest]) -> List<Text> {
-  proved require previous.all_distinct(player => player.name)
-  proved require every player in previous { player.is_away == not is_here(guests, player.name) }
-  proved require guests.all_distinct(guest => guest.name)
-  claim seats_everyone(result, guests) and has_rotated(previous, result)
-  claim if previous.is_empty() { result == guests.map(guest => guest.name) }
-
-  var names = List<Text>()
-  for seat, player in previous {
-    invariant names.size <= max(seat - 1, 0) and names.all_distinct(name => name)
-    invariant every from in 0..previous.size {
-      every to in 0..names.size {
-        if names[to] == previous[from].name { to < from < seat }
-      }
-    }
-
-    if seat > 0 and not player.is_away { names.push(player.name) }
-  }
-
-  for at, guest in guests {
-    invariant if previous.is_empty() { names == guests[..at].map(each => each.name) }
-    invariant every i in at..guests.size {
-      not names.has(guests[i].name) or any player in previous { player.name == guests[i].name }
-    }
-
-    invariant names.all_distinct(name => name)
-    invariant every name in names { is_here(guests, name) }
-    invariant every from in 1..previous.size {
-      previous[from].is_away or names.has(previous[from].name)
-    }
-
-    invariant every i in 0..at {
-      names.has(guests[i].name) or any player in previous { player.name == guests[i].name }
-    }
-
-    invariant every from in 0..previous.size {
-      every to in 0..names.size {
-        if names[to] == previous[from].name { to < from }
-      }
-    }
-
-    if not previous.any(player => player.name == guest.name) { names.push(guest.name) }
-  }
-
-  if previous.first() is some(opener) and not opener.is_away { names.push(opener.name) }
-  names
-}
-
 pub fn Room.start(edit self, name: Name, count: SquareCount, seed: Int, at: MonotonicTime) -> Text
     fails Refusal {
   // A game can't be dealt over while it has a free edge and a person who plays in it is here.
@@ -354,7 +299,7 @@ pub fn Room.start(edit self, name: Name, count: SquareCount, seed: Int, at: Mono
   // A room's first game is played in the order that people came in, and later ones rotate.
   claim if succeeds and @game is some(dealt) {
     match old @game {
-      some(was) => has_rotated(was.players, dealt.players.map(player => player.name))
+      some(_) => has_rotated(old @rotation, dealt.players.map(player => player.name))
       none => dealt.players.map(player => player.name) == @guests.map(guest => guest.name)
     }
   }
@@ -364,8 +309,10 @@ pub fn Room.start(edit self, name: Name, count: SquareCount, seed: Int, at: Mono
   }
 
   bots = @guests.filter(guest => guest.is_bot()).map(guest => guest.name)
-  dealt = Game(paper.deal(count, seed), next_seating(@game?.players else [], @guests), bots)
+  names = @rotation.next_seating(@guests.map(guest => guest.name))
+  dealt = Game(paper.deal(count, seed), names, bots)
   @game = dealt
+  @rotation = Rotation(names)
   @turn_began = at
   "{name} deals {count.with_noun("square", "squares")} from seed {seed}\n{view.show(dealt, :look)}"
 }
