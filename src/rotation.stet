@@ -3,6 +3,8 @@
 
 data Seat { number: Size, name: Text }
 
+// Several seats can have one name, if a player has taken the name of another who had left. The last
+// of them in the list counts, and the others wait until the name is given up.
 pub type Rotation { seats: List<Seat> = [] }
   claim @seats.all_distinct(seat => seat.number)
   claim every seat in @seats { seat.number < @seats.size }
@@ -19,6 +21,21 @@ pub fn Rotation.new(names: [Text]) -> Rotation {
 // It's none for a newcomer.
 pub fn Rotation.seat_of(self, name: Str) -> Size? {
   @seats.last_where(seat => seat.name == name)?.number
+}
+
+// A player takes their seat to their new name. A newcomer has none to take, and so gets any that
+// goes with the name, as they would by joining under it.
+pub fn Rotation.rename(edit self, name: Str, new_name: Str) {
+  claim @seat_of(new_name) == ((old self).seat_of(name) else (old self).seat_of(new_name))
+  claim every other: Text {
+    if other != name and other != new_name { @seat_of(other) == (old self).seat_of(other) }
+  }
+
+  claim if (old self).seat_of(name) is none { identical(self, old self) }
+
+  at = @seats.find_last_where(seat => seat.name == name) else return
+  moved = @seats.remove(at)
+  @seats.push(Seat { number: moved.number, name: new_name })
 }
 
 // Whoever went first now goes last, and the others who are still here have all moved nearer to the

@@ -6,3 +6,32 @@ test "players move up, newcomers follow them, and whoever went first goes last" 
     == ["bob", "dan", "fay", "eve", "ann"]
   expect last.next_seating(["eve", "dan", "cat"]) == ["cat", "dan", "eve"]
 }
+
+test "a seat follows its player to a new name, and the old name is a newcomer's" {
+  var last = Rotation(["ann", "bob", "cat"])
+  last.rename("ann", "amy")
+  last.rename("bob", "rob")
+  expect last.next_seating(["amy", "rob", "cat", "ann", "bob"])
+    == ["rob", "cat", "ann", "bob", "amy"]
+}
+
+test "a newcomer who takes an absent player's name gets their seat" {
+  var last = Rotation(["ann", "bob"])
+  last.rename("anm", "ann")
+  expect last.next_seating(["bob", "ann", "cat"]) == ["bob", "cat", "ann"]
+}
+
+test "a player who takes an absent player's name keeps their own seat" {
+  var last = Rotation(["ann", "bob", "cat"])
+  (name, new_name, here) = each(("ann", "bob", "cat"), ("cat", "ann", "bob"))
+  last.rename(name, new_name)
+  expect last.next_seating([new_name, here]) == [here, new_name]
+  expect last.seat_of(new_name) == if name == "ann" { 0 } else { 2 }
+}
+
+test "an absent player's seat is still there once their name is given up" {
+  var last = Rotation(["ann", "bob"])
+  last.rename("bob", "ann")
+  last.rename("ann", "rob")
+  expect last.next_seating(["rob", "ann", "cat"]) == ["rob", "cat", "ann"]
+}
