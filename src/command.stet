@@ -17,6 +17,7 @@ pub type Topic = look | trails | sheets | score
 
 pub type Command =
   | join(room: Name, name: Name, password: Password?)
+  | rename(Name)
   | start(count: SquareCount, seed: Int?)
   | tape(Move)
   | skip
@@ -34,6 +35,8 @@ pub fn parse(line: [u8]) -> Command fails Refusal {
     ["join", room, name, word] =>
       :join(parse_name(room), parse_name(name), Password(parse_name(word)))
     ["join", ..] => fail Refusal.bad_join
+    ["rename", name] => :rename(Name.of(name) else fail Refusal.bad_rename)
+    ["rename", ..] => fail Refusal.bad_rename
     ["start"] => :start(default_squares, none)
     ["start", count] => :start(parse_count(count), none)
     ["start", count, seed] => :start(parse_count(count), seed.to_int() else fail Refusal.bad_start)

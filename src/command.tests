@@ -13,6 +13,12 @@ test "a password is written and read like a name" {
   expect parse("join den ann {each("a".repeat(21), "plum!", "zoë", "a b")}") fails :bad_join
 }
 
+test "rename takes one name, which is written as in join" {
+  name = each("a", "a-_9".repeat(5))
+  expect parse("RENAME {name.upper_ascii()}") == :rename(name)
+  expect parse("rename {each("", "a".repeat(21), "c!t", "zoë", "a b")}") fails :bad_rename
+}
+
 test "start takes a number of squares and a seed" {
   expect parse("start") == :start(6, none)
   expect parse("start 1") == :start(1, none)

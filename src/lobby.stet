@@ -85,6 +85,7 @@ pub fn Lobby.run(edit self, edit tx: Tx, id: Int, request: Command) fails Refusa
 
   match request {
     :join(room_name, name, given) => @join(edit tx, id, Place { room: room_name, name }, given)
+    :rename(name) => @rename(edit tx, id, name)
     :start(count, chosen_seed) => {
       place = @place_of(id)
       seed = chosen_seed else Random.below(random_seeds)
@@ -152,6 +153,15 @@ fn Lobby.join(edit self, edit tx: Tx, id: Int, place: Place, given: Password?) {
   @tell_of_visit(edit tx, place.room, news)
 }
 
+fn Lobby.rename(edit self, edit tx: Tx, id: Int, new_name: Name) {
+  place = @place_of(id)
+
+  // allow(slow-guard): it looks for the sender among 16 guests at most.
+  news = @rooms.at_to_edit(place.room).rename(place.name, new_name)
+  @clients.at_to_edit(id).place = Place { room: place.room, name: new_name }
+  @tell_of_visit(edit tx, place.room, news)
+}
+
 fn Lobby.leave(edit self, edit tx: Tx, id: Int, place: Place) {
   // allow(slow-guard): it looks for the leaver among 16 guests at most.
   news = @rooms.at_to_edit(place.room).leave(place.name)
@@ -190,7 +200,8 @@ fn Lobby.tell_of_turn(edit self, edit tx: Tx, room_name: Str, text: Str) {
   }
 }
 
-// Tells a room that someone came or went. Whoever is far behind catches up in `take_outbox`.
+// Tells a room that someone came, went or changed their name. Whoever is far behind catches up in
+// `take_outbox`.
 fn Lobby.tell_of_visit(edit self, edit tx: Tx, room_name: Name, text: Str) {
   for id in @rooms.at(room_name).clients() {
     if @clients.at(id).outbox.text.size < max_backlog_for_visits {

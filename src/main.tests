@@ -751,3 +751,118 @@ test "a game that's dealt over while its bots think gets just its own tapes" wit
       == ["robo tapes 1n to 1s with a twist", "tin tapes 2e to 2w with a twist"]
   })
 }
+
+test "someone who is alone with a bot corrects their name, and keeps the room" with scenarios {
+  with_server(() => {
+    _ = send("ann", "join den anm\nbot robo hard\n")
+    expect send("ann", "rename ANN\n") == "anm is now ann. Here now: ann, robo (hard bot)\n"
+    deal = send("ann", "start 2 4\n")
+    expect deal.starts_with("ann deals 2 squares from seed 4\n") and deal.ends_with("turn: ann\n")
+    expect send("ann", "help\n").contains("\n  rename NAME  ")
+  })
+}
+
+// The first of these connections sends a line, and they all hear just this news.
+fn expect_all_hear(connections: [Str], line: Str, news: Str) {
+  expect send(connections[0], line) == news
+  for connection in connections[1..] { expect receive(connection) == news }
+}
+
+test "a watcher renames into their seat, and the finished game keeps its names" with scenarios {
+  with_server(() => {
+    gather("den", ["ann", "bob"])
+    open_game()
+    close("bob")
+    _ = send("new", "join den bbo\n")
+    expect send("new", "tape 1n 1s\n")
+      == "error: you're watching this game, and can play in the next\n"
+    _ = receive("ann")
+    expect_all_hear(
+      ["new", "ann"],
+      "rename bob\n",
+      "bbo is now bob. Here now: ann, bob\nturn: bob\n",
+    )
+    _ = send("new", "tape 1n 1s\n")
+    _ = send("ann", "tape 1e 2e\n")
+    ending = "score: ann 7, bob 19\ngame over: bob wins\n"
+    expect send("new", "tape 1w 2w twist\n").ends_with(ending)
+
+    _ = receive("ann")
+    news = "bob is now rob. Here now: ann, rob\ngame over: bob wins\n"
+    expect_all_hear(["new", "ann"], "rename rob\n", news)
+    expect send("new", "score\n") == ending
+  })
+}
+
+test "a password goes with its holder to a free name, and leaves the old one free" with scenarios {
+  with_server(() => {
+    _ = send("cat", "join den cta plum\n")
+    gather("den", ["ann"])
+    _ = receive("cat")
+    expect_all_hear(["cat", "ann"], "rename cat\n", "cta is now cat. Here now: cat, ann\n")
+    expect send("third", "join den cat\n") == view.welcome + needs_password
+    expect send("third", "join den cta\n") == "cta joins. Here now: cat, ann, cta\n"
+
+    _ = receive("cat")
+    expect send("new", "join den cat plum\n").ends_with("cat joins. Here now: cat, ann, cta\n")
+    expect_replaced("cat")
+  })
+}
+
+test "only its sender hears that a change of name is refused" with scenarios {
+  with_server(() => {
+    gather("den", ["ann"])
+    deal_with_bots(["robo"], "2 4")
+    gather("den", ["cat"])
+    _ = receive("ann")
+    expect send("ann", "rename amy\nrename cat\nrename ann\n") == game_running.repeat(3)
+    expect send("cat", "rename ann\nrename robo\nrename cat\n") == name_taken.repeat(3)
+    expect send("cat", "rename\nrename a b\nrename c!t\n")
+      == "error: write: rename NAME\n".repeat(3)
+    expect send("out", "rename kit\n")
+      == "{view.welcome}error: you aren't in a room (try: join ROOM NAME)\n"
+    expect receive("ann") == "" and receive("cat") == ""
+  })
+}
+
+test "a name can be changed in a full room, which stays full" with scenarios {
+  with_server(() => {
+    gather("den", ["ann"])
+    for i in 1..=15 { expect send("ann", "bot b{i}\n").contains("ann adds b{i}.") }
+    expect send("ann", "rename amy\n").starts_with("ann is now amy. Here now: amy, b1 (easy bot)")
+    expect send("new", "join den ann\n") == view.welcome + room_full
+  })
+}
+
+test "a change of name doesn't restart a turn, and its sender leaves under the new" with scenarios {
+  with_server(() => {
+    gather("den", ["ann", "bob"])
+    taped = open_game()
+    gather("den", ["cat"])
+    for name in ["ann", "bob"] { _ = receive(name) }
+    wait_until(taped, 50s)
+    news = "cat is now kit. Here now: ann, bob, kit\nturn: bob\n"
+    expect_all_hear(["cat", "ann", "bob"], "rename kit\n", news)
+    wait_until(taped, 60s)
+    expect_all_hear(["ann", "bob", "cat"], "skip\n", "ann skips bob\nturn: ann\n")
+    close("cat")
+    for name in ["ann", "bob"] { expect receive(name) == "kit leaves\nturn: ann\n" }
+  })
+}
+
+test "a watcher only renames into a guarded seat with its password" with scenarios {
+  with_server(() => {
+    gather("den", ["ann"])
+    _ = send("bob", "join den bob fig\n")
+    open_game()
+    _ = send("new", "join den bbo fig\n")
+    expect send("new", "rename bob\n") == name_taken
+    close("bob")
+    _ = send("eve", "join den eve {each("", "plum")}\n")
+    expect send("eve", "rename bob\n") == needs_password
+
+    expect send("new", "rename bob\n")
+      .ends_with("bbo is now bob. Here now: ann, bob, eve\nturn: bob\n")
+    expect send("third", "join den bob\n") == view.welcome + needs_password
+  })
+}

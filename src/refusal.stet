@@ -25,4 +25,5 @@ pub table Refusal | message: Str {
   bad_bot         | "write: bot NAME [easy|hard]"
   bad_dismiss     | "write: dismiss NAME"
   no_such_bot     | "no bot here has that name"
+  bad_rename      | "write: rename NAME"
 }

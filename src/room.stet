@@ -36,10 +36,15 @@ pub type Room {
   // Each player has one seat, and is away just when nobody of that name is in the room.
   claim if @game is some(current) { has_attendance(current, @guests) }
 
-  // The rotation goes by the seats of the last deal.
-  claim every name: Text {
-    @rotation.seat_of(name) == @game?.players.find_where(player => player.name == name)
+  // The rotation goes by the game's own names until it's over. After that, only a change of name or
+  // a deal changes it.
+  claim if @game?.is_over() != true {
+    every name: Text {
+      @rotation.seat_of(name) == @game?.players.find_where(player => player.name == name)
+    }
   }
+
+  claim every method except [start, rename] { @rotation == old @rotation }
 
   // Until a game is over, each bot's seat has that bot in the room, and no person's seat has one.
   claim if @game is some(current) and not current.is_over() {
@@ -55,8 +60,8 @@ pub type Room {
     }
   }
 
-  // Only a deal, a tape or a skip changes the game, so nobody's coming or going can move the turn
-  // or restart its time.
+  // Only a deal, a tape or a skip changes the game, so nobody's coming, going or change of name can
+  // move the turn, restart its time, or change a score or the name on a seat.
   claim every method except [start, play, play_bot, skip] {
     is_undisturbed(old @game, @game, @guests) and @turn_began == old @turn_began
   }
@@ -237,6 +242,65 @@ pub fn Room.leave(edit self, name: Name) -> Text {
 
   @guests.retain(guest => guest.name != name)
   "{name} leaves\n{set_away(edit @game, name, true)}"
+}
+
+// A watcher who takes an absent player's name gets their seat, just as by joining under it with the
+// password that the watcher has.
+pub fn Room.rename(edit self, name: Name, new_name: Name) -> Text fails Refusal {
+  require @guests.any(guest => guest.name == name and not guest.is_bot())
+  claim succeeds
+    == (not is_seated(old @game, name)
+      and not is_here(old @guests, new_name)
+      and ((old self).guard_on(new_name) is none
+        or (old self).guard_on(new_name) == (old self).guard_on(name)))
+
+  // They keep their connection and their place in the list, and their old name is free.
+  claim if succeeds {
+    not @holds(name)
+      and @guests == (old @guests).map(guest => if guest.name == name {
+        Guest { name: new_name, kind: guest.kind }
+      } else {
+        guest
+      })
+  }
+
+  // A name that was free gets just their password, whatever it had before.
+  claim if succeeds and not (old self).holds(new_name) {
+    @guard_on(new_name) == (old self).guard_on(name)
+  }
+
+  // A player keeps their place in the rotation, and so does everyone else who is here.
+  claim if succeeds {
+    @rotation.seat_of(new_name)
+      == ((old @rotation).seat_of(name) else (old @rotation).seat_of(new_name))
+  }
+
+  claim every other: Text {
+    if other != name and other != new_name {
+      @rotation.seat_of(other) == (old @rotation).seat_of(other)
+    }
+  }
+
+  claim if fails { identical(self, old self) }
+
+  if has_seat(@game, name) { fail Refusal.game_running }
+  if @guests.any(guest => guest.name == new_name) { fail Refusal.name_taken }
+  if not has_seat(@game, new_name) {
+    @passwords.swap_remove(new_name)  // Someone who has gone may have left one.
+    if @passwords.get(name) is some(word) { @passwords[new_name] = word }
+  } else if @passwords.get(new_name) is some(right) {
+    if not right.matches(@passwords.get(name)) { fail Refusal.needs_password }
+  }
+
+  @passwords.swap_remove(name)
+  for edit guest in @guests {
+    if guest.name == name { guest.name = new_name }
+  }
+
+  @rotation.rename(name, new_name)
+  if edit @game is some(current) { current.set_away(name, true) }
+  status = set_away(edit @game, new_name, false)
+  "{name} is now {new_name}. Here now: {@who_is_here()}\n{status}"
 }
 
 // What to tell someone who has missed some comings and goings.

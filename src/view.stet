@@ -19,6 +19,7 @@ pub const help = """
   An easy bot (the default) only looks at the scores. A hard bot also wins and defends open trails.
   Commands:
     join ROOM NAME [PASSWORD]   enter a room, or open a new one; a password guards your name
+    rename NAME                 change your name, unless you have a seat in an unfinished game
     start [SQUARES [SEED]]      deal a game for everyone in the room
     tape 1e 2w                  tape square 1's east edge to square 2's west edge
     tape 1e 2w twist            the same with a half twist, which leads from front to back
