@@ -47,7 +47,7 @@ test "a client that's far behind hears every move, and then who is here and whos
 // Any command that leaves its connection open. Most are comings and goings, which nothing paces.
 fn random_command(edit rng: random.Rng, name: Name) -> Command {
   square = rng.between(1, 99)
-  match rng.below(13) {
+  match rng.below(14) {
     0..=3 => :join("den", name, none)
     4..=6 => :leave
     7 => :start(rng.between(1, 99), square)
@@ -55,6 +55,7 @@ fn random_command(edit rng: random.Rng, name: Name) -> Command {
     9 => :skip
     10 => :add_bot("b{rng.below(3)}", :easy)
     11 => :dismiss("b{rng.below(3)}")
+    12 => :rename(rng.between(1, 20).zero_pad(20))
     else => :show(:score)
   }
 }
@@ -123,6 +124,24 @@ test "a client that's far behind isn't told of each bot that's added or dismisse
   expect state.take_outbox(ann).text == "{backlog}People came and went. Here now: {here}\n"
 }
 
+test "a client that's far behind isn't told of each change of name" {
+  var state = Lobby {}, tx = Tx.for_test()
+  (ann, eve) = (state.connect(), state.connect())
+  state.type_lines(ann, ["join den ann", "start"])
+  state.type_lines(eve, ["join den eve"])
+  _ = state.take_outbox(ann)
+
+  backlog = "x".repeat(16 * 1024)
+  state.tell(edit tx, ann, backlog)
+  for number in 1..=10_000 {
+    state.type_lines(eve, ["rename eve{number}"])
+    _ = state.take_outbox(eve)
+  }
+
+  expect state.take_outbox(ann)
+    == Outbox { text: "{backlog}People came and went. Here now: ann, eve10000\nturn: ann\n" }
+}
+
 // Runs each line as a command of this client's.
 fn Lobby.type_lines(edit self, id: Int, lines: [Str]) {
   var tx = Tx.for_test()
@@ -172,6 +191,17 @@ test "a bot still takes its turn if the game is paused while it thinks" {
   heard = state.take_outbox(cat).text
   expect heard.contains("robo tapes 1n to 1s with a twist\n")
   expect heard.ends_with("game paused: its players have all left (try: start)\n")
+  expect state.next_bot_turn() is none
+}
+
+test "a bot still takes its turn if a watcher renames into a seat while it thinks" {
+  var state = Lobby {}, tx = Tx.for_test()
+  (ann, cat) = state.reach_bots_turn()
+  chosen = state.think()
+  state.type_lines(ann, ["leave"])
+  state.type_lines(cat, ["rename ann"])
+  state.play_bot(edit tx, "den", chosen)
+  expect state.take_outbox(cat).text.ends_with("score: ann 7, robo 0\nturn: ann\n")
   expect state.next_bot_turn() is none
 }
 

@@ -866,3 +866,67 @@ test "a watcher only renames into a guarded seat with its password" with scenari
     expect send("third", "join den bob\n") == view.welcome + needs_password
   })
 }
+
+test "renaming into a seat ends being passed over, and doesn't give it a password" with scenarios {
+  with_server(() => {
+    gather("den", ["ann", "bob"])
+    open_game()
+    _ = send("bob", "leave\njoin den bbo fig\n")
+    wait(60s)
+    expect send("ann", "skip\ntape 1n 1s\n").ends_with("turn: ann\n")
+    expect send("bob", "rename bob\n").ends_with("bbo is now bob. Here now: ann, bob\nturn: ann\n")
+    expect send("ann", "tape 1e 2e\n").ends_with("turn: bob\n")
+    expect send("new", "join den bob fig\n") == view.welcome + name_taken
+  })
+}
+
+test "renaming into a seat resumes a paused game" with scenarios {
+  with_server(() => {
+    gather("den", ["ann"])
+    deal_with_bots(["robo hard"], "2 4")
+    gather("den", ["anm"])
+    close("ann")
+    expect receive("anm") == "ann leaves\ngame paused: its players have all left (try: start)\n"
+    expect send("anm", "rename ann\nstart\n")
+      == "anm is now ann. Here now: robo (hard bot), ann\nturn: ann\n{game_running}"
+    expect send("anm", "tape 2n 2s twist\n").contains("robo tapes 1n to 1s with a twist\n")
+  })
+}
+
+test "the password of someone who has gone doesn't open a name that's changed to" with scenarios {
+  with_server(() => {
+    gather("den", ["ann"])
+    _ = send("bob", "join den bob fig\nleave\n")
+    expect send("ann", "rename bob\n").ends_with("ann is now bob. Here now: bob\n")
+    expect send("bob", "join den bob fig\n") == name_taken
+  })
+}
+
+test "changing names doesn't win another first turn, or lose a place in line" with scenarios {
+  with_server(() => {
+    gather("den", ["ann", "bob", "cat"])
+    play_short_game("ann", "bob")
+    _ = send("ann", "rename amy\n")
+    _ = send("bob", "rename ann\n")
+    _ = send("ann", "rename bob\n")
+    gather("den", ["dan"])
+    expect send("dan", "start 1\nscore\n")
+      .ends_with("score: ann 0, cat 0, dan 0, bob 0\nturn: ann\n")
+    expect send("bob", "tape 1n 1s\n").contains("ann tapes 1n to 1s")
+  })
+}
+
+test "of those who reach for a seat at once, by any command, one gets it" with scenarios {
+  with_server(() => {
+    gather("den", ["ann", "bob"])
+    open_game()
+    close("bob")
+    gather("den", ["cat", "dan"])
+    requests = [("cat", "rename bob\n"), ("dan", "rename bob\n"), ("new", "join den bob\n")]
+    replies = simulate(only: [], () => tasks.map(requests, ((name, line)) => send(name, line)))
+    expect replies.count(reply => reply.contains(name_taken)) == 2
+    for at, (name, _) in requests {
+      expect send(name, "tape 1n 1s\n").contains("error: ") == replies[at].contains(name_taken)
+    }
+  })
+}

@@ -7,3 +7,10 @@ test "the passwords of people who have gone don't pile up" {
 
   expect den.passwords.size == 1
 }
+
+test "a password isn't kept under the names that its holder has given up" {
+  var den = Room()
+  _ = den.enter(Guest { name: "p0", kind: :person(1) }, Password("plum"))
+  for at in 0..100 { _ = den.rename("p{at}", "p{at + 1}") }
+  expect den.passwords.size == 1
+}
