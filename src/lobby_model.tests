@@ -25,6 +25,7 @@ pub type Action =
   | leave(Client)
   | quit(Client)
   | come_back(Client)  // Joins the last room again, with the same name and password.
+  | rename(Client, PlayerName)
   | start(Client, FewSquares, seed: Int)
   | tape(Client, Choice)
   | take_turn(Client, Choice)  // Whoever has the turn in this client's room tapes.
@@ -44,7 +45,7 @@ pub fn random_action(edit rng: random.Rng) -> Action {
 
   name = PlayerName.all[rng.below(4)]
   password = Word.all.get(rng.below(4))
-  match rng.below(28) {
+  match rng.below(32) {
     0..=2 => :join(client, :den, name, password)
     3 => :join(client, :attic, name, password)
     4..=6 => :come_back(client)
@@ -56,6 +57,7 @@ pub fn random_action(edit rng: random.Rng) -> Action {
     19..=22 => :skip(client)
     23 | 24 => :add_bot(client, name, Level.all[rng.below(2)])
     25 | 26 => :dismiss(client, name)
+    27..=30 => :rename(client, name)
     else => :score(client)
   }
 }
@@ -67,7 +69,8 @@ data News { start: Text = "", end: Text = "", is_whole: Bool = true }
 
 data Visitor {
   place: Place = Place { room: :den, name: :ann },
-  guard: Word? = none,  // What guards their name while they're inside.
+  guard: Word? = none,      // What guards their name while they're inside.
+  last_seat: Size? = none,  // Where they sat in the last deal, while they're inside.
   quits: Int = 0,
   news: List<News> = [],
 }
@@ -84,7 +87,17 @@ data Match {
 
 type Occupant = person(Client) | bot(name: Text, level: Level)
 
-data Room { present: List<Occupant> = [], game: Match? = none }
+data Room {
+  present: List<Occupant> = [],
+  game: Match? = none,
+
+  // The last deal's seats that no person here has, under the names that they were left with.
+  left_seats: List<(Text, Size)> = [],
+}
+
+fn Room.take_left_seat(edit self, name: Str) -> Size? {
+  @left_seats.remove(try @left_seats.find_last_where(((left_as, _)) => left_as == name)).1
+}
 
 pub type Model {
   visitors: List<Visitor>,
@@ -123,6 +136,7 @@ pub fn Model.act(edit self, action: Action, now: Moment) -> (Text, Text)? {
     :come_back(client) => (client, @join(client, @visitors[client].place))
     :leave(client) => (client, @leave(client))
     :quit(client) => return @quit(client)
+    :rename(client, name) => (client, @rename(client, name))
     :start(client, count, seed) => (client, @start(client, count, seed))
     :tape(client, choice) => (client, @tape(client, choice))
     :take_turn(client, choice) => {
@@ -239,7 +253,9 @@ fn Model.join(edit self, client: Client, place: Place) -> Text {
     :person(holder) =
       replace(edit @rooms[room].present[at], :person(client)) else panic("a bot has no password")
     @replaced = @reconnect(holder)
+    @visitors[client].last_seat = @visitors[holder].last_seat
   } else {
+    @visitors[client].last_seat = @rooms[room].take_left_seat(name)
     @rooms[room].present.push(:person(client))
   }
 
@@ -256,10 +272,41 @@ fn Model.join(edit self, client: Client, place: Place) -> Text {
   line
 }
 
+fn Model.rename(edit self, client: Client, chosen: PlayerName) -> Text {
+  (name, new_name) = (@name_of(client), chosen.name)
+  line = "rename {new_name}"
+  room = @room_of(client)
+  if not @is_inside(client) { return @refuse(client, line, :not_in_room) }
+  if @unfinished_seat(room, name) is not none { return @refuse(client, line, :game_running) }
+  if @names_in(room).has(new_name) { return @refuse(client, line, :name_taken) }
+  if @unfinished_seat(room, new_name) is not none {
+    guard = @guard_on(room, new_name)
+    if guard is not none and guard != @visitors[client].guard {
+      return @refuse(client, line, :needs_password)
+    }
+
+    @visitors[client].guard = guard
+  }
+
+  @visitors[client].place.name = chosen
+  if @visitors[client].last_seat is none {
+    @visitors[client].last_seat = @rooms[room].take_left_seat(new_name)
+  }
+
+  if edit @rooms[room].game is some(game) { game.passed_over.retain(other => other != new_name) }
+  heading = "{name} is now {new_name}. {@here_now(room)}"
+  @tell_room(room, News { start: heading, end: @status(room) })
+  line
+}
+
 fn Model.leave(edit self, client: Client) -> Text {
   if not @is_inside(client) { return @refuse(client, "leave", :not_in_room) }
   room = @room_of(client)
   @rooms[room].present.retain(other => other != :person(client))
+  if @visitors[client].last_seat is some(seat) {
+    @rooms[room].left_seats.push((@name_of(client), seat))
+  }
+
   if @clients_in(room).is_empty() { @rooms[room] = Room {} }
   @tell(client, "you leave {@visitors[client].place.room.name}\n")
   @tell_room(room, News { start: "{@name_of(client)} leaves\n", end: @status(room) })
@@ -279,18 +326,30 @@ fn Model.reconnect(edit self, client: Client) -> Text {
   connection
 }
 
+fn Model.last_seat(self, room: Size, name: Str) -> Size? {
+  if @client_named(room, name) is some(client) { return @visitors[client].last_seat }
+  @rooms[room].left_seats.last_where(((left_as, _)) => left_as == name)?.1
+}
+
 fn Model.start(edit self, client: Client, count: FewSquares, seed: Int) -> Text {
   line = "start {count} {seed}"
   room = @room_of(client)
   if not @is_inside(client) { return @refuse(client, line, :not_in_room) }
   if @status(room).starts_with("turn: ") { return @refuse(client, line, :game_running) }
 
-  last_seats = @rooms[room].game?.seats else []
-  seats = @names_in(room).sorted_by(name => match last_seats.find(name) {
+  seats = @names_in(room).sorted_by(name => match @last_seat(room, name) {
     some(0) => client_count + 1
     some(seat) => Int(seat)
     none => client_count
   })
+
+  @rooms[room].left_seats.clear()
+  for seat, name in seats {
+    match @client_named(room, name) {
+      some(player) => @visitors[player].last_seat = seat
+      none => @rooms[room].left_seats.push((name, seat))
+    }
+  }
 
   squares = paper.deal(count, seed)
   guards = seats.map(name => @guard_on(room, name))
