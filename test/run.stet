@@ -59,6 +59,17 @@ fn play_largest_game(port: net.Port) {
   }
 
   if eaten != printed { panic("the ants didn't eat exactly what was printed") }
+
+  // They all change to the longest of names, and keep their places in the rotation.
+  names = List.filled_by(16, seat => "{seat}".pad_start(20, 'q'))
+  for seat, name in names {
+    players[seat].add("rename {name}\n".bytes)
+    _ = read_by_all(players, "p{seat} is now {name}. ")
+  }
+
+  players[0].add("start 99\nscore\n".bytes)
+  scores = List.filled_by(16, seat => "{names[(seat + 1) % 16]} 0")
+  _ = read_through(players[0], "score: {scores.join(", ")}\n")
 }
 
 fn join_hall(port: net.Port, seat: Int) -> net.Conn {
