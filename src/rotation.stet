@@ -56,12 +56,29 @@ pub fn Rotation.next_seating(self, here: [Text]) -> List<Text> {
   claim (every name in result { here.has(name) }) and every name in here { result.has(name) }
   claim if here.all(name => @seat_of(name) is none) { result == here }
 
+  prove every a in here {
+    every b in here { a == b or @seat_of(a) is none or @seat_of(a) != @seat_of(b) }
+  }
+
   var names = List<Text>()
   for seat in 1..@seats.size {
+    invariant names.size < seat and names.all_distinct(name => name)
+    invariant every to, name in names {
+      here.has(name) and @seat_of(name) is some(from) and to < from < seat
+    }
+
+    invariant every name in here {
+      if @seat_of(name) is some(from) and 0 < from < seat { names.has(name) }
+    }
+
     if here.first_where(name => @seat_of(name) == seat) is some(player) { names.push(player) }
   }
 
-  for name in here {
+  spec players = names
+  for at, name in here {
+    invariant names == players + here[..at].filter(each => @seat_of(each) is none)
+    invariant names.all_distinct(each => each)
+
     if @seat_of(name) is none { names.push(name) }
   }
 
