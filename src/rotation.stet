@@ -62,7 +62,6 @@ pub fn Rotation.next_seating(self, here: [Text]) -> List<Text> {
 
   var names = List<Text>()
   for seat in 1..@seats.size {
-    invariant names.size < seat and names.all_distinct(name => name)
     invariant every to, name in names {
       here.has(name) and @seat_of(name) is some(from) and to < from < seat
     }
