@@ -25,6 +25,7 @@ carry up to 3 crumbs each. An edge has the same name on both faces.
 | Command | What it does |
 |-|-|
 | `join ROOM NAME [PASSWORD]` | Enters a room, or opens a new one. A password guards your name there |
+| `rename NAME` | Changes your name, unless you have a seat in an unfinished game |
 | `start [SQUARES [SEED]]` | Deals 1 to 99 squares (6 by default) for everyone in the room. A seed repeats a deal |
 | `tape EDGE EDGE [straight\|twist]` | Makes a move, which is straight by default |
 | `skip` | Skips another player's turn, once it has lasted 60 seconds |
@@ -43,7 +44,7 @@ the room. A game whose players have all left is paused, and can be dealt over.
 
 A turn never runs out by itself. Once it has lasted 60 seconds, counting from the deal, tape or skip
 that began it, any other player in the room may `skip` it. Someone who is away when they're skipped
-is passed over from then on, with no wait, until they join again. Someone who is there gets the full
+is passed over from then on, with no wait, until they come back. Someone who is there gets the full
 time on every turn.
 
 A password is written like a name, and guards your name in that room while you're there or have a
@@ -51,6 +52,12 @@ seat in an unfinished game. With it you always get back in, even to a full room,
 connection is closed if it's still there. Without one, anyone can take your seat while you're away.
 Coming back to a seat in an unfinished game never sets or changes its password, so give one when you
 first join. **A password travels unencrypted,** so don't use one that guards anything else.
+
+If you mistype your name, `rename` it to one that nobody in the room has. You keep your place in the
+room and in the rotation, your password goes with you, and your old name is free at once. A finished
+game keeps the names that it was played under. If you're watching and take an absent player's name,
+you get their seat, with its score, its turns and its password or lack of one. So if a password
+guards that seat, you need to have joined with the same one.
 
 Here's the start of a game, with `>` before what's typed:
 
@@ -96,7 +103,7 @@ forgotten, with its bots, when its last person goes.
 
 ## What's proved
 
-These hold for every deal, every sequence of moves, and whoever comes and goes.
+These hold for every deal, every sequence of moves, and whoever comes, goes or changes their name.
 
 **Tapes and turns**
 
@@ -104,12 +111,13 @@ These hold for every deal, every sequence of moves, and whoever comes and goes.
 - A move is accepted exactly when it's that player's turn and it names two different free edges. A
   refused move leaves the game as it was.
 - After a move or a skip, the turn goes to the next player who isn't passed over, even one who is
-  away. A player is passed over just from being skipped while away until they join again.
+  away. A player is passed over just from being skipped while away until their name is back in
+  the room.
 - A skip is accepted exactly when the turn isn't a bot's, and it's from another player of an
   unfinished game, 60 seconds or more after the deal, tape or skip that began the turn. It changes
   no tape or score. That its sender is in the room is checked on every call.
-- Nobody's coming or going moves the turn, restarts its time, or changes the tapes, the seats or the
-  tours.
+- Nobody's coming, going or change of name moves the turn, restarts its time, or changes the tapes,
+  the tours or the names on the seats, so none changes a score.
 - A game is over exactly when no edge is free, and until then it has a legal move.
 
 **Sheets and rims**
@@ -132,16 +140,24 @@ These hold for every deal, every sequence of moves, and whoever comes and goes.
 **Rooms**
 
 - A room has 16 places, and keeps one for each player who has left a game that isn't over.
+- No two in a room have the same name, and no name has two seats. A player is away exactly when
+  nobody there has their name.
 - While a password guards a name, a room lets someone in under it exactly when they give that
   password, however full it is. They take the place of anyone who is still there under that name.
 - A name has the password that it came in with, or none, for as long as its holder is there or has a
   seat in an unfinished game.
 - A name with no password is let in exactly when it's an absent player's in an unfinished game, or a
   place is free and nobody there has it.
+- A change of name is accepted exactly when its sender has no seat in an unfinished game, nobody
+  there has the new name, and any password that guards it is the sender's own. That its sender is a
+  person in the room is checked on every call.
+- They keep their place in the list of who's here, and their old name is free. A new name that was
+  free gets just their password, or none. A refused change leaves the room as it was.
 - It refuses to deal exactly when its game has a free edge and a person who plays in it is there.
 - A deal's squares depend only on their number and the seed. It seats everyone in the room, once.
 - Whoever went first in a room's last game goes last in the next, and its other players who are
-  there all move nearer to the front.
+  there all move nearer to the front. A player who changes their name keeps their place in that
+  line. Someone who has left is known only by name.
 
 **Bots**
 
@@ -167,10 +183,10 @@ takes each line to a room.
   crumbs `look` shows, and which open trails `trails` finds. Generated games are compared after
   every move with a separate model, as is a long game for 16.
 - **Reading commands, passing them to the right room with the right name and time, and who hears
-  what.** Long random runs of joins, deals, moves, waits and skips go through the server, and what
-  each client hears is compared with a plain model of rooms. It's also run on a simulated network
-  with players who race, stall, drop out and stop reading, and on real sockets with 16 players on 99
-  squares, and with 200 rooms at once.
+  what.** Long random runs of joins, changes of name, deals, moves, waits and skips go through the
+  server, and what each client hears is compared with a plain model of rooms. It's also run on a
+  simulated network with players who race, stall, drop out and stop reading, and on real sockets
+  with 16 players on 99 squares, and with 200 rooms at once.
 - **That a replaced connection is closed and can do nothing more, and that no reply shows a
   password.** Those runs have passwords too, and other tests have connections race for one name. A
   password's type also keeps it from being printed once it has been read.
