@@ -104,18 +104,17 @@ forgotten, with its bots, when its last person goes.
 ## What's proved
 
 These hold for every deal, every sequence of moves, and whoever comes, goes or changes their name.
+They last as long as the room, which is forgotten when its last person goes.
 
 **Tapes and turns**
 
 - Each edge is taped at most once, and a move never takes a tape off.
 - A move is accepted exactly when it's that player's turn and it names two different free edges. A
   refused move leaves the game as it was.
-- After a move or a skip, the turn goes to the next player who isn't passed over, even one who is
-  away. A player is passed over just from being skipped while away until their name is back in
-  the room.
-- A skip is accepted exactly when the turn isn't a bot's, and it's from another player of an
-  unfinished game, 60 seconds or more after the deal, tape or skip that began the turn. It changes
-  no tape or score. That its sender is in the room is checked on every call.
+- After a move or a skip, the turn goes to the next player, even one who is away. The only players
+  who are passed over are those who were skipped while away, until their name is back in the room.
+- A skip is accepted exactly when it's from another player of an unfinished game, and the turn is a
+  person's and has lasted 60 seconds or more. It changes no tape or score.
 - Nobody's coming, going or change of name moves the turn, restarts its time, or changes the tapes,
   the tours or the names on the seats, so none changes a score.
 - A game is over exactly when no edge is free, and until then it has a legal move.
@@ -144,20 +143,23 @@ These hold for every deal, every sequence of moves, and whoever comes, goes or c
   nobody there has their name.
 - While a password guards a name, a room lets someone in under it exactly when they give that
   password, however full it is. They take the place of anyone who is still there under that name.
-- A name has the password that it came in with, or none, for as long as its holder is there or has a
-  seat in an unfinished game.
+- Someone who joins under a free name gets just the password that they gave, or none. A name's
+  password never changes while its holder is there or has a seat in an unfinished game. So someone
+  who takes an unguarded seat, by `join` or `rename`, has no password, even if they gave one.
 - A name with no password is let in exactly when it's an absent player's in an unfinished game, or a
   place is free and nobody there has it.
 - A change of name is accepted exactly when its sender has no seat in an unfinished game, nobody
-  there has the new name, and any password that guards it is the sender's own. That its sender is a
-  person in the room is checked on every call.
-- They keep their place in the list of who's here, and their old name is free. A new name that was
-  free gets just their password, or none. A refused change leaves the room as it was.
-- It refuses to deal exactly when its game has a free edge and a person who plays in it is there.
+  there has the new name, and any password that guards it is the sender's own.
+- Someone who changes their name keeps their place in the list of who's here, and their old name is
+  free. A new name that was free gets just their password, or none. A refused change leaves the room
+  as it was.
+- A deal is refused exactly when the room's game is unfinished and a person who plays in it is there.
+  So once they've all left, anyone can deal over it, even if their seats have passwords.
 - A deal's squares depend only on their number and the seed. It seats everyone in the room, once.
-- Whoever went first in a room's last game goes last in the next, and its other players who are
-  there all move nearer to the front. A player who changes their name keeps their place in that
-  line. Someone who has left is known only by name.
+- Whoever went first in a room's last game goes last in the next, and its other players all move
+  nearer to the front, even if they change their names. That's proved for players who stay in the
+  room. A place in line goes to whoever takes an absent player's name, so someone who leaves and
+  comes back may lose their place, or go first twice in a row.
 
 **Bots**
 
@@ -200,8 +202,11 @@ takes each line to a room.
   familiar surfaces, and with a model of which corners meet.
 - **What a seed deals:** that it's the right number of squares, and that they vary.
 - **The limits** on a line's length, on idle time and on unread output, and that other people's
-  commands can't push a slow player over the last of those, until that player is skipped.
+  commands can't push a slow player over the last of those, until that player is skipped. The tests
+  of that cover only the limit of 256 KB. A flood of renames can still get a very slow player cut
+  off after a minute, a bug that's listed in [REVIEWS.md](REVIEWS.md).
 
-Other indexes and arithmetic that the compiler can't show to be safe, as in writing a move's report,
-are checked as the server runs. A failed check ends that one connection, and leaves the game as it
-was before the command. One that fails on a bot's turn is logged, and that game goes no further.
+Some things are checked as the server runs: that a skip or a change of name comes from someone in the
+room, and any indexes and arithmetic that the compiler can't show to be safe, as in writing a move's
+report. A failed check ends that one connection, and leaves the game as it was before the command.
+One that fails on a bot's turn is logged, and that game goes no further.
