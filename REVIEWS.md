@@ -61,3 +61,61 @@ README.md or NOTES.md allows or mentions each of these. I saw each, and each cou
   squares in each of 20 rooms, the slowest tape took 0.24 seconds on four cores. With 100 rooms it took
   1.2, and with 400, 4.8. Beside 200 such rooms, an easy bot on 2 squares took 1.6. Anyone can open
   that many. Other rooms' commands were still answered within a tenth of a second.
+
+## 2027-01-09, of e0255bc
+
+The code is the same as in the review above, so its two bugs stand. I looked at how connections
+behave over time, on real sockets. These all went right:
+
+- A tape sent while up to eight others flood the room, by a player who reads 100 KB a second or more.
+- Lines sent a byte at a time among other people's news, a tape cut short by a close, a whole game
+  piped in, the server's output fed back to it, web requests inside a room, and a line of 500 MB.
+- Seeds and square numbers around 2^32, 2^63 and 2^64, and 3,000 joins straight after a `quit`.
+- 60 games of 99 squares on the same 16 connections, and 60,000 connections reset in games with bots.
+  Memory stayed under 7 MB.
+- 15 hard bots on 99 squares, on one core, and with the server suspended for 15 seconds. They made
+  the same tapes each time.
+- Thirty real minutes of silence, in a room, outside one, after `leave`, and partway through a line.
+
+### Bugs
+
+**1. An opponent can take a slow player's turn away, by flooding the room and then skipping her.**
+
+- Input: ann and bob join. ann sends `start 2 4` and `tape 2n 2s twist`. From then on she reads a
+  steady 5,000 bytes a second, and sends `tape 1e 2e` as soon as she reads bob's tape. bob sends `bot
+  NAME` and `dismiss NAME` 4,000 times each in two seconds, with a 20-letter name, reading his own
+  replies. He then sends `tape 1n 1s`, and 60 seconds later, `skip`.
+- Right answer: ann hears of her turn within seconds, and her tape is accepted. README.md says that
+  someone who is there gets the full time on every turn. NOTES.md says that a client that's 16 KB
+  behind isn't told of each coming and going, and that adding or dismissing a bot counts as one.
+- What happened: `bob skips ann`. She was sent about 6,000 of the notices, over 400 KB, and read bob's
+  tape 82 to 88 seconds after he made it. Her answer got `error: it isn't your turn`. That was in three
+  tries of three. Without the flood, at 3,000 bytes a second, her tape was made within a second.
+- A watcher's renames, or leaving and joining, did the same. At 10,000 bytes a second she wasn't
+  skipped, but lost 41 of her 60 seconds. With her receive buffer set to 16 KB, she was still sent
+  300 KB first. These rates are for loopback.
+- **A tape that's sent in time can be lost too.** ann reads 2,000 bytes a second, and hears of her turn
+  at once. From its 40th second, bob sends 100 of those pairs every tenth of a second. She sends
+  `tape 1e 2e` at 50 seconds. In three tries of four it still hadn't been made at 60, and `skip` gave
+  `bob skips ann`.
+- Unlike bug 1 above, this needs nobody to be disconnected, and happens at a rate that was safe there.
+  That bug isn't only about `rename`, either: `bot` and `dismiss` cut off a player who read 500 bytes a
+  second after 65 seconds.
+
+### For the owner to decide
+
+I saw each of these, and each could hurt a player. NOTES.md gives the rules behind the first two.
+
+- **Should a turn's time stop while its game is paused?** ann and bob, who have passwords, both drop
+  just after `start 2 4`, and a watcher stays. After 61 seconds bob is back first. He skips ann, makes
+  all four tapes and wins 26 to 0, all at once. So after an outage that they share, whoever reconnects
+  first can have the whole game.
+- **Should a watcher be able to give a seat's password without leaving?** bob's seat has the password
+  `fig`. He drops, comes back by `join den bbo`, and then ann drops. `rename bob` gets `error: that name
+  needs its password`, and `join den bob fig` gets `error: you're already in a room (try: leave)`. He
+  does as it says, and the room is forgotten with his game. Only a second connection would have saved
+  it, and nothing tells him so.
+- **Should one address's connections be limited?** One client opened about 9,900 in 14 seconds, each
+  in a room of its own, where there's no idle limit. Over a minute later, a player's `join` with the
+  right password still got `goodbye: the server is full`. Those who were connected were still
+  answered. Rule 13 says that whoever has the password always gets back in.
