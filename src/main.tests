@@ -1,5 +1,6 @@
 // These tests run the real main on a simulated network and clock, so a wait takes no time and a
 // race can be repeated.
+import net
 import random
 import tasks
 import server/scenarios { Checkpoint, checkpoint, close, send_sigterm, wait, write_bytes }
@@ -928,5 +929,101 @@ test "of those who reach for a seat at once, by any command, one gets it" with s
     for at, (name, _) in requests {
       expect send(name, "tape 1n 1s\n").contains("error: ") == replies[at].contains(name_taken)
     }
+  })
+}
+
+// A connection that's only read as fast as a test chooses. It has been sent these lines.
+fn slow_client(lines: Str) -> net.Conn {
+  client = net.connect("127.0.0.1", 8090)
+  client.add(lines.bytes)
+  wait(1s)
+  client
+}
+
+// Reads `rate` bytes a second, until `marker` has been read or for `limit` at most.
+fn read_slowly(client: net.Conn, rate: Int, marker: Str, limit: Duration = 2m) -> Text {
+  var heard = List<u8>()
+  deadline = Clock.monotonic() + limit
+  while not heard.contains(marker) and Clock.monotonic() < deadline {
+    wait(100ms)
+    expect Net.read_some(client, edit heard, rate / 10) is :ok(_)
+  }
+
+  heard.utf8_lossy()
+}
+
+const long_name = "e".repeat(20)
+const other_long_name = "f".repeat(20)
+
+// Each of these is two commands that leave the den as it was, and that everyone there is told of.
+table Flood | sender: Str | pair: Text {
+  bots      | "bob"       | "bot {other_long_name}\ndismiss {other_long_name}\n"
+  renames   | "eve"       | "rename {other_long_name}\nrename {long_name}\n"
+  visits    | "eve"       | "leave\njoin den {long_name}\n"
+}
+
+// This takes a tenth of a second.
+fn Flood.send(self, pairs: Int) { _ = send(@sender, @pair.repeat(pairs)) }
+
+// Ann has made the first move against bob, and eve is watching. Returns ann's connection.
+fn open_slow_game() -> net.Conn {
+  ann = slow_client("join den ann\n")
+  gather("den", ["bob"])
+  ann.add("start 2 4\ntape 2n 2s twist\n".bytes)
+  _ = read_slowly(ann, 5000, "turn: bob\n")
+  _ = send("eve", "join den {long_name}\n")
+  ann
+}
+
+test "a slow player hears of her turn soon after a flood" with scenarios {
+  with_server(() => {
+    ann = open_slow_game()
+    flood = each(Flood.all)
+    _ = tasks.all(
+      () => read_slowly(ann, 5000, "bob tapes", 2s),
+      () => {
+        for _ in 0..20 { flood.send(200) }
+      },
+    )
+
+    expect send("bob", "tape 1n 1s\n").contains("bob tapes 1n to 1s")
+    expect read_slowly(ann, 5000, "bob tapes 1n to 1s", 9s).contains("bob tapes 1n to 1s")
+    ann.add("tape 1e 2e\n".bytes)
+    expect read_slowly(ann, 5000, "ann tapes 1e to 2e").contains("ann tapes 1e to 2e")
+  })
+}
+
+test "a slow player's tape is made at once during a flood" with scenarios {
+  with_server(() => {
+    ann = open_slow_game()
+    taped = checkpoint()
+    _ = send("bob", "tape 1n 1s\n")
+    _ = tasks.all(
+      () => read_slowly(ann, 2000, "bob skips", 60s),
+      () => {
+        wait_until(taped, 40s)
+        for _ in 0..100 { Flood.bots.send(100) }
+        ann.add("tape 1e 2e\n".bytes)
+        heard = List.filled_by(9, _ => send("bob", Flood.bots.pair.repeat(100))).join("")
+        expect heard.contains("ann tapes 1e to 2e")
+        for _ in 9..100 { Flood.bots.send(100) }
+        wait_until(taped, 60s)
+        expect send("bob", "skip\n").contains(view.error(:own_turn))
+      },
+    )
+  })
+}
+
+test "a player who has stopped reading outlasts a flood" with scenarios {
+  set_time_limit(120s)
+  with_server(() => {
+    _ = send("ann", "join den ann plum\nstart 2 4\ntape 2n 2s twist\n")
+    _ = send("eve", "join den {long_name}\n")
+    for _ in 0..1500 { Flood.renames.send(50) }
+    _ = send("eve", "leave\n")
+    wait(1s)
+
+    expect receive("ann").ends_with("Here now: ann\nturn: ann\n")
+    expect send("ann", "score\n") == "score: ann 7\nturn: ann\n"
   })
 }
