@@ -1027,3 +1027,54 @@ test "a player who has stopped reading outlasts a flood" with scenarios {
     expect send("ann", "score\n") == "score: ann 7\nturn: ann\n"
   })
 }
+
+// Has these watchers come, go, change their names and add bots, in bursts of any size.
+fn flood_at_random(seed: Int, watchers: [Text], length: Duration) {
+  var rng = random.new(seed)
+  deadline = Clock.monotonic() + length
+  while Clock.monotonic() < deadline {
+    watcher = watchers[rng.below(watchers.size)]
+    (other, join) = ("-{watcher}", "join den {watcher} fig\n")
+    lines = match rng.below(5) {
+      0 => "bot {other} hard\ndismiss {other}\n"
+      1 => "rename {other}\nrename {watcher}\n"
+      2 => "leave\n{join}"
+      3 => "leave\njoin den {other}\nleave\n{join}"
+      else => {
+        close(watcher)
+        join
+      }
+    }
+
+    _ = send(watcher, lines.repeat(rng.between(1, 40)))
+  }
+}
+
+test "no flood keeps a slow player from her turn, or from who's there" (seed: Int) with scenarios {
+  set_time_limit(120s)
+  with_server(() => {
+    var rng = random.new(seed)
+    ann = open_slow_game()
+    watchers = List.filled_by(rng.between(1, 12), i => "{i}".pad_start(rng.between(1, 19), 'w'))
+    for watcher in watchers { _ = send(watcher, "join den {watcher} fig\n") }
+
+    (bob_waits, flood_lasts) = (rng.below(4000) * 1ms, rng.below(6000) * 1ms)
+    _ = tasks.all(
+      () => flood_at_random(seed, watchers, flood_lasts),
+      () => {
+        wait(bob_waits)
+        _ = send("bob", "tape 1n 1s\n")
+      },
+      () => {
+        expect read_slowly(ann, 5000, "bob tapes", bob_waits + 10s).contains("bob tapes")
+        ann.add("tape 1e 2e\n".bytes)
+        wait(900ms)
+        expect send("eve", "score\n").lines().last() == "turn: bob"
+      },
+    )
+
+    reply = send("eve", "rename eve\n").cut_text("is now eve. ").1 else panic("eve wasn't renamed")
+    here_now = reply.cut('\n').0
+    expect read_slowly(ann, 5000, here_now, 10s).contains(here_now)
+  })
+}
