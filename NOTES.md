@@ -14,8 +14,8 @@
 4. A tour pays each crumb on it once, and one bonus for each square that it visits on both faces.
 5. A sheet's rims are its free edges, each listed once, in the order that they run.
 6. Nobody tapes out of turn, and a refused move changes nothing.
-7. Nobody's coming, going or change of name moves the turn, restarts its time, changes a score, or
-   fills anyone's outbox.
+7. Nobody's coming, going or change of name moves the turn, restarts its time or changes a score. No
+   number of them disconnects a player, or costs a turn to one who reads 5,000 bytes a second.
 8. A score is what that player's tours are worth, and the highest wins once no edge is free.
 9. The same number of squares and the same seed give the same deal, in any game of any room.
 10. Whoever comes, goes or changes their name, nobody goes first twice in a row unless they're alone,
@@ -53,6 +53,7 @@
 - A line may have 256 bytes. A longer one gets an error in a room, and ends the connection outside one.
 - A client is disconnected once the server holds more than 256 KB for it, or has been unable to send
   it anything for a minute.
-- A client that's 16 KB behind isn't told of each coming and going. It gets `People came and went`
-  instead, with who is here now and how the game stands. Adding or dismissing a bot counts as one,
-  and so does a change of name.
+- A client isn't told of each of the others' comings and goings beyond 16 KB in a minute, or while
+  it's 16 KB behind. It gets `People came and went` instead, with who is here now and how the game
+  stands, once a second at most. So a move can arrive before the summary of what came before it.
+  Adding or dismissing a bot counts as one, and so does a change of name.

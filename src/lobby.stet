@@ -5,6 +5,7 @@ import tasks
 import ./bot { Plan }
 import ./command { Command, Name }
 import ./forecast { Position }
+import ./pace { Pace }
 import ./password { Password }
 import ./refusal { Refusal }
 import ./room { Guest, Room }
@@ -19,7 +20,8 @@ pub const max_outbox_size = 256 << 10
 // of those, so they mustn't be able to fill an outbox.
 const max_backlog_for_visits = 16 << 10
 
-// Its key for a client's id is woken when that client has something to be sent.
+// Its key for a client's id is woken when that client has something to be sent, now or in a
+// summary.
 pub const output_added = tasks.Notify.new()
 
 pub const bot_turn_added = tasks.Notify.new()
@@ -30,7 +32,7 @@ pub data BotTurn { room: Text, position: Position }
 pub data Outbox { text: Text = "", is_last: Bool = false }
 
 data Place { room: Name, name: Name }
-data Client { outbox: Outbox = Outbox {}, place: Place? = none, has_missed_visits: Bool = false }
+data Client { outbox: Outbox = Outbox {}, place: Place? = none, pace: Pace = Pace() }
 
 pub shared port Shared = SharedState<Lobby>
 
@@ -68,11 +70,15 @@ pub fn Lobby.has_output(self, id: Int) -> Bool { @clients.at(id).outbox.text != 
 
 pub fn Lobby.is_ending(self, id: Int) -> Bool { @clients.at(id).outbox.is_last }
 
+// When `take_outbox` should be called to sum up the visits that this client has missed, if any.
+pub fn Lobby.summary_time(self, id: Int) -> MonotonicTime? { @clients.at(id).pace.summary_time() }
+
 pub fn Lobby.take_outbox(edit self, id: Int) -> Outbox {
   edit client = @clients.at_to_edit(id)
   var outbox = replace(edit client.outbox, Outbox {})
-  has_missed_visits = replace(edit client.has_missed_visits, false)
-  if has_missed_visits and not outbox.is_last and client.place is some(place) {
+  if not outbox.is_last
+      and client.place is some(place)
+      and client.pace.take_summary(Clock.monotonic()) {
     outbox.text.add(@rooms.at(place.room).catch_up())
   }
 
@@ -107,12 +113,12 @@ pub fn Lobby.run(edit self, edit tx: Tx, id: Int, request: Command) fails Refusa
     :add_bot(name, level) => {
       place = @place_of(id)
       news = @rooms.at_to_edit(place.room).add_bot(place.name, name, level)
-      @tell_of_visit(edit tx, place.room, news)
+      @tell_of_visit(edit tx, id, place.room, news)
     }
     :dismiss(name) => {
       place = @place_of(id)
       news = @rooms.at_to_edit(place.room).dismiss(place.name, name)
-      @tell_of_visit(edit tx, place.room, news)
+      @tell_of_visit(edit tx, id, place.room, news)
     }
     :show(topic) => @tell(edit tx, id, @rooms.at(@place_of(id).room).show(topic))
     :leave => @leave(edit tx, id, @place_of(id))
@@ -150,7 +156,7 @@ fn Lobby.join(edit self, edit tx: Tx, id: Int, place: Place, given: Password?) {
   }
 
   @clients.at_to_edit(id).place = place
-  @tell_of_visit(edit tx, place.room, news)
+  @tell_of_visit(edit tx, id, place.room, news)
 }
 
 fn Lobby.rename(edit self, edit tx: Tx, id: Int, new_name: Name) {
@@ -159,15 +165,16 @@ fn Lobby.rename(edit self, edit tx: Tx, id: Int, new_name: Name) {
   // allow(slow-guard): it looks for the sender among 16 guests at most.
   news = @rooms.at_to_edit(place.room).rename(place.name, new_name)
   @clients.at_to_edit(id).place = Place { room: place.room, name: new_name }
-  @tell_of_visit(edit tx, place.room, news)
+  @tell_of_visit(edit tx, id, place.room, news)
 }
 
 fn Lobby.leave(edit self, edit tx: Tx, id: Int, place: Place) {
   // allow(slow-guard): it looks for the leaver among 16 guests at most.
   news = @rooms.at_to_edit(place.room).leave(place.name)
   @clients.at_to_edit(id).place = none
+  @clients.at_to_edit(id).pace = Pace()
   @tell(edit tx, id, "you leave {place.room}\n")
-  @tell_of_visit(edit tx, place.room, news)
+  @tell_of_visit(edit tx, id, place.room, news)
   if @rooms.at(place.room).clients().is_empty() { @rooms.remove(place.room) }
 }
 
@@ -200,14 +207,20 @@ fn Lobby.tell_of_turn(edit self, edit tx: Tx, room_name: Str, text: Str) {
   }
 }
 
-// Tells a room that someone came, went or changed their name. Whoever is far behind catches up in
-// `take_outbox`.
-fn Lobby.tell_of_visit(edit self, edit tx: Tx, room_name: Name, text: Str) {
+// Tells a room that someone came, went or changed their name. Whoever isn't told catches up in
+// `take_outbox`. The news is the reply to its sender, who sets their own pace.
+fn Lobby.tell_of_visit(edit self, edit tx: Tx, sender: Int, room_name: Name, text: Str) {
   for id in @rooms.at(room_name).clients() {
-    if @clients.at(id).outbox.text.size < max_backlog_for_visits {
+    // The summary will cover this too, and an edit would copy the outbox each time.
+    if id != sender and @clients.at(id).pace.has_missed { continue }
+
+    edit client = @clients.at_to_edit(id)
+    if client.outbox.text.size < max_backlog_for_visits
+        and (id == sender or client.pace.admit(text.size, Clock.monotonic())) {
       @tell(edit tx, id, text)
-    } else if not @clients.at(id).has_missed_visits {  // An edit would copy the outbox each time.
-      @clients.at_to_edit(id).has_missed_visits = true
+    } else {
+      client.pace.miss()
+      tx.wake_all(output_added.derive(id))
     }
   }
 }

@@ -1078,3 +1078,47 @@ test "no flood keeps a slow player from her turn, or from who's there" (seed: In
     expect read_slowly(ann, 5000, here_now, 10s).contains(here_now)
   })
 }
+
+// Ann is in the den, and is owed a summary of a flood.
+fn flood_ann() {
+  gather("den", ["ann"])
+  _ = send("eve", "join den {long_name}\n")
+  expect send("eve", Flood.renames.pair.repeat(200)).count(" is now ") == 400
+  expect receive("ann").count(" is now ") < 400
+  expect send("eve", "rename {other_long_name}\n").contains(" is now ")
+}
+
+test "a flood is summed up within a second, even partway through a line" with scenarios {
+  with_server(() => {
+    flood_ann()
+    expect send("ann", each("", "he", "help".pad_end(256) + "\r"))
+      == "People came and went. Here now: ann, {other_long_name}\n"
+    wait(1m)
+    _ = send("eve", "leave\n")
+    expect receive("ann") == "{other_long_name} leaves\n"
+  })
+}
+
+test "someone who is owed a summary is answered as usual" with scenarios {
+  with_server(() => {
+    flood_ann()
+    (lines, reply): (Text, Text) = each(
+      ("rename amy\n", "ann is now amy. Here now: amy, {other_long_name}\n"),
+      ("{"x".repeat(1000)}\n", view.error(:line_too_long)),
+    )
+    expect send("ann", lines) == reply
+  })
+}
+
+test "a flood doesn't follow anyone to another room, or hold up a shutdown" with scenarios {
+  with_server(() => {
+    flood_ann()
+    if each(true, false) {
+      expect send("ann", "leave\njoin attic ann\n") == "you leave den\nann joins. Here now: ann\n"
+      expect receive("ann") == ""
+    }
+
+    send_sigterm()
+    expect receive("ann") == "goodbye: the server is shutting down\n"
+  })
+}

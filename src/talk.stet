@@ -47,10 +47,24 @@ fn serve_line(edit connection: listener.Connection, id: Int) {
   connection.idle_timeout = if is_in_room { forever } else { idle_timeout }
   connection.mark_idle()
 
+  summary_time = shared_state.read(Shared, state => state.summary_time(id))
+  if summary_time is some(time) and not has_line(connection.buffered()) {
+    // `read_line_or` takes no time limit.
+    _ = connection.wait_for_more_input_or(
+      output_added.derive(id),
+      max(time - Clock.monotonic(), 0s),
+      () => shared_state.read(Shared, state => state.has_output(id)),
+    )
+    return
+  }
+
   received = connection.read_line_or(
     max_line_size,
     output_added.derive(id),
-    () => shared_state.read(Shared, state => state.has_output(id)),
+    () => shared_state.read(
+      Shared,
+      state => state.has_output(id) or state.summary_time(id) != summary_time,
+    ),
   ) catch :too_long {
     // A stranger may be speaking some other protocol, but a player shouldn't lose a game to a slip.
     if not is_in_room { fail listener.EndReason.too_long }
@@ -63,6 +77,9 @@ fn serve_line(edit connection: listener.Connection, id: Int) {
   request = command.parse(line)
   shared_state.change(Shared, (state, tx) => state.run(edit tx, id, request))
 }
+
+// Whether this input begins with a whole line, or with one that's already too long.
+fn has_line(input: [u8]) -> Bool { input.has('\n') or input.size >= max_line_size + "\r\n".size }
 
 // Drops the rest of a line that's too long, or stops waiting for it if the connection is to end.
 fn skip_line(edit connection: listener.Connection, id: Int) {
