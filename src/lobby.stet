@@ -73,13 +73,14 @@ pub fn Lobby.is_ending(self, id: Int) -> Bool { @clients.at(id).outbox.is_last }
 // When `take_outbox` should be called to sum up the visits that this client has missed, if any.
 pub fn Lobby.summary_time(self, id: Int) -> MonotonicTime? { @clients.at(id).pace.summary_time() }
 
-pub fn Lobby.take_outbox(edit self, id: Int) -> Outbox {
+// `unsent` is how much of the earlier outboxes is still in the server's end of the socket.
+pub fn Lobby.take_outbox(edit self, id: Int, unsent: Size = 0) -> Outbox {
   edit client = @clients.at_to_edit(id)
   var outbox = replace(edit client.outbox, Outbox {})
-  if not outbox.is_last
-      and client.place is some(place)
-      and client.pace.take_summary(Clock.monotonic()) {
-    outbox.text.add(@rooms.at(place.room).catch_up())
+  client.pace.note_backlog(unsent + outbox.text.size)
+  if client.pace.has_missed and not outbox.is_last and client.place is some(place) {
+    summary = @rooms.at(place.room).catch_up()
+    if client.pace.admit_summary(summary.size, Clock.monotonic()) { outbox.text.add(summary) }
   }
 
   outbox

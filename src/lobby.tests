@@ -81,6 +81,36 @@ test "nothing that others do disconnects a player who is slow to read" (seed: In
   expect not state.take_outbox(slow).is_last
 }
 
+test "visits never pile up in the socket of a player who has stopped reading" (seed: Int) {
+  var state = Lobby {}, tx = Tx.for_test(), rng = random.new(seed), unsent = 0
+  (ann, eve) = (state.connect(), state.connect())
+  state.type_lines(ann, ["join den ann", "start"])
+  _ = state.take_outbox(ann)
+
+  // They come in anything from a flood to a trickle, for up to a day.
+  longest_gap = 1 << rng.below(17)
+  for _ in 0..2000 {
+    _ = tasks.sleep(rng.below(longest_gap) * 1ms)
+    state.run(edit tx, eve, random_command(edit rng, eve.zero_pad(20))) catch _ {}
+    _ = state.take_outbox(eve)
+    unsent += state.take_outbox(ann, unsent).text.size
+    expect unsent < 17 * 1024
+  }
+
+  state.disconnect(edit tx, eve)
+  _ = tasks.sleep(1s)
+  expect state.take_outbox(ann, 0).text.starts_with("People came and went. Here now: ann")
+}
+
+test "a backlog of other news doesn't keep a client from hearing of a visit" {
+  var state = Lobby {}
+  (ann, eve) = (state.connect(), state.connect())
+  state.type_lines(ann, ["join den ann"])
+  _ = state.take_outbox(ann, 100_000)
+  state.type_lines(eve, ["join den eve"])
+  expect state.take_outbox(ann, 100_000).text == "eve joins. Here now: ann, eve\n"
+}
+
 test "a replaced connection is told so however far behind it is, and its next line does nothing" {
   var state = Lobby {}, tx = Tx.for_test()
   (first, second) = (state.connect(), state.connect())

@@ -1019,11 +1019,17 @@ test "a player who has stopped reading outlasts a flood" with scenarios {
   with_server(() => {
     _ = send("ann", "join den ann plum\nstart 2 4\ntape 2n 2s twist\n")
     _ = send("eve", "join den {long_name}\n")
-    for _ in 0..1500 { Flood.renames.send(50) }
-    _ = send("eve", "leave\n")
-    wait(1s)
 
-    expect receive("ann").ends_with("Here now: ann\nturn: ann\n")
+    // It's 1,000 renames a second for 150 seconds, or under 16 KB a minute for an hour.
+    (rounds, pairs, pause) = each((1500, 50, 0s), (60, 80, 1m))
+    for _ in 0..rounds {
+      Flood.renames.send(pairs)
+      if pause > 0s { wait(pause) }
+    }
+
+    _ = send("eve", "leave\n")
+    _ = receive("ann")
+    expect receive("ann") == "People came and went. Here now: ann\nturn: ann\n"
     expect send("ann", "score\n") == "score: ann 7\nturn: ann\n"
   })
 }

@@ -9,6 +9,7 @@ test "a notice is only left out beyond 16 KB in a minute" (seed: Int) {
     now += rng.below(longest_gap) * 1ms
     size = rng.between(1, 700)
     told.retain(((at, _)) => now - at < 1m)
+    pace.note_backlog(0)
     if pace.admit(size, now) {
       told.push((now, size))
     } else {
@@ -21,10 +22,10 @@ test "a notice is only left out beyond 16 KB in a minute" (seed: Int) {
 
 test "what's missed is summed up at once, and then once a second" {
   var pace = Pace()
-  expect not pace.take_summary(start)
+  expect not pace.admit_summary(70, start)
   pace.miss()
-  expect pace.take_summary(start) and pace.summary_time() is none
+  expect pace.admit_summary(70, start) and pace.summary_time() is none
   pace.miss()
-  expect pace.summary_time() == start + 1s and not pace.take_summary(start + 999ms)
-  expect pace.take_summary(start + 1s) and not pace.take_summary(start + 1h)
+  expect pace.summary_time() == start + 1s and not pace.admit_summary(70, start + 999ms)
+  expect pace.admit_summary(70, start + 1s) and not pace.admit_summary(70, start + 1h)
 }

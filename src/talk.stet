@@ -27,7 +27,8 @@ fn disconnect(id: Int) {
 pub fn handle_connection(edit connection: listener.Connection) {
   session = Session { id: shared_state.change(Shared, (state, _) => state.connect()) }
   loop {
-    outbox = shared_state.change(Shared, (state, _) => state.take_outbox(session.id))
+    unsent = Net.unacked_bytes(connection.socket)
+    outbox = shared_state.change(Shared, (state, _) => state.take_outbox(session.id, unsent))
     connection.send(outbox.text)
     if outbox.is_last { return }
 
