@@ -8,7 +8,7 @@ import ./lobby_model { Model, client_count, random_action }
 import ./view
 
 fn with_server(scenario: fn()) {
-  scenarios.run(main, settings: ["--listen", "127.0.0.1:8090"], scenario)
+  scenarios.run(main, settings: ["--listen", "0.0.0.0:8090"], scenario)
 }
 
 // Sends text on the named connection, which stays open, and returns what arrives within a second.
@@ -1126,5 +1126,61 @@ test "a flood doesn't follow anyone to another room, or hold up a shutdown" with
 
     send_sigterm()
     expect receive("ann") == "goodbye: the server is shutting down\n"
+  })
+}
+
+const too_many = "error: too many wrong passwords (try again in a minute)\n"
+
+// Sends a line on a new connection from another address, and returns what arrives within a second.
+fn send_from_afar(line: Str) -> Text {
+  client = scenarios.host("far").run_function(() => net.connect("server", 8090))
+  client.add(line.bytes)
+  read_slowly(client, 10_000, "never sent", 1s)
+}
+
+// Ann has dropped out of a game, and two connections have had ten tries at her password. Returns
+// when the first was made.
+fn use_up_tries() -> ignorable Checkpoint {
+  _ = send("ann", "join den ann plum\n")
+  gather("den", ["bob"])
+  _ = send("ann", "start 2 4\n")
+  close("ann")
+  first_try = checkpoint()
+  expect send("one", "join den ann fig\n".repeat(5)) == view.welcome + needs_password.repeat(5)
+  _ = send("two", "join den eve fig\n")
+  expect send("two", "rename ann\n".repeat(5)) == needs_password.repeat(5)
+  first_try
+}
+
+test "an address has ten tries at a room's passwords, and keeps out no other" with scenarios {
+  with_server(() => {
+    use_up_tries()
+    expect send("two", "rename ann\n") == too_many
+    expect send("one", "join den ann plum\n") == too_many
+    expect send("new", "join den ann plum\n") == view.welcome + too_many
+    expect send("one", "join den ann\n") == needs_password
+    expect send_from_afar("join den ann plum\n")
+      == "{view.welcome}ann joins. Here now: bob, eve, ann\nturn: ann\n"
+  })
+}
+
+test "wrong passwords count in one room, for a minute from the first" with scenarios {
+  with_server(() => {
+    first_try = use_up_tries()
+    _ = send("zed", "join attic zed pear\n")
+    expect send("new", "join attic zed pear\n").ends_with("zed joins. Here now: zed\n")
+    wait_until(first_try, 58s)
+    expect send("one", "join den ann plum\n") == too_many
+    wait_until(first_try, 61s)
+    expect send("one", "join den ann plum\n") == "ann joins. Here now: bob, eve, ann\nturn: ann\n"
+  })
+}
+
+test "of the guesses that are made at once, ten are answered" with scenarios {
+  with_server(() => {
+    _ = send("ann", "join den ann plum\n")
+    guesses = "join den ann fig\n".repeat(4)
+    replies = simulate(only: [], () => tasks.map_index(4, i => send("c{i}", guesses))).join("")
+    expect replies.count(needs_password) == 10 and replies.count(too_many) == 6
   })
 }
