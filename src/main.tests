@@ -1131,11 +1131,11 @@ test "a flood doesn't follow anyone to another room, or hold up a shutdown" with
 
 const too_many = "error: too many wrong passwords (try again in a minute)\n"
 
-// Sends a line on a new connection from another address, and returns what arrives within a second.
-fn send_from_afar(line: Str) -> Text {
-  client = scenarios.host("far").run_function(() => net.connect("server", 8090))
-  client.add(line.bytes)
-  read_slowly(client, 10_000, "never sent", 1s)
+// Sends lines from another address, on a connection that then quits. Returns the replies to them.
+fn send_from(machine: Str, lines: Str) -> Text {
+  client = scenarios.host(machine).run_function(() => net.connect("server", 8090))
+  client.add("{lines}quit\n".bytes)
+  read_slowly(client, 10_000, "goodbye\n").trim_prefix(view.welcome).trim_suffix("goodbye\n")
 }
 
 // Ann has dropped out of a game, and two connections have had ten tries at her password. Returns
@@ -1159,8 +1159,8 @@ test "an address has ten tries at a room's passwords, and keeps out no other" wi
     expect send("one", "join den ann plum\n") == too_many
     expect send("new", "join den ann plum\n") == view.welcome + too_many
     expect send("one", "join den ann\n") == needs_password
-    expect send_from_afar("join den ann plum\n")
-      == "{view.welcome}ann joins. Here now: bob, eve, ann\nturn: ann\n"
+    expect send_from("far", "join den ann plum\n")
+      == "ann joins. Here now: bob, eve, ann\nturn: ann\n"
   })
 }
 
@@ -1182,5 +1182,44 @@ test "of the guesses that are made at once, ten are answered" with scenarios {
     guesses = "join den ann fig\n".repeat(4)
     replies = simulate(only: [], () => tasks.map_index(4, i => send("c{i}", guesses))).join("")
     expect replies.count(needs_password) == 10 and replies.count(too_many) == 6
+  })
+}
+
+test "however passwords are tried, ten wrong ones a minute are answered" (seed: Int)
+    with scenarios {
+  with_server(() => {
+    var rng = random.new(seed), wrong_at = Map<(Text, Text), List<Int>>()
+    rooms: List<Text> = ["den", "attic"]
+    for room in rooms {
+      for name in ["ann", "bob"] { _ = send(name, "join {room} {name} {name}s\n") }
+      _ = send("ann", "start\n")
+      _ = send(room, "join {room} cat\n")
+      for name in ["ann", "bob"] { _ = send(name, "leave\n") }
+    }
+
+    for _ in 0..200 {
+      if rng.below(30) == 0 { wait(rng.below(60) * 1s) }
+      (machine, room) = ("far{rng.below(2)}", rooms[rng.below(2)])
+      (name, word) = (["ann", "bob"][rng.below(2)], ["", "anns", "bobs", "fig"][rng.below(4)])
+      lines = match rng.below(2) {
+        0 => "join {room} {name} {word}\n"
+        else => "join {room} eve {word}\nrename {name}\n"
+      }
+
+      now = checkpoint().at
+      edit earlier = wrong_at.get_or_insert((machine, room), [])
+      if earlier.first() is some(first) and now - first >= 60_000 { earlier.clear() }
+      reply = send_from(machine, lines)
+      if word == "" {
+        expect reply.ends_with(needs_password)
+      } else if earlier.size == 10 {
+        expect reply.ends_with(too_many)
+      } else if word == "{name}s" {
+        expect reply.contains("Here now: cat, {name}\n") and not reply.contains("error")
+      } else {
+        expect reply.ends_with(needs_password)
+        earlier.push(now)
+      }
+    }
   })
 }
