@@ -2,9 +2,9 @@
 
 ## Open questions about the spec
 
-- May a watcher `rename` into an absent player's seat that a password guards? The ticket gives them
-  any absent player's seat, but rule 13 outranks it. For now they get a guarded one only if their own
-  name has the same password, and otherwise `error: that name needs its password`.
+- Should a block of IPv6 addresses share its ten wrong passwords? One machine can have a whole block,
+  and so any number of tries. For now each address has its own, since a guesser must keep out nobody
+  at another address.
 
 ## Rules that must always hold
 
@@ -25,20 +25,23 @@
 12. A player loses a turn only by being skipped after 60 seconds of it, or by being passed over while
     still absent after such a skip.
 13. While a password guards a name, nobody joins under it or changes to it without that password, and
-    whoever has it always gets back in.
+    whoever has it gets back in, unless the server is full or their address has used up its tries.
 14. No output ever shows a password.
 15. A bot makes exactly one tape on each of its turns, and none at any other time. It's the tape with
     the greatest lead, or the earliest of those, so the same deal and moves get the same replies.
 16. No bot takes a name, seat or place that a person holds, and no person takes a bot's.
 17. No two in a room ever have the same name, and nobody has two seats.
+18. A room takes ten wrong passwords from an address in the minute from the first. For the rest of that
+    minute the address learns nothing more about its passwords, and keeps out nobody at another.
 
 ## Other rules that a player would notice
 
 - Commands, names and passwords are read in lower case, and a blank line is ignored.
 - A connection that's in a room has to leave it before any `join`, even one with the right password.
-- There's no limit on wrong passwords.
+- A right password doesn't use up a try, or give any back. Nor does one that's refused as too many
+  make the minute longer.
 - A turn's time runs on while its game is paused, so whoever comes back may be able to skip at once.
-- A room is forgotten, with its game, passwords and bots, when the last person leaves.
+- A room is forgotten, with its game, passwords, wrong tries and bots, when the last person leaves.
 - `rename` is refused for a seat in an unfinished game first, then for a name that's here, even with
   its password, and then for a missing password.
 - A watcher who renames into a seat that has no password is left with none.

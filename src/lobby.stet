@@ -5,6 +5,7 @@ import tasks
 import ./bot { Plan }
 import ./command { Command, Name }
 import ./forecast { Position }
+import ./guesses { Address, Guesses }
 import ./pace { Pace }
 import ./password { Password }
 import ./refusal { Refusal }
@@ -32,29 +33,37 @@ pub data BotTurn { room: Text, position: Position }
 pub data Outbox { text: Text = "", is_last: Bool = false }
 
 data Place { room: Name, name: Name }
-data Client { outbox: Outbox = Outbox {}, place: Place? = none, pace: Pace = Pace() }
+
+data Client {
+  address: Address,
+  outbox: Outbox = Outbox {},
+  place: Place? = none,
+  pace: Pace = Pace(),
+}
 
 pub shared port Shared = SharedState<Lobby>
 
 pub type Lobby {
   clients: Table<Int, Client> = Table(),
   rooms: Table<Text, Room> = Table(),
-  bot_turns: KeyQueue<Text> = KeyQueue(),  // Rooms where a bot has yet to start thinking.
+  guesses: Table<Text, Guesses> = Table(),  // For each room that has had a wrong password.
+  bot_turns: KeyQueue<Text> = KeyQueue(),   // Rooms where a bot has yet to start thinking.
   last_id: Int = 0,
 }
 
 fn Lobby.visit_tables(edit self, edit visitor: Visitor) {
   @clients.visit(edit visitor)
   @rooms.visit(edit visitor)
+  @guesses.visit_with_rows(edit visitor, Guesses.visit_tables)
   @bot_turns.visit(edit visitor)
 }
 
 pub fn new() -> SharedState<Lobby> { shared_state.new(Lobby {}, Lobby.visit_tables) }
 
 // Adds a client, and returns its id.
-pub fn Lobby.connect(edit self) -> Int {
+pub fn Lobby.connect(edit self, address: Address = Address {}) -> Int {
   @last_id += 1
-  @clients.put(@last_id, Client { outbox: Outbox { text: view.welcome } })
+  @clients.put(@last_id, Client { address, outbox: Outbox { text: view.welcome } })
   @last_id
 }
 
@@ -91,8 +100,17 @@ pub fn Lobby.run(edit self, edit tx: Tx, id: Int, request: Command) fails Refusa
   if @is_ending(id) { return }
 
   match request {
-    :join(room_name, name, given) => @join(edit tx, id, Place { room: room_name, name }, given)
-    :rename(name) => @rename(edit tx, id, name)
+    :join(room_name, name, given) => @join(
+      edit tx,
+      id,
+      Place { room: room_name, name },
+      given,
+    ) catch :wrong_password {
+      @refuse_guess(edit tx, id, room_name)
+    }
+    :rename(name) => @rename(edit tx, id, name) catch :wrong_password {
+      @refuse_guess(edit tx, id, @place_of(id).room)
+    }
     :start(count, chosen_seed) => {
       place = @place_of(id)
       seed = chosen_seed else Random.below(random_seeds)
@@ -146,11 +164,23 @@ pub fn Lobby.play_bot(edit self, edit tx: Tx, room_name: Str, chosen: Plan) {
 
 fn Lobby.place_of(self, id: Int) -> Place { @clients.at(id).place else fail Refusal.not_in_room }
 
+fn Lobby.may_try(self, id: Int, room_name: Name) -> Bool {
+  @guesses.get(room_name)?.may_try(@clients.at(id).address, Clock.monotonic()) else true
+}
+
+// This doesn't fail as other refusals do, since that would drop the count along with the draft.
+fn Lobby.refuse_guess(edit self, edit tx: Tx, id: Int, room_name: Name) {
+  address = @clients.at(id).address
+  @guesses.get_or_insert(room_name, Guesses()).add_wrong(address, Clock.monotonic())
+  @tell(edit tx, id, view.error(:wrong_password))
+}
+
 fn Lobby.join(edit self, edit tx: Tx, id: Int, place: Place, given: Password?) {
   if @is_in_room(id) { fail Refusal.already_in_room }
+  may_try = @may_try(id, place.room)
   edit entered = @rooms.get_or_insert(place.room, Room())
   replaced = entered.guests.first_where(guest => guest.name == place.name)?.client()
-  news = entered.enter(Guest { name: place.name, kind: :person(id) }, given)
+  news = entered.enter(Guest { name: place.name, kind: :person(id) }, given, may_try)
   if replaced is some(old_id) {
     @clients.at_to_edit(old_id).place = none  // So that it doesn't leave the room as it closes.
     @hang_up(edit tx, old_id, "goodbye: you joined from elsewhere\n")
@@ -162,9 +192,10 @@ fn Lobby.join(edit self, edit tx: Tx, id: Int, place: Place, given: Password?) {
 
 fn Lobby.rename(edit self, edit tx: Tx, id: Int, new_name: Name) {
   place = @place_of(id)
+  may_try = @may_try(id, place.room)
 
   // allow(slow-guard): it looks for the sender among 16 guests at most.
-  news = @rooms.at_to_edit(place.room).rename(place.name, new_name)
+  news = @rooms.at_to_edit(place.room).rename(place.name, new_name, may_try)
   @clients.at_to_edit(id).place = Place { room: place.room, name: new_name }
   @tell_of_visit(edit tx, id, place.room, news)
 }
@@ -176,7 +207,10 @@ fn Lobby.leave(edit self, edit tx: Tx, id: Int, place: Place) {
   @clients.at_to_edit(id).pace = Pace()
   @tell(edit tx, id, "you leave {place.room}\n")
   @tell_of_visit(edit tx, id, place.room, news)
-  if @rooms.at(place.room).clients().is_empty() { @rooms.remove(place.room) }
+  if @rooms.at(place.room).clients().is_empty() {
+    @rooms.remove(place.room)
+    @guesses.remove(place.room)
+  }
 }
 
 pub fn Lobby.tell(edit self, edit tx: Tx, id: Int, text: Str) {

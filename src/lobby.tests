@@ -15,10 +15,11 @@ test "a client that falls behind gets whole messages, and then a goodbye" {
 test "nothing is kept of a client or a room once everyone has gone" {
   var state = Lobby {}, tx = Tx.for_test()
   id = state.connect()
-  state.run(edit tx, id, :join("den", "ann", none))
-  state.disconnect(edit tx, id)
-  state.disconnect(edit tx, id)
-  expect state.clients.is_empty() and state.rooms.is_empty()
+  guesser = state.connect()
+  state.type_lines(id, ["join den ann plum"])
+  state.type_lines(guesser, ["join den ann fig"])
+  for each in [id, id, guesser] { state.disconnect(edit tx, each) }
+  expect state.clients.is_empty() and state.rooms.is_empty() and state.guesses.is_empty()
 }
 
 test "a client that's far behind hears every move, and then who is here and whose turn it is" {

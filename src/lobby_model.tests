@@ -90,6 +90,7 @@ type Occupant = person(Client) | bot(name: Text, level: Level)
 data Room {
   present: List<Occupant> = [],
   game: Match? = none,
+  wrong_at: List<Moment> = [],  // When each wrong password was given. All clients have one address.
 
   // The last deal's seats that no person here has, under the names that they were left with.
   left_seats: List<(Text, Size)> = [],
@@ -237,15 +238,25 @@ fn Model.refuse(edit self, client: Client, line: Str, refusal: Refusal) -> Text 
   line
 }
 
+// Why this password doesn't open a guarded name, if it doesn't.
+fn Model.try_password(edit self, room: Size, guard: Word, given: Word?) -> Refusal? {
+  if given is none { return :needs_password }
+  edit wrong_at = @rooms[room].wrong_at
+  if wrong_at.first() is some(first) and @now >= first + 1m { wrong_at.clear() }
+  if wrong_at.size == 10 { return :too_many_tries }
+  if given == guard { return none }
+  wrong_at.push(@now)
+  :needs_password
+}
+
 fn Model.join(edit self, client: Client, place: Place) -> Text {
   name = place.name.name
   line = "join {place.room.name} {name} {place.password?.name else ""}"
   room = Int(place.room)
   if @is_inside(client) { return @refuse(client, line, :already_in_room) }
   guard = @guard_on(room, name)
-  if guard is not none and place.password != guard {
-    @tell(client, "error: that name needs its password\n")
-    return line
+  if guard is some(word) and @try_password(room, word, place.password) is some(refusal) {
+    return @refuse(client, line, refusal)
   }
 
   if @names_in(room).find(name) is some(at) {
@@ -281,8 +292,8 @@ fn Model.rename(edit self, client: Client, chosen: PlayerName) -> Text {
   if @names_in(room).has(new_name) { return @refuse(client, line, :name_taken) }
   if @unfinished_seat(room, new_name) is not none {
     guard = @guard_on(room, new_name)
-    if guard is not none and guard != @visitors[client].guard {
-      return @refuse(client, line, :needs_password)
+    if guard is some(word) and @try_password(room, word, @visitors[client].guard) is some(refusal) {
+      return @refuse(client, line, refusal)
     }
 
     @visitors[client].guard = guard

@@ -8,6 +8,8 @@ pub table Refusal | message: Str {
   already_in_room | "you're already in a room (try: leave)"
   name_taken      | "someone in that room has that name"
   needs_password  | "that name needs its password"
+  wrong_password  | "that name needs its password"
+  too_many_tries  | "too many wrong passwords (try again in a minute)"
   room_full       | "that room is full"
   no_such_square  | "there's no such square"
   same_edge       | "an edge can't be taped to itself"

@@ -145,14 +145,23 @@ pub spec fn Room.guard_on(self, name: Str) -> Password? {
 }
 
 // With the right password, a guest takes the place of one who is still here under that name.
-pub fn Room.enter(edit self, take guest: Guest, given: Password?) -> Text fails Refusal {
+// `may_try` is false if their address has given too many wrong ones.
+pub fn Room.enter(edit self, take guest: Guest, given: Password?, may_try: Bool) -> Text
+    fails Refusal {
   require guest.kind is :person(_)
 
   // Nobody gets in under a bot's name.
   claim if has_bot(old @guests, guest.name) { fails }
 
-  // A guarded name lets in nobody without its password, and always lets in whoever has it.
-  claim if (old self).guard_on(guest.name) is some(right) { succeeds == (given == right) }
+  // A guarded name lets in nobody without its password, and lets in whoever has it and may try it.
+  claim if (old self).guard_on(guest.name) is some(right) {
+    succeeds == (given == right and may_try)
+  }
+
+  // Without tries, every password gets the same answer. With them, each wrong one is reported.
+  spec is_try = (old self).guard_on((old guest).name) is not none and given is not none
+  claim (fails :too_many_tries) == (is_try and not may_try)
+  claim (fails :wrong_password) == (is_try and may_try and given != (old self).guard_on(guest.name))
 
   // Any other name gets the place that's kept for it, or else a free one if nobody here has it.
   claim if (old self).guard_on(guest.name) is none {
@@ -179,7 +188,7 @@ pub fn Room.enter(edit self, take guest: Guest, given: Password?) -> Text fails 
     @passwords.retain((name, _) => is_held(@guests, @game, name))
     if given is some(word) { @passwords[guest.name] = word }
   } else if @passwords.get(guest.name) is some(right) {
-    if not right.matches(given) { fail Refusal.needs_password }
+    right.check(given, may_try)
   } else if position is not none {
     fail Refusal.name_taken
   }
@@ -246,13 +255,22 @@ pub fn Room.leave(edit self, name: Name) -> Text {
 
 // A watcher who takes an absent player's name gets their seat, just as by joining under it with the
 // password that the watcher has.
-pub fn Room.rename(edit self, name: Name, new_name: Name) -> Text fails Refusal {
+pub fn Room.rename(edit self, name: Name, new_name: Name, may_try: Bool) -> Text fails Refusal {
   require @guests.any(guest => guest.name == name and not guest.is_bot())
   claim succeeds
     == (not is_seated(old @game, name)
       and not is_here(old @guests, new_name)
       and ((old self).guard_on(new_name) is none
-        or (old self).guard_on(new_name) == (old self).guard_on(name)))
+        or ((old self).guard_on(new_name) == (old self).guard_on(name) and may_try)))
+
+  // Their own password counts as a try at a guarded seat's.
+  spec is_try = not is_seated(old @game, name)
+    and not is_here(old @guests, new_name)
+    and (old self).guard_on(new_name) is not none
+    and (old self).guard_on(name) is not none
+  claim (fails :too_many_tries) == (is_try and not may_try)
+  claim (fails :wrong_password)
+    == (is_try and may_try and (old self).guard_on(name) != (old self).guard_on(new_name))
 
   // They keep their connection and their place in the list, and their old name is free.
   claim if succeeds {
@@ -289,7 +307,7 @@ pub fn Room.rename(edit self, name: Name, new_name: Name) -> Text fails Refusal 
     @passwords.swap_remove(new_name)  // Someone who has gone may have left one.
     if @passwords.get(name) is some(word) { @passwords[new_name] = word }
   } else if @passwords.get(new_name) is some(right) {
-    if not right.matches(@passwords.get(name)) { fail Refusal.needs_password }
+    right.check(@passwords.get(name), may_try)
   }
 
   @passwords.swap_remove(name)

@@ -4,6 +4,7 @@ import shared_state
 import tasks
 import server/listener
 import ./command
+import ./guesses { Address }
 import ./lobby { Shared, max_outbox_size, output_added }
 import ./refusal { Refusal }
 import ./view
@@ -25,7 +26,8 @@ fn disconnect(id: Int) {
 }
 
 pub fn handle_connection(edit connection: listener.Connection) {
-  session = Session { id: shared_state.change(Shared, (state, _) => state.connect()) }
+  address = Address { ip: connection.address() }
+  session = Session { id: shared_state.change(Shared, (state, _) => state.connect(address)) }
   loop {
     unsent = Net.unacked_bytes(connection.socket)
     outbox = shared_state.change(Shared, (state, _) => state.take_outbox(session.id, unsent))
