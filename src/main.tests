@@ -1223,3 +1223,36 @@ test "however passwords are tried, ten wrong ones a minute are answered" (seed: 
     }
   })
 }
+
+const already_in_room = "error: you're already in a room (try: leave)\n"
+
+// Bob is watching as bbo, and is all that's left of a game in which fig guards his seat.
+fn strand_bob() {
+  gather("den", ["ann"])
+  _ = send("bob", "join den bob fig\n")
+  open_game()
+  close("bob")
+  _ = send("bob", "join den bbo\n")
+  close("ann")
+  _ = receive("bob")
+}
+
+test "a watcher joins their guarded seat with its password, and keeps the game" with scenarios {
+  with_server(() => {
+    strand_bob()
+    expect send("bob", "join den bob plum\n") == needs_password
+    expect send("bob", "join hut bob fig\njoin den ann\n") == already_in_room.repeat(2)
+    expect send("bob", "join den bob fig\n") == "bbo is now bob. Here now: bob\nturn: bob\n"
+    expect send("bob", "score\n") == "score: ann 7, bob 0\nturn: bob\n"
+    expect send("new", "join den bob\n") == view.welcome + needs_password
+  })
+}
+
+test "a watcher's join uses up a try if it gives a wrong password" with scenarios {
+  with_server(() => {
+    strand_bob()
+    expect send("bob", "join den bob\njoin den bob plum\n".repeat(10)) == needs_password.repeat(20)
+    expect send("bob", "join den bob fig\njoin den bob\n") == too_many + needs_password
+    expect send("new", "join den bob fig\n") == view.welcome + too_many
+  })
+}
