@@ -253,8 +253,16 @@ fn Model.join(edit self, client: Client, place: Place) -> Text {
   name = place.name.name
   line = "join {place.room.name} {name} {place.password?.name else ""}"
   room = Int(place.room)
-  if @is_inside(client) { return @refuse(client, line, :already_in_room) }
   guard = @guard_on(room, name)
+  if @is_inside(client) {
+    is_watching = room == @room_of(client) and @unfinished_seat(room, @name_of(client)) is none
+    if is_watching and guard is not none and not @names_in(room).has(name) {
+      return @change_name(client, line, place.name, place.password)
+    }
+
+    return @refuse(client, line, :already_in_room)
+  }
+
   if guard is some(word) and @try_password(room, word, place.password) is some(refusal) {
     return @refuse(client, line, refusal)
   }
@@ -284,15 +292,24 @@ fn Model.join(edit self, client: Client, place: Place) -> Text {
 }
 
 fn Model.rename(edit self, client: Client, chosen: PlayerName) -> Text {
+  @change_name(client, "rename {chosen.name}", chosen, @visitors[client].guard)
+}
+
+fn Model.change_name(
+  edit self,
+  client: Client,
+  line: Str,
+  chosen: PlayerName,
+  given: Word?,
+) -> Text {
   (name, new_name) = (@name_of(client), chosen.name)
-  line = "rename {new_name}"
   room = @room_of(client)
   if not @is_inside(client) { return @refuse(client, line, :not_in_room) }
   if @unfinished_seat(room, name) is not none { return @refuse(client, line, :game_running) }
   if @names_in(room).has(new_name) { return @refuse(client, line, :name_taken) }
   if @unfinished_seat(room, new_name) is not none {
     guard = @guard_on(room, new_name)
-    if guard is some(word) and @try_password(room, word, @visitors[client].guard) is some(refusal) {
+    if guard is some(word) and @try_password(room, word, given) is some(refusal) {
       return @refuse(client, line, refusal)
     }
 

@@ -1201,8 +1201,9 @@ test "however passwords are tried, ten wrong ones a minute are answered" (seed: 
       if rng.below(30) == 0 { wait(rng.below(60) * 1s) }
       (machine, room) = ("far{rng.below(2)}", rooms[rng.below(2)])
       (name, word) = (["ann", "bob"][rng.below(2)], ["", "anns", "bobs", "fig"][rng.below(4)])
-      lines = match rng.below(2) {
+      lines = match rng.below(3) {
         0 => "join {room} {name} {word}\n"
+        1 => "join {room} eve {name}s\njoin {room} {name} {word}\n"
         else => "join {room} eve {word}\nrename {name}\n"
       }
 
