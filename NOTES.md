@@ -37,7 +37,8 @@
 ## Other rules that a player would notice
 
 - Commands, names and passwords are read in lower case, and a blank line is ignored.
-- A connection that's in a room has to leave it before any `join`, even one with the right password.
+- A watcher's `join` into a guarded seat goes by the password that it gives, and not by their own. With
+  none it gets `error: that name needs its password`.
 - A right password doesn't use up a try, or give any back. Nor does one that's refused as too many
   make the minute longer.
 - A turn's time runs on while its game is paused, so whoever comes back may be able to skip at once.

@@ -176,7 +176,7 @@ fn Lobby.refuse_guess(edit self, edit tx: Tx, id: Int, room_name: Name) {
 }
 
 fn Lobby.join(edit self, edit tx: Tx, id: Int, place: Place, given: Password?) {
-  if @is_in_room(id) { fail Refusal.already_in_room }
+  if @is_in_room(id) { return @take_seat(edit tx, id, place, given) }
   may_try = @may_try(id, place.room)
   edit entered = @rooms.get_or_insert(place.room, Room())
   replaced = entered.guests.first_where(guest => guest.name == place.name)?.client()
@@ -187,6 +187,17 @@ fn Lobby.join(edit self, edit tx: Tx, id: Int, place: Place, given: Password?) {
   }
 
   @clients.at_to_edit(id).place = place
+  @tell_of_visit(edit tx, id, place.room, news)
+}
+
+fn Lobby.take_seat(edit self, edit tx: Tx, id: Int, seat: Place, given: Password?) {
+  place = @place_of(id)
+  if place.room != seat.room { fail Refusal.already_in_room }
+  may_try = @may_try(id, place.room)
+
+  // allow(slow-guard): it looks for the sender among 16 guests at most.
+  news = @rooms.at_to_edit(place.room).take_seat(place.name, seat.name, given, may_try)
+  @clients.at_to_edit(id).place = seat
   @tell_of_visit(edit tx, id, place.room, news)
 }
 

@@ -44,7 +44,7 @@ pub type Room {
     }
   }
 
-  claim every method except [start, rename] { @rotation == old @rotation }
+  claim every method except [start, rename, take_seat] { @rotation == old @rotation }
 
   // Until a game is over, each bot's seat has that bot in the room, and no person's seat has one.
   claim if @game is some(current) and not current.is_over() {
@@ -253,6 +253,14 @@ pub fn Room.leave(edit self, name: Name) -> Text {
   "{name} leaves\n{set_away(edit @game, name, true)}"
 }
 
+pub spec fn is_renamed(before: [Guest], name: Name, new_name: Name, after: [Guest]) -> Bool {
+  after == before.map(guest => if guest.name == name {
+    Guest { name: new_name, kind: guest.kind }
+  } else {
+    guest
+  })
+}
+
 // A watcher who takes an absent player's name gets their seat, just as by joining under it with the
 // password that the watcher has.
 pub fn Room.rename(edit self, name: Name, new_name: Name, may_try: Bool) -> Text fails Refusal {
@@ -274,12 +282,7 @@ pub fn Room.rename(edit self, name: Name, new_name: Name, may_try: Bool) -> Text
 
   // They keep their connection and their place in the list, and their old name is free.
   claim if succeeds {
-    not @holds(name)
-      and @guests == (old @guests).map(guest => if guest.name == name {
-        Guest { name: new_name, kind: guest.kind }
-      } else {
-        guest
-      })
+    not @holds(name) and is_renamed(old @guests, name, new_name, @guests)
   }
 
   // A name that was free gets just their password, whatever it had before.
@@ -319,6 +322,33 @@ pub fn Room.rename(edit self, name: Name, new_name: Name, may_try: Bool) -> Text
   if edit @game is some(current) { current.set_away(name, true) }
   status = set_away(edit @game, new_name, false)
   "{name} is now {new_name}. Here now: {@who_is_here()}\n{status}"
+}
+
+// A watcher gives the password of an absent player's guarded seat, and renames into it. That's the
+// only `join` that works from inside a room.
+pub fn Room.take_seat(edit self, name: Name, seat: Name, given: Password?, may_try: Bool) -> Text
+    fails Refusal {
+  require @guests.any(guest => guest.name == name and not guest.is_bot())
+  spec is_open = not is_seated(old @game, name)
+    and is_awaited(old @game, seat)
+    and (old self).guard_on(seat) is not none
+  claim (fails :already_in_room) == not is_open
+  claim succeeds == (is_open and given == (old self).guard_on(seat) and may_try)
+  claim (fails :too_many_tries) == (is_open and given is not none and not may_try)
+  claim (fails :wrong_password)
+    == (is_open and given is not none and may_try and given != (old self).guard_on(seat))
+  claim if succeeds {
+    not @holds(name) and is_renamed(old @guests, name, seat, @guests)
+  }
+
+  claim if fails { identical(self, old self) }
+
+  is_absent = has_seat(@game, seat) and not @guests.any(guest => guest.name == seat)
+  if has_seat(@game, name) or not is_absent { fail Refusal.already_in_room }
+  right = @passwords.get(seat) else fail Refusal.already_in_room
+  right.check(given, may_try)
+  @passwords[name] = right
+  @rename(name, seat, may_try)
 }
 
 // What to tell someone who has missed some comings and goings.
