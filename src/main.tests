@@ -1257,3 +1257,38 @@ test "a watcher's join uses up a try if it gives a wrong password" with scenario
     expect send("new", "join den bob fig\n") == view.welcome + too_many
   })
 }
+
+test "borrowing an absent player's name doesn't give her another first turn" with scenarios {
+  with_server(() => {
+    _ = send("ann", "join den ann\nstart 1 4\n")
+    gather("den", ["bob"])
+    expect send("ann", "tape 1n 1s\ntape 1e 1w\n").contains("game over")
+    close("ann")
+    _ = send("bob", "rename ann\nrename bob\n")
+    expect send("ann", "join den ann\nstart 1 4\nscore\n")
+      .ends_with("score: bob 0, ann 0\nturn: bob\n")
+  })
+}
+
+test "a player who stays keeps their place in line, and others go by their names" with scenarios {
+  with_server(() => {
+    gather("den", ["ann", "bob", "cat"])
+    play_short_game("ann", "bob")
+    (steps, seating): (List<(Str, Str)>, Str) = each(
+      ([("bob", "leave"), ("ann", "leave\njoin den bob\nrename ann")], "cat 0, ann 0\nturn: cat"),
+      (
+        [
+          ("ann", "leave"),
+          ("bob", "rename ann\nleave"),
+          ("ann", "join den ann"),
+          ("bob", "join den bob"),
+        ],
+        "cat 0, bob 0, ann 0\nturn: cat",
+      ),
+      ([("ann", "leave"), ("bob", "rename ann")], "ann 0, cat 0\nturn: ann"),
+    )
+
+    for (name, lines) in steps { expect not send(name, "{lines}\n").contains("error") }
+    expect send("cat", "start 1 4\nscore\n").ends_with("score: {seating}\n")
+  })
+}
