@@ -70,7 +70,7 @@ data News { start: Text = "", end: Text = "", is_whole: Bool = true }
 data Visitor {
   place: Place = Place { room: :den, name: :ann },
   guard: Word? = none,      // What guards their name while they're inside.
-  last_seat: Size? = none,  // Where they sat in the last deal, while they're inside.
+  last_seat: Size? = none,  // Where they sat in the last game, if they've stayed since it ended.
   quits: Int = 0,
   news: List<News> = [],
 }
@@ -92,12 +92,8 @@ data Room {
   game: Match? = none,
   wrong_at: List<Moment> = [],  // When each wrong password was given. All clients have one address.
 
-  // The last deal's seats that no person here has, under the names that they were left with.
+  // The last deal's seats that no person has kept, under the names that they were left with.
   left_seats: List<(Text, Size)> = [],
-}
-
-fn Room.take_left_seat(edit self, name: Str) -> Size? {
-  @left_seats.remove(try @left_seats.find_last_where(((left_as, _)) => left_as == name)).1
 }
 
 pub type Model {
@@ -274,7 +270,7 @@ fn Model.join(edit self, client: Client, place: Place) -> Text {
     @replaced = @reconnect(holder)
     @visitors[client].last_seat = @visitors[holder].last_seat
   } else {
-    @visitors[client].last_seat = @rooms[room].take_left_seat(name)
+    @visitors[client].last_seat = none
     @rooms[room].present.push(:person(client))
   }
 
@@ -317,10 +313,6 @@ fn Model.change_name(
   }
 
   @visitors[client].place.name = chosen
-  if @visitors[client].last_seat is none {
-    @visitors[client].last_seat = @rooms[room].take_left_seat(new_name)
-  }
-
   if edit @rooms[room].game is some(game) { game.passed_over.retain(other => other != new_name) }
   heading = "{name} is now {new_name}. {@here_now(room)}"
   @tell_room(room, News { start: heading, end: @status(room) })
@@ -354,9 +346,20 @@ fn Model.reconnect(edit self, client: Client) -> Text {
   connection
 }
 
-fn Model.last_seat(self, room: Size, name: Str) -> Size? {
-  if @client_named(room, name) is some(client) { return @visitors[client].last_seat }
-  @rooms[room].left_seats.last_where(((left_as, _)) => left_as == name)?.1
+// The lowest goes first in the next game.
+fn Model.place_in_line(self, room: Size, name: Str) -> Int {
+  if @client_named(room, name) is some(client) and @visitors[client].last_seat is some(seat) {
+    return place_after(seat)
+  }
+
+  left = @rooms[room].left_seats.filter(((left_as, _)) => left_as == name)
+  left.map(((_, seat)) => place_after(seat)).max() else newcomers_place
+}
+
+const newcomers_place = 16
+
+fn place_after(seat: Size) -> Int {
+  if seat == 0 { newcomers_place + 1 } else { seat }
 }
 
 fn Model.start(edit self, client: Client, count: FewSquares, seed: Int) -> Text {
@@ -365,19 +368,9 @@ fn Model.start(edit self, client: Client, count: FewSquares, seed: Int) -> Text 
   if not @is_inside(client) { return @refuse(client, line, :not_in_room) }
   if @status(room).starts_with("turn: ") { return @refuse(client, line, :game_running) }
 
-  seats = @names_in(room).sorted_by(name => match @last_seat(room, name) {
-    some(0) => client_count + 1
-    some(seat) => Int(seat)
-    none => client_count
-  })
-
-  @rooms[room].left_seats.clear()
-  for seat, name in seats {
-    match @client_named(room, name) {
-      some(player) => @visitors[player].last_seat = seat
-      none => @rooms[room].left_seats.push((name, seat))
-    }
-  }
+  seats = @names_in(room).sorted_by(name => @place_in_line(room, name))
+  @rooms[room].left_seats = List.filled_by(seats.size, seat => (seats[seat], seat))
+  for player in @clients_in(room) { @visitors[player].last_seat = none }
 
   squares = paper.deal(count, seed)
   guards = seats.map(name => @guard_on(room, name))
@@ -420,6 +413,14 @@ fn Model.put_on(edit self, room: Size, take game: Match, move: Move) {
   heading = "{game.seats[game.turn]} tapes {edge_name(first)} to {edge_name(second)} {how}\n"
   game.tapes.push(Tape { first, second, join, seat: game.turn })
   game.begin_next_turn(@now)
+  if game.free_edges().is_empty() {
+    for seat, name in game.seats {
+      player = @client_named(room, name) else continue
+      @visitors[player].last_seat = seat
+      @rooms[room].left_seats.retain(left => left.1 != seat)
+    }
+  }
+
   @rooms[room].game = game
   @tell_room(room, News { start: heading, end: @standing(room), is_whole: false })
 }

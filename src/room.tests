@@ -1,3 +1,6 @@
+import random
+import ./boards { move }
+
 test "the passwords of people who have gone don't pile up" {
   var den = Room()
   for id in 0..100 {
@@ -13,4 +16,44 @@ test "a password isn't kept under the names that its holder has given up" {
   _ = den.enter(Guest { name: "p0", kind: :person(1) }, Password("plum"), may_try: true)
   for at in 0..100 { _ = den.rename("p{at}", "p{at + 1}", may_try: true) }
   expect den.passwords.size == 1
+}
+
+// Has this person come, go or change their name, unless that's refused.
+fn Room.visit(edit self, id: Int, name: Name, leaves: Bool) {
+  _ = match @name_of(id) {
+    none => @enter(Guest { name, kind: :person(id) }, none, may_try: true) catch _ { "" }
+    some(own) if leaves => @leave(own)
+    some(own) => @rename(own, name, may_try: true) catch _ { "" }
+  }
+}
+
+fn Room.name_of(self, id: Int) -> Name? {
+  @guests.first_where(guest => guest.kind == :person(id))?.name
+}
+
+// This follows each person by their connection, and knows nothing of how places are kept.
+test "whoever went first goes last, unless they both leave and change their name" (seed: Int) {
+  var rng = random.new(seed)
+  names: List<Name> = ["ann", "bob", "cat", "dan", "eve"]
+  now = Clock.monotonic()
+  for _ in 0..300 {
+    var den = Room()
+    for id in 0..3 { den.visit(id, names[id], leaves: false) }
+    _ = den.start("ann", 1, 4, now)
+    _ = den.play("ann", move("1n 1s straight"), now)
+    if rng.below(2) == 0 { _ = den.leave("ann") }
+    _ = den.play("bob", move("1e 1w straight"), now)
+
+    var left_as: Name? = if den.name_of(0) is none { "ann" } else { none }
+    for _ in 0..rng.below(20) {
+      before = den.name_of(0)
+      den.visit(rng.below(4), names[rng.below(5)], leaves: rng.below(3) == 0)
+      if left_as is none and den.name_of(0) is none { left_as = before }
+    }
+
+    name = den.name_of(0) else continue
+    if left_as is some(then) and then != name { continue }
+    _ = den.start(name, 1, 4, now)
+    expect den.game?.players.last()?.name == name
+  }
 }
