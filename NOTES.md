@@ -18,8 +18,8 @@
    number of them disconnects a player, or costs a turn to one who reads 5,000 bytes a second.
 8. A score is what that player's tours are worth, and the highest wins once no edge is free.
 9. The same number of squares and the same seed give the same deal, in any game of any room.
-10. Whoever comes, goes or changes their name, nobody goes first twice in a row unless they're alone,
-    and the other players who stay get nearer to going first.
+10. Whoever went first goes last in the next game, unless they both leave and change their name. The
+    other players who stay get nearer to going first.
 11. A room holds 16 people and bots, counting the absent players of an unfinished game, so it's never
     too full for one of them to come back.
 12. A player loses a turn only by being skipped after 60 seconds of it, or by being passed over while
@@ -46,9 +46,8 @@
 - `rename` is refused for a seat in an unfinished game first, then for a name that's here, even with
   its password, and then for a missing password.
 - A watcher who renames into a seat that has no password is left with none.
-- A player's place in the rotation follows them to a new name. Someone who has left is known only by
-  the name that they left under, so their place goes to whoever takes that name and has no place of
-  their own. If two left under one name, it's the place of the later one.
+- A player whose password takes over from their old connection has stayed, and keeps their place in line.
+- A game that's dealt over never ended, so everyone is placed by their name.
 - In a paused game, bots take the turns that are theirs, and stop at the first person's.
 - A room's commands don't wait for a bot that's thinking, so a tape sent then is out of turn.
 - A bot's turn can't be skipped, even if the server is so busy that it lasts 60 seconds.

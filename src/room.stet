@@ -8,7 +8,7 @@ import ./game { Game, Move, Player, can_skip, earnings, is_next, is_skipped }
 import ./paper { SquareCount }
 import ./password { Password }
 import ./refusal { Refusal }
-import ./rotation { Rotation, has_rotated }
+import ./rotation { Rotation, has_rotated, is_carried, is_left, is_settled }
 import ./view
 
 const max_guests = 16
@@ -36,15 +36,27 @@ pub type Room {
   // Each player has one seat, and is away just when nobody of that name is in the room.
   claim if @game is some(current) { has_attendance(current, @guests) }
 
-  // The rotation goes by the game's own names until it's over. After that, only a change of name or
-  // a deal changes it.
+  // The rotation goes by the game's own names until it's over.
   claim if @game?.is_over() != true {
     every name: Text {
-      @rotation.seat_of(name) == @game?.players.find_where(player => player.name == name)
+      @rotation.kept_by(name) is none
+        and @rotation.left_under(name) == @game?.players.find_where(player => player.name == name)
     }
   }
 
-  claim every method except [start, rename, take_seat] { @rotation == old @rotation }
+  // After that, only someone who is here keeps a seat, and nobody's arrival changes any.
+  claim every name: Text { @rotation.kept_by(name) is none or is_here(@guests, name) }
+  claim every method except [start, play, play_bot, leave, dismiss, rename, take_seat] {
+    @rotation == old @rotation
+  }
+
+  // Once whoever went first has left, nothing takes the last place away from the name they left
+  // under.
+  claim every method except [start, play, play_bot] {
+    every name: Text {
+      (old @rotation).left_under(name) != 0 or @rotation.left_under(name) == 0
+    }
+  }
 
   // Until a game is over, each bot's seat has that bot in the room, and no person's seat has one.
   claim if @game is some(current) and not current.is_over() {
@@ -232,6 +244,7 @@ pub fn Room.dismiss(edit self, name: Name, bot_name: Name) -> Text fails Refusal
   claim succeeds == (has_bot(old @guests, bot_name) and not is_seated(old @game, bot_name))
   claim if succeeds {
     @guests == (old @guests).filter(guest => guest.name != bot_name)
+      and is_left(old @rotation, bot_name, @rotation)
   }
 
   claim if fails { identical(self, old self) }
@@ -242,14 +255,17 @@ pub fn Room.dismiss(edit self, name: Name, bot_name: Name) -> Text fails Refusal
 
   if has_seat(@game, bot_name) { fail Refusal.game_running }
   @guests.retain(guest => guest.name != bot_name)
+  @rotation.leave(bot_name)
   "{name} dismisses {bot_name}\n{set_away(edit @game, bot_name, true)}"
 }
 
 pub fn Room.leave(edit self, name: Name) -> Text {
   require not @guests.any(guest => guest.name == name and guest.is_bot())
   claim @guests == (old @guests).filter(guest => guest.name != name)
+  claim is_left(old @rotation, name, @rotation)
 
   @guests.retain(guest => guest.name != name)
+  @rotation.leave(name)
   "{name} leaves\n{set_away(edit @game, name, true)}"
 }
 
@@ -290,18 +306,7 @@ pub fn Room.rename(edit self, name: Name, new_name: Name, may_try: Bool) -> Text
     @guard_on(new_name) == (old self).guard_on(name)
   }
 
-  // A player keeps their place in the rotation, and so does everyone else who is here.
-  claim if succeeds {
-    @rotation.seat_of(new_name)
-      == ((old @rotation).seat_of(name) else (old @rotation).seat_of(new_name))
-  }
-
-  claim every other: Text {
-    if other != name and other != new_name {
-      @rotation.seat_of(other) == (old @rotation).seat_of(other)
-    }
-  }
-
+  claim if succeeds { is_carried(old @rotation, name, new_name, @rotation) }
   claim if fails { identical(self, old self) }
 
   if has_seat(@game, name) { fail Refusal.game_running }
@@ -447,12 +452,14 @@ pub fn Room.play(edit self, name: Name, move: Move, at: MonotonicTime) -> Text f
       and was.board.can_join(move.first, move.second))
   claim if succeeds and old @game is some(was) { @game is some(now) and is_taped(was, move, now) }
 
+  claim if succeeds and @game is some(now) and now.is_over() { is_settled(now.players, @rotation) }
   claim if succeeds { @turn_began == at }
   claim @guests == old @guests
   claim if fails { identical(self, old self) }
 
   edit current = @game else fail Refusal.no_game
   closed = current.play(name, move)
+  if current.is_over() { @rotation = Rotation.after_game(current.players) }
   @turn_began = at
   view.move_report(current, name, move, closed)
 }
@@ -493,7 +500,10 @@ pub fn Room.play_bot(edit self, chosen: Plan, at: MonotonicTime) -> Text? {
   claim (result is not none) == is_faced(old @game, @guests, chosen.position)
   claim if result is none { identical(self, old self) }
   claim if result is not none and old @game is some(was) {
-    @game is some(now) and is_taped(was, chosen.move, now) and @turn_began == at
+    @game is some(now)
+      and is_taped(was, chosen.move, now)
+      and @turn_began == at
+      and (not now.is_over() or is_settled(now.players, @rotation))
   }
 
   claim @guests == old @guests
