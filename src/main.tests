@@ -1111,6 +1111,7 @@ test "someone who is owed a summary is answered as usual" with scenarios {
     (lines, reply): (Text, Text) = each(
       ("rename amy\n", "ann is now amy. Here now: amy, {other_long_name}\n"),
       ("{"x".repeat(1000)}\n", view.error(:line_too_long)),
+      ("help\nhe", view.help),
     )
     expect send("ann", lines) == reply
   })

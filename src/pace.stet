@@ -25,8 +25,8 @@ pub fn Pace.note_backlog(edit self, size: Size) { @unsent = min(@unsent, size) }
 // Counts a notice of this size, unless there's no room for it.
 pub fn Pace.admit(edit self, size: Size, now: MonotonicTime) -> Bool {
   if @unsent >= max_unsent { return false }
-  :allowed =
-    (@allowance.try_take_many(bytes_told, now, size) catch _ { return false }) else return false
+  decision = @allowance.try_take_many(bytes_told, now, size) catch _ { return false }
+  if decision is :wait(_) { return false }
   @unsent += size
   true
 }
