@@ -100,13 +100,11 @@ pub fn Lobby.run(edit self, edit tx: Tx, id: Int, request: Command) fails Refusa
   if @is_ending(id) { return }
 
   match request {
-    :join(room_name, name, given) => @join(
-      edit tx,
-      id,
-      Place { room: room_name, name },
-      given,
-    ) catch :wrong_password {
-      @refuse_guess(edit tx, id, room_name)
+    :join(room_name, name, given) => {
+      place = Place { room: room_name, name }
+      @join(edit tx, id, place, given) catch :wrong_password {
+        @refuse_guess(edit tx, id, room_name)
+      }
     }
     :rename(name) => @rename(edit tx, id, name) catch :wrong_password {
       @refuse_guess(edit tx, id, @place_of(id).room)

@@ -96,7 +96,7 @@ pub spec fn is_carried(was: Rotation, name: Str, new_name: Str, now: Rotation) -
 // front. So whoever comes and goes, nobody who stays can be kept from going first.
 pub spec fn has_rotated(previous: Rotation, names: [Text]) -> Bool {
   every to, name in names {
-    if previous.seat_of(name) is some(from) {
+    if (previous.kept_by(name) else previous.left_under(name)) is some(from) {
       if from == 0 { to == names.size - 1 } else { to < from }
     }
   }
