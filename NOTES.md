@@ -51,12 +51,13 @@
 - In a paused game, bots take the turns that are theirs, and stop at the first person's.
 - A room's commands don't wait for a bot that's thinking, so a tape sent then is out of turn.
 - A bot's turn can't be skipped, even if the server is so busy that it lasts 60 seconds.
-- Even on 99 squares a bot tapes within a second, and other rooms are answered within a tenth of one.
+- Even on 99 squares a bot tapes within a second, if no more than 20 rooms keep bots busy, and other
+  rooms are answered within a tenth of one.
 - A client outside a room is dropped after 30 idle minutes.
 - A line may have 256 bytes. A longer one gets an error in a room, and ends the connection outside one.
 - A client is disconnected once the server holds more than 256 KB for it, or has been unable to send
   it anything for a minute.
-- A client isn't told of each of the others' comings and goings beyond 16 KB in a minute, or while
-  it's 16 KB behind. It gets `People came and went` instead, with who is here now and how the game
-  stands, once a second at most. So a move can arrive before the summary of what came before it.
-  Adding or dismissing a bot counts as one, and so does a change of name.
+- Comings and goings are also summed up for a client that's 16 KB behind. If it has stopped reading,
+  the summary waits, and follows within a second of its reading on.
+- A summary also says how the game stands. A move or a reply can arrive before the summary of what
+  came before it.

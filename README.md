@@ -42,22 +42,37 @@ the next one. A player who leaves or drops out keeps their turns, which are show
 (away)`. They get their seat back by joining under the same name, as long as someone has stayed in
 the room. A game whose players have all left is paused, and can be dealt over.
 
+A player who has stayed since the last game ended keeps their place in line under any name. Anyone
+else is placed by their name at the next deal. They get the place that was left under it (the
+furthest back, if there are several), or else are a newcomer.
+
 A turn never runs out by itself. Once it has lasted 60 seconds, counting from the deal, tape or skip
 that began it, any other player in the room may `skip` it. Someone who is away when they're skipped
 is passed over from then on, with no wait, until they come back. Someone who is there gets the full
 time on every turn.
 
 A password is written like a name, and guards your name in that room while you're there or have a
-seat in an unfinished game. With it you always get back in, even to a full room, and your old
+seat in an unfinished game. With it you get back in, even to a full room, and your old
 connection is closed if it's still there. Without one, anyone can take your seat while you're away.
 Coming back to a seat in an unfinished game never sets or changes its password, so give one when you
 first join. **A password travels unencrypted,** so don't use one that guards anything else.
 
+A room takes only ten wrong passwords from one address, by `join` or `rename`, in the minute from
+the first. For the rest of that minute, any password that the address tries on a guarded name there,
+even the right one, gets `error: too many wrong passwords (try again in a minute)`. Giving none
+isn't a try.
+
 If you mistype your name, `rename` it to one that nobody in the room has. You keep your place in the
-room and in the rotation, your password goes with you, and your old name is free at once. A finished
-game keeps the names that it was played under. If you're watching and take an absent player's name,
-you get their seat, with its score, its turns and its password or lack of one. So if a password
-guards that seat, you need to have joined with the same one.
+room, your password goes with you, and your old name is free at once. A finished game keeps the
+names that it was played under. If you're watching and take an absent player's name, you get their
+seat, with its score, its turns and its password or lack of one. So if a password guards that seat,
+you need to have joined with the same one. If you didn't, there's no need to leave:
+`join ROOM NAME PASSWORD` takes that seat just as `rename` would, with the password that it gives.
+Any other `join` inside a room is refused.
+
+Beyond 16 KB in a minute, other people's comings, goings and changes of name are summed up once a
+second, as `People came and went. Here now: ann, bob`. So are bots that are added and dismissed. You
+still hear every move, and the reply to each of your own commands.
 
 Here's the start of a game, with `>` before what's typed:
 
@@ -101,6 +116,14 @@ So the same deal and the same moves always get the same replies.
 Bots aren't company. A game is paused once all the people who play in it have left, and a room is
 forgotten, with its bots, when its last person goes.
 
+## Limits
+
+- Someone who guesses at a room's passwords holds up everyone else at the same address, who can't
+  open a guarded name there until the minute is over.
+- A full server lets nobody in, even with a password.
+- Someone who leaves and takes another name isn't recognized, so they may go first twice in a row.
+- Bots may take over a second when more than 20 rooms keep them busy.
+
 ## What's proved
 
 These hold for every deal, every sequence of moves, and whoever comes, goes or changes their name.
@@ -142,24 +165,32 @@ They last as long as the room, which is forgotten when its last person goes.
 - No two in a room have the same name, and no name has two seats. A player is away exactly when
   nobody there has their name.
 - While a password guards a name, a room lets someone in under it exactly when they give that
-  password, however full it is. They take the place of anyone who is still there under that name.
+  password and their address has tries left, however full it is. They take the place of anyone who
+  is still there under that name.
+- Once an address has no tries left, every password that it tries on a guarded name gets the same
+  refusal, right or wrong. Counting the tries is only tested.
+- In their own room, a watcher's `join` gets them a seat exactly when it's an absent player's in an
+  unfinished game, a password guards it, and they give that password with tries left.
 - Someone who joins under a free name gets just the password that they gave, or none. A name's
   password never changes while its holder is there or has a seat in an unfinished game. So someone
   who takes an unguarded seat, by `join` or `rename`, has no password, even if they gave one.
 - A name with no password is let in exactly when it's an absent player's in an unfinished game, or a
   place is free and nobody there has it.
 - A change of name is accepted exactly when its sender has no seat in an unfinished game, nobody
-  there has the new name, and any password that guards it is the sender's own.
+  there has the new name, and any password that guards it is the sender's own, with tries left.
 - Someone who changes their name keeps their place in the list of who's here, and their old name is
   free. A new name that was free gets just their password, or none. A refused change leaves the room
   as it was.
 - A deal is refused exactly when the room's game is unfinished and a person who plays in it is there.
   So once they've all left, anyone can deal over it, even if their seats have passwords.
 - A deal's squares depend only on their number and the seed. It seats everyone in the room, once.
-- Whoever went first in a room's last game goes last in the next, and its other players all move
-  nearer to the front, even if they change their names. That's proved for players who stay in the
-  room. A place in line goes to whoever takes an absent player's name, so someone who leaves and
-  comes back may lose their place, or go first twice in a row.
+- A player who is there when a game ends keeps their place in line, under any name, until they
+  leave. It's then left under the name that they had, as an absent player's is, and nobody's coming
+  or change of name moves it. Anyone who has kept no place is seated by the furthest back that's
+  under their name.
+- Whoever has the place that went first goes last in the next game, and those with the other places
+  all move nearer to the front. So whoever went first goes last, unless they both leave and change
+  their name.
 
 **Bots**
 
@@ -192,6 +223,8 @@ takes each line to a room.
 - **That a replaced connection is closed and can do nothing more, and that no reply shows a
   password.** Those runs have passwords too, and other tests have connections race for one name. A
   password's type also keeps it from being printed once it has been read.
+- **That an address has ten tries in a room, for a minute, and uses up nobody else's.** Random
+  guesses by every command are made from two addresses at two rooms, and others race each other.
 - **The lead that a bot sees in a tape.** It's compared with a model that puts the tape on and finds
   all the trails afresh, for every tape of small games and for some on 99 squares.
 - **That a bot gets to think on each of its turns, and does so in time.** The runs against the model
@@ -202,9 +235,12 @@ takes each line to a room.
   familiar surfaces, and with a model of which corners meet.
 - **What a seed deals:** that it's the right number of squares, and that they vary.
 - **The limits** on a line's length, on idle time and on unread output, and that other people's
-  commands can't push a slow player over the last of those, until that player is skipped. The tests
-  of that cover only the limit of 256 KB. A flood of renames can still get a very slow player cut
-  off after a minute, a bug that's listed in [REVIEWS.md](REVIEWS.md).
+  commands can't push a slow player over the last of those, until that player is skipped.
+- **That a flood neither disconnects a player nor costs a turn to one who reads 5,000 bytes a
+  second, and that everyone still learns who's there.** Random floods run on the simulated network,
+  as does one that lasts an hour, and slow/floods.stet has floods on real sockets. For a player who
+  has stopped reading, this relies on the system to report what a socket has yet to send, as Linux
+  and macOS do. Notices that she has received and not read still take up room at her own end.
 
 Some things are checked as the server runs: that a skip or a change of name comes from someone in the
 room, and any indexes and arithmetic that the compiler can't show to be safe, as in writing a move's
