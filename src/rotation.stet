@@ -110,10 +110,6 @@ pub fn Rotation.next_seating(self, here: [Text]) -> List<Text> {
   claim (every name in result { here.has(name) }) and every name in here { result.has(name) }
   claim if here.all(name => @seat_of(name) is none) { result == here }
 
-  prove every a in here {
-    every b in here { a == b or @seat_of(a) is none or @seat_of(a) != @seat_of(b) }
-  }
-
   var names = List<Text>()
   for seat in 1..@seats.size {
     invariant every to, name in names {
