@@ -1208,8 +1208,10 @@ test "however passwords are tried, ten wrong ones a minute are answered" (seed: 
         else => "join {room} eve {word}\nrename {name}\n"
       }
 
-      now = checkpoint().at
+      // A line may arrive a millisecond late, so a client can't tell which minute a tie falls in.
       edit earlier = wrong_at.get_or_insert((machine, room), [])
+      if earlier.first() == checkpoint().at - 60_000 { wait(100ms) }
+      now = checkpoint().at
       if earlier.first() is some(first) and now - first >= 60_000 { earlier.clear() }
       reply = send_from(machine, lines)
       if word == "" {
