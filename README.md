@@ -99,7 +99,7 @@ Here's the start of a game, with `>` before what's typed:
 Anyone in a room can add a bot or dismiss one. A bot takes one of the room's 16 places, under a name
 that nobody there holds, and is listed as `robo (hard bot)`. It watches until the next deal, and is
 then seated and rotated like anyone else. It tapes by itself when its turn comes, and never skips or
-deals.
+deals. Its turn can't be skipped, even if the server is so busy that it lasts 60 seconds.
 
 A bot looks at how the game would stand after each legal tape:
 
@@ -114,15 +114,18 @@ A bot looks at how the game would stand after each legal tape:
 So the same deal and the same moves always get the same replies.
 
 Bots aren't company. A game is paused once all the people who play in it have left, and a room is
-forgotten, with its bots, when its last person goes.
+forgotten, with its game, passwords, wrong tries and bots, when its last person goes.
 
 ## Limits
 
 - Someone who guesses at a room's passwords holds up everyone else at the same address, who can't
   open a guarded name there until the minute is over.
+- Each address has its own ten tries, in IPv6 too. One machine can have a whole block of IPv6
+  addresses, and so any number of tries.
 - A full server lets nobody in, even with a password.
 - Someone who leaves and takes another name isn't recognized, so they may go first twice in a row.
-- Bots may take over a second when more than 20 rooms keep them busy.
+- Even on 99 squares a bot tapes within a second, and other rooms are answered within a tenth of
+  one. Bots may take longer when more than 20 rooms keep them busy.
 
 ## What's proved
 
