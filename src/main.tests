@@ -5,6 +5,7 @@ import random
 import tasks
 import server/scenarios { Checkpoint, checkpoint, close, send_sigterm, wait, write_bytes }
 import ./lobby_model { Model, client_count, random_action }
+import ./scenes/errors
 import ./view
 
 fn with_server(scenario: fn()) {
@@ -45,10 +46,10 @@ test "a room hears who comes and goes, and other rooms don't" with scenarios {
 test "a mistake gets an error, and the connection stays open until quit" with scenarios {
   with_server(() => {
     gather("den", ["ann"])
-    expect send("ann", "\ndance\n") == view.error(:unknown_command)
-    expect send("ann", "join attic ann\n") == view.error(:already_in_room)
-    expect send("ann", "{"x".repeat(1000)}\nhelp\n") == view.error(:line_too_long) + view.help
-    expect send("ann", "leave\nleave\n") == "you leave den\n" + view.error(:not_in_room)
+    expect send("ann", "\ndance\n") == errors.unknown_command
+    expect send("ann", "join attic ann\n") == errors.already_in_room
+    expect send("ann", "{"x".repeat(1000)}\nhelp\n") == errors.line_too_long + view.help
+    expect send("ann", "leave\nleave\n") == "you leave den\n" + errors.not_in_room
 
     reply = write_bytes("ann", "quit\nhelp\n", 1s)
     expect reply.bytes() == "goodbye\n" and reply.is_closed()
@@ -67,7 +68,7 @@ test "a stranger is cut off after a long line or a web request" with scenarios {
 test "a room holds sixteen" with scenarios {
   with_server(() => {
     for i in 0..16 { gather("den", ["p{i}"]) }
-    expect send("late", "join den late\n") == view.welcome + view.error(:room_full)
+    expect send("late", "join den late\n") == view.welcome + errors.room_full
   })
 }
 
@@ -75,7 +76,7 @@ test "of those who ask for a name at once, one gets it" with scenarios {
   with_server(() => {
     replies = simulate(only: [], () => tasks.map_index(3, i => send("c{i}", "join den ann\n")))
     expect replies.count(reply => reply.contains("ann joins")) == 1
-    expect replies.count(reply => reply.contains(view.error(:name_taken))) == 2
+    expect replies.count(reply => reply.contains(errors.name_taken)) == 2
   })
 }
 
@@ -103,14 +104,14 @@ test "a shutdown says goodbye, and doesn't wait for an idle player" with scenari
 test "a game is dealt to the room, and played in turns to its end" with scenarios {
   with_server(() => {
     gather("den", ["ann", "bob"])
-    expect send("ann", "tape 1n 1s\nskip\nlook\n") == view.error(:no_game).repeat(3)
+    expect send("ann", "tape 1n 1s\nskip\nlook\n") == errors.no_game.repeat(3)
     deal = send("bob", "start 1 7\n")
     expect deal.starts_with("bob deals 1 square from seed 7\n") and deal.ends_with("turn: ann\n")
     expect receive("ann") == deal
 
-    expect send("bob", "start\n") == view.error(:game_running)
-    expect send("bob", "tape 1n 1s\n") == view.error(:not_your_turn)
-    expect send("ann", "tape 1n 2s\n") == view.error(:no_such_square)
+    expect send("bob", "start\n") == errors.game_running
+    expect send("bob", "tape 1n 1s\n") == errors.not_your_turn
+    expect send("ann", "tape 1n 2s\n") == errors.no_such_square
     report = send("ann", "tape 1n 1s twist\n")
     expect report.starts_with("ann tapes 1n to 1s with a twist\n")
     expect report.contains("sheet 1: one-sided, 1 rim (1e 1w)\n")
@@ -118,7 +119,7 @@ test "a game is dealt to the room, and played in turns to its end" with scenario
     expect receive("bob") == report
     expect send("bob", "sheets\n") == "sheet 1: one-sided, 1 rim (1e 1w)\n"
 
-    expect send("bob", "tape 1s 1e\n") == view.error(:already_taped)
+    expect send("bob", "tape 1s 1e\n") == errors.already_taped
     expect send("bob", "tape 1w 1e\n").contains("game over")
 
     rematch = send("bob", "start\n")
@@ -147,7 +148,7 @@ test "a watcher can't take the place of a player who drops out of a full room" w
     close("ann")
     refusal = send("late", "join den late\n")
     expect send("ann", "join den ann\n").contains("ann joins")
-    expect refusal == view.welcome + view.error(:room_full)
+    expect refusal == view.welcome + errors.room_full
     expect send("ann", "tape 1n 1s\n").ends_with("turn: bob\n")
   })
 }
@@ -158,10 +159,10 @@ test "a place is kept for an absent player only until the game is over" with sce
     _ = send("ann", "start 1\ntape 1n 1s\n")
     close("ann")
     for i in 0..14 { gather("den", ["w{i}"]) }
-    expect send("late", "join den late\n") == view.welcome + view.error(:room_full)
+    expect send("late", "join den late\n") == view.welcome + errors.room_full
     expect send("bob", "tape 1e 1w\n").contains("game over")
     gather("den", ["late"])
-    expect send("ann", "join den ann\n") == view.welcome + view.error(:room_full)
+    expect send("ann", "join den ann\n") == view.welcome + errors.room_full
   })
 }
 
@@ -170,7 +171,7 @@ test "a latecomer watches, and can deal once the players have gone" with scenari
     gather("den", ["ann"])
     _ = send("ann", "start\n")
     gather("den", ["bob"])
-    expect send("bob", "tape 1n 1s\n") == view.error(:only_watching)
+    expect send("bob", "tape 1n 1s\n") == errors.only_watching
     expect send("bob", "look\n").ends_with("turn: ann\n")
     _ = send("ann", "quit\n")
     expect receive("bob").starts_with("ann leaves\ngame paused")
@@ -239,7 +240,7 @@ test "leaving and joining again doesn't steal a move" with scenarios {
     _ = send("ann", "start\n")
     name = each("bob", "cat")
     expect send(name, "leave\njoin den {name}\ntape 1n 1s\n")
-      .ends_with("turn: ann\n{view.error(:not_your_turn)}")
+      .ends_with("turn: ann\n{errors.not_your_turn}")
   })
 }
 
@@ -329,7 +330,7 @@ test "a line may have 256 bytes, and no more" with scenarios {
     gather("den", ["ann"])
     ending = each("\n", "\r\n")
     expect send("ann", "{"help".pad_end(256)}{ending}") == view.help
-    expect send("ann", "{"help".pad_end(257)}{ending}") == view.error(:line_too_long)
+    expect send("ann", "{"help".pad_end(257)}{ending}") == errors.line_too_long
   })
 }
 
@@ -360,7 +361,7 @@ test "a player who drops out keeps their turn" with scenarios {
     open_game()
     close("bob")
     expect receive("ann") == "bob leaves\nturn: bob (away)\n"
-    expect send("ann", "tape 1n 1s\n") == "error: it isn't your turn\n"
+    expect send("ann", "tape 1n 1s\n") == errors.not_your_turn
 
     notice = "bob joins. Here now: ann, bob\nturn: bob\n"
     expect send("bob", "join den bob\n") == view.welcome + notice
@@ -378,7 +379,7 @@ test "a player can't pass by going and coming back" with scenarios {
     open_game()
     _ = send("bob", each("leave\n", "quit\n"))
     expect send("back", "join den bob\n").ends_with("turn: bob\n")
-    expect send("ann", "tape 1n 1s\n").ends_with(view.error(:not_your_turn))
+    expect send("ann", "tape 1n 1s\n").ends_with(errors.not_your_turn)
   })
 }
 
@@ -386,8 +387,6 @@ test "a player can't pass by going and coming back" with scenarios {
 fn wait_until(since: Checkpoint, time: Duration) {
   wait(time - Duration.from_ms(checkpoint().at - since.at))
 }
-
-const too_early = "error: a turn can't be skipped until it has lasted 60 seconds\n"
 
 test "a turn can be skipped after 60 seconds, which coming back doesn't restart" with scenarios {
   with_server(() => {
@@ -397,12 +396,12 @@ test "a turn can be skipped after 60 seconds, which coming back doesn't restart"
     expect send("bob", "leave\njoin den bob\n").ends_with("turn: bob\n")
     _ = receive("ann")
     wait_until(taped, 59s)
-    expect send("ann", "skip\n") == too_early
+    expect send("ann", "skip\n") == errors.too_early
     wait_until(taped, 60s)
     expect send("ann", "skip\n") == "ann skips bob\nturn: ann\n"
     expect receive("bob") == "ann skips bob\nturn: ann\n"
     expect send("ann", "tape 1n 1s\n").ends_with("turn: bob\n")
-    expect send("ann", "skip\n") == too_early
+    expect send("ann", "skip\n") == errors.too_early
   })
 }
 
@@ -413,8 +412,8 @@ test "only another player can skip a turn, and it doesn't run out by itself" wit
     gather("den", ["cat"])
     _ = receive("bob")
     wait_until(taped, 90s)
-    expect send("cat", "skip\n") == "error: you're watching this game, and can play in the next\n"
-    expect send("bob", "skip\n") == "error: it's your own turn\n"
+    expect send("cat", "skip\n") == errors.only_watching
+    expect send("bob", "skip\n") == errors.own_turn
     expect send("bob", "tape 1n 1s\n").starts_with("bob tapes 1n to 1s")
   })
 }
@@ -478,8 +477,6 @@ test "of the players who skip a turn at once, one does" with scenarios {
   })
 }
 
-const needs_password = "error: that name needs its password\n"
-
 test "a password keeps an absent player's seat for them" with scenarios {
   with_server(() => {
     expect send("ann", "join den ann plum\n") == "{view.welcome}ann joins. Here now: ann\n"
@@ -487,10 +484,9 @@ test "a password keeps an absent player's seat for them" with scenarios {
     open_game()
     _ = send("ann", "leave\n")
     expect send("bob", "tape 1n 1s\n").ends_with("turn: ann (away)\n")
-    expect send("new", "join den ann\n") == view.welcome + needs_password
-    expect send("new", "join den ann pear\n") == needs_password
-    expect send("new", "join den ann plum!\n")
-      == "error: write: join ROOM NAME [PASSWORD], each of 1 to 20 letters, digits, - or _\n"
+    expect send("new", "join den ann\n") == view.welcome + errors.needs_password
+    expect send("new", "join den ann pear\n") == errors.needs_password
+    expect send("new", "join den ann plum!\n") == errors.bad_join
     expect receive("bob") == ""
     expect send("new", "join den ann PLUM\n") == "ann joins. Here now: bob, ann\nturn: ann\n"
     expect send("new", "score\n") == "score: ann 7, bob 0\nturn: ann\n"
@@ -520,11 +516,11 @@ test "coming back to a seat doesn't give it a password" with scenarios {
   with_server(() => {
     gather("den", ["ann", "bob"])
     open_game()
-    expect send("new", "join den bob fig\n") == view.welcome + view.error(:name_taken)
+    expect send("new", "join den bob fig\n") == view.welcome + errors.name_taken
     _ = send("bob", "leave\n")
     notice = "bob joins. Here now: ann, bob\nturn: bob\n"
     expect send("new", "join den bob fig\n") == notice
-    expect send("bob", "join den bob fig\n") == view.error(:name_taken)
+    expect send("bob", "join den bob fig\n") == errors.name_taken
     _ = send("new", "leave\n")
     expect send("bob", "join den bob\n") == notice
   })
@@ -567,14 +563,9 @@ test "a long line that comes in pieces gets one error, and none of it is run" wi
   with_server(() => {
     gather("den", ["ann"])
     for size in [1000, each(0, 10, 100_000)] { expect send("ann", "x".repeat(size)) == "" }
-    expect send("ann", "{each("", " leave")}\nhelp\n") == view.error(:line_too_long) + view.help
+    expect send("ann", "{each("", " leave")}\nhelp\n") == errors.line_too_long + view.help
   })
 }
-
-const name_taken = "error: someone in that room has that name\n"
-const no_such_bot = "error: no bot here has that name\n"
-const game_running = "error: this game isn't over yet\n"
-const room_full = "error: that room is full\n"
 
 test "a bot that's added during a game watches it, and can be dismissed" with scenarios {
   with_server(() => {
@@ -584,12 +575,10 @@ test "a bot that's added during a game watches it, and can be dismissed" with sc
     expect send("ann", "tape 2n 2s twist\n").ends_with("score: ann 7\nturn: ann\n")
     wait(2m)
     expect send("ann", "dismiss robo\n") == "ann dismisses robo\nturn: ann\n"
-    expect send("ann", "bot\nbot robo clever\nbot ro!bo\n")
-      == "error: write: bot NAME [easy|hard]\n".repeat(3)
-    expect send("ann", "dismiss\n") == "error: write: dismiss NAME\n"
-    expect send("ann", "dismiss robo\n") == no_such_bot
-    expect send("out", "bot tin\ndismiss robo\n")
-      == view.welcome + view.error(:not_in_room).repeat(2)
+    expect send("ann", "bot\nbot robo clever\nbot ro!bo\n") == errors.bad_bot.repeat(3)
+    expect send("ann", "dismiss\n") == errors.bad_dismiss
+    expect send("ann", "dismiss robo\n") == errors.no_such_bot
+    expect send("out", "bot tin\ndismiss robo\n") == view.welcome + errors.not_in_room.repeat(2)
   })
 }
 
@@ -599,8 +588,10 @@ test "bots take places, but not one that's kept for an absent player" with scena
     _ = send("ann", "start\n")
     close("bob")
     for i in 1..=14 { expect send("ann", "bot b{i}\n").contains("ann adds b{i}.") }
-    expect send("ann", "bot b15\nbot b1\nbot bob\n") == room_full + name_taken + name_taken
-    expect send("new", "join den cat\njoin den b1\n") == view.welcome + room_full + name_taken
+    expect send("ann", "bot b15\nbot b1\nbot bob\n")
+      == errors.room_full + errors.name_taken + errors.name_taken
+    expect send("new", "join den cat\njoin den b1\n")
+      == view.welcome + errors.room_full + errors.name_taken
     expect send("new", "join den bob\n").contains("b14 (easy bot), bob\n")
   })
 }
@@ -610,7 +601,7 @@ test "the password of someone who has gone doesn't open a bot of that name" with
     gather("den", ["ann"])
     _ = send("bob", "join den bob fig\nleave\n")
     expect send("ann", "bot bob\n").ends_with("Here now: ann, bob (easy bot)\n")
-    expect send("bob", "join den bob {each("", "fig", "plum")}\n") == name_taken
+    expect send("bob", "join den bob {each("", "fig", "plum")}\n") == errors.name_taken
   })
 }
 
@@ -619,7 +610,7 @@ test "of the people and bots who want a name at once, one gets it" with scenario
     gather("den", ["ann", "bob"])
     requests = [("ann", "bot robo\n"), ("bob", "bot robo hard\n"), ("new", "join den robo\n")]
     replies = simulate(only: [], () => tasks.map(requests, ((name, line)) => send(name, line)))
-    expect replies.count(reply => reply.contains(name_taken)) == 2
+    expect replies.count(reply => reply.contains(errors.name_taken)) == 2
   })
 }
 
@@ -630,7 +621,7 @@ test "bots keep neither a game going nor a room open" with scenarios {
     gather("den", ["cat"])
     _ = send("ann", "leave\n")
     expect receive("cat") == "ann leaves\ngame paused: its players have all left (try: start)\n"
-    expect send("cat", "dismiss robo\n") == game_running
+    expect send("cat", "dismiss robo\n") == errors.game_running
     expect send("cat", "start 2 4\n").ends_with("score: robo 0, cat 0\nturn: cat\n")
     _ = send("cat", "leave\n")
     expect send("new", "join den robo\n") == "{view.welcome}robo joins. Here now: robo\n"
@@ -693,7 +684,7 @@ test "bots tape one after another, stay until the game is over, and are rotated"
       "robo tapes 1n to 1s with a twist",
       "tin tapes 2e to 2w with a twist",
     ]
-    expect send("ann", "dismiss tin\n") == game_running
+    expect send("ann", "dismiss tin\n") == errors.game_running
     expect send("ann", "tape 1e 1w\n")
       .ends_with("score: ann 7, robo 11, tin 8\ngame over: robo wins\n")
     expect send("ann", "dismiss tin\n") == "ann dismisses tin\ngame over: robo wins\n"
@@ -712,9 +703,10 @@ test "people and bots keep their own names, and a skip can begin a bot's turn" w
     _ = send("ann", "tape 2n 2s twist\n")
     _ = send("bob", "leave\n")
     _ = receive("ann")
-    expect send("ann", "bot bob\n") == name_taken
-    expect send("new", "join den robo\njoin den robo fig\n") == view.welcome + name_taken.repeat(2)
-    expect send("ann", "dismiss bob\ndismiss ann\n") == no_such_bot.repeat(2)
+    expect send("ann", "bot bob\n") == errors.name_taken
+    expect send("new", "join den robo\njoin den robo fig\n")
+      == view.welcome + errors.name_taken.repeat(2)
+    expect send("ann", "dismiss bob\ndismiss ann\n") == errors.no_such_bot.repeat(2)
 
     wait_until(taped, 60s)
     expect send("ann", "skip\n")
@@ -775,8 +767,7 @@ test "a watcher renames into their seat, and the finished game keeps its names" 
     open_game()
     close("bob")
     _ = send("new", "join den bbo\n")
-    expect send("new", "tape 1n 1s\n")
-      == "error: you're watching this game, and can play in the next\n"
+    expect send("new", "tape 1n 1s\n") == errors.only_watching
     _ = receive("ann")
     expect_all_hear(
       ["new", "ann"],
@@ -801,7 +792,7 @@ test "a password goes with its holder to a free name, and leaves the old one fre
     gather("den", ["ann"])
     _ = receive("cat")
     expect_all_hear(["cat", "ann"], "rename cat\n", "cta is now cat. Here now: cat, ann\n")
-    expect send("third", "join den cat\n") == view.welcome + needs_password
+    expect send("third", "join den cat\n") == view.welcome + errors.needs_password
     expect send("third", "join den cta\n") == "cta joins. Here now: cat, ann, cta\n"
 
     _ = receive("cat")
@@ -816,12 +807,10 @@ test "only its sender hears that a change of name is refused" with scenarios {
     deal_with_bots(["robo"], "2 4")
     gather("den", ["cat"])
     _ = receive("ann")
-    expect send("ann", "rename amy\nrename cat\nrename ann\n") == game_running.repeat(3)
-    expect send("cat", "rename ann\nrename robo\nrename cat\n") == name_taken.repeat(3)
-    expect send("cat", "rename\nrename a b\nrename c!t\n")
-      == "error: write: rename NAME\n".repeat(3)
-    expect send("out", "rename kit\n")
-      == "{view.welcome}error: you aren't in a room (try: join ROOM NAME)\n"
+    expect send("ann", "rename amy\nrename cat\nrename ann\n") == errors.game_running.repeat(3)
+    expect send("cat", "rename ann\nrename robo\nrename cat\n") == errors.name_taken.repeat(3)
+    expect send("cat", "rename\nrename a b\nrename c!t\n") == errors.bad_rename.repeat(3)
+    expect send("out", "rename kit\n") == view.welcome + errors.not_in_room
     expect receive("ann") == "" and receive("cat") == ""
   })
 }
@@ -831,7 +820,7 @@ test "a name can be changed in a full room, which stays full" with scenarios {
     gather("den", ["ann"])
     for i in 1..=15 { expect send("ann", "bot b{i}\n").contains("ann adds b{i}.") }
     expect send("ann", "rename amy\n").starts_with("ann is now amy. Here now: amy, b1 (easy bot)")
-    expect send("new", "join den ann\n") == view.welcome + room_full
+    expect send("new", "join den ann\n") == view.welcome + errors.room_full
   })
 }
 
@@ -857,14 +846,14 @@ test "a watcher only renames into a guarded seat with its password" with scenari
     _ = send("bob", "join den bob fig\n")
     open_game()
     _ = send("new", "join den bbo fig\n")
-    expect send("new", "rename bob\n") == name_taken
+    expect send("new", "rename bob\n") == errors.name_taken
     close("bob")
     _ = send("eve", "join den eve {each("", "plum")}\n")
-    expect send("eve", "rename bob\n") == needs_password
+    expect send("eve", "rename bob\n") == errors.needs_password
 
     expect send("new", "rename bob\n")
       .ends_with("bbo is now bob. Here now: ann, bob, eve\nturn: bob\n")
-    expect send("third", "join den bob\n") == view.welcome + needs_password
+    expect send("third", "join den bob\n") == view.welcome + errors.needs_password
   })
 }
 
@@ -877,7 +866,7 @@ test "renaming into a seat ends being passed over, and doesn't give it a passwor
     expect send("ann", "skip\ntape 1n 1s\n").ends_with("turn: ann\n")
     expect send("bob", "rename bob\n").ends_with("bbo is now bob. Here now: ann, bob\nturn: ann\n")
     expect send("ann", "tape 1e 2e\n").ends_with("turn: bob\n")
-    expect send("new", "join den bob fig\n") == view.welcome + name_taken
+    expect send("new", "join den bob fig\n") == view.welcome + errors.name_taken
   })
 }
 
@@ -889,7 +878,7 @@ test "renaming into a seat resumes a paused game" with scenarios {
     close("ann")
     expect receive("anm") == "ann leaves\ngame paused: its players have all left (try: start)\n"
     expect send("anm", "rename ann\nstart\n")
-      == "anm is now ann. Here now: robo (hard bot), ann\nturn: ann\n{game_running}"
+      == "anm is now ann. Here now: robo (hard bot), ann\nturn: ann\n{errors.game_running}"
     expect send("anm", "tape 2n 2s twist\n").contains("robo tapes 1n to 1s with a twist\n")
   })
 }
@@ -899,7 +888,7 @@ test "the password of someone who has gone doesn't open a name that's changed to
     gather("den", ["ann"])
     _ = send("bob", "join den bob fig\nleave\n")
     expect send("ann", "rename bob\n").ends_with("ann is now bob. Here now: bob\n")
-    expect send("bob", "join den bob fig\n") == name_taken
+    expect send("bob", "join den bob fig\n") == errors.name_taken
   })
 }
 
@@ -925,9 +914,10 @@ test "of those who reach for a seat at once, by any command, one gets it" with s
     gather("den", ["cat", "dan"])
     requests = [("cat", "rename bob\n"), ("dan", "rename bob\n"), ("new", "join den bob\n")]
     replies = simulate(only: [], () => tasks.map(requests, ((name, line)) => send(name, line)))
-    expect replies.count(reply => reply.contains(name_taken)) == 2
+    expect replies.count(reply => reply.contains(errors.name_taken)) == 2
     for at, (name, _) in requests {
-      expect send(name, "tape 1n 1s\n").contains("error: ") == replies[at].contains(name_taken)
+      expect send(name, "tape 1n 1s\n").contains("error: ")
+        == replies[at].contains(errors.name_taken)
     }
   })
 }
@@ -1008,7 +998,7 @@ test "a slow player's tape is made at once during a flood" with scenarios {
         expect heard.contains("ann tapes 1e to 2e")
         for _ in 9..100 { Flood.bots.send(100) }
         wait_until(taped, 60s)
-        expect send("bob", "skip\n").contains(view.error(:own_turn))
+        expect send("bob", "skip\n").contains(errors.own_turn)
       },
     )
   })
@@ -1110,7 +1100,7 @@ test "someone who is owed a summary is answered as usual" with scenarios {
     flood_ann()
     (lines, reply): (Text, Text) = each(
       ("rename amy\n", "ann is now amy. Here now: amy, {other_long_name}\n"),
-      ("{"x".repeat(1000)}\n", view.error(:line_too_long)),
+      ("{"x".repeat(1000)}\n", errors.line_too_long),
       ("help\nhe", view.help),
     )
     expect send("ann", lines) == reply
@@ -1130,8 +1120,6 @@ test "a flood doesn't follow anyone to another room, or hold up a shutdown" with
   })
 }
 
-const too_many = "error: too many wrong passwords (try again in a minute)\n"
-
 // Sends lines from another address, on a connection that then quits. Returns the replies to them.
 fn send_from(machine: Str, lines: Str) -> Text {
   client = scenarios.host(machine).run_function(() => net.connect("server", 8090))
@@ -1147,19 +1135,20 @@ fn use_up_tries() -> ignorable Checkpoint {
   _ = send("ann", "start 2 4\n")
   close("ann")
   first_try = checkpoint()
-  expect send("one", "join den ann fig\n".repeat(5)) == view.welcome + needs_password.repeat(5)
+  expect send("one", "join den ann fig\n".repeat(5))
+    == view.welcome + errors.needs_password.repeat(5)
   _ = send("two", "join den eve fig\n")
-  expect send("two", "rename ann\n".repeat(5)) == needs_password.repeat(5)
+  expect send("two", "rename ann\n".repeat(5)) == errors.needs_password.repeat(5)
   first_try
 }
 
 test "an address has ten tries at a room's passwords, and keeps out no other" with scenarios {
   with_server(() => {
     use_up_tries()
-    expect send("two", "rename ann\n") == too_many
-    expect send("one", "join den ann plum\n") == too_many
-    expect send("new", "join den ann plum\n") == view.welcome + too_many
-    expect send("one", "join den ann\n") == needs_password
+    expect send("two", "rename ann\n") == errors.too_many_tries
+    expect send("one", "join den ann plum\n") == errors.too_many_tries
+    expect send("new", "join den ann plum\n") == view.welcome + errors.too_many_tries
+    expect send("one", "join den ann\n") == errors.needs_password
     expect send_from("far", "join den ann plum\n")
       == "ann joins. Here now: bob, eve, ann\nturn: ann\n"
   })
@@ -1171,7 +1160,7 @@ test "wrong passwords count in one room, for a minute from the first" with scena
     _ = send("zed", "join attic zed pear\n")
     expect send("new", "join attic zed pear\n").ends_with("zed joins. Here now: zed\n")
     wait_until(first_try, 58s)
-    expect send("one", "join den ann plum\n") == too_many
+    expect send("one", "join den ann plum\n") == errors.too_many_tries
     wait_until(first_try, 61s)
     expect send("one", "join den ann plum\n") == "ann joins. Here now: bob, eve, ann\nturn: ann\n"
   })
@@ -1182,7 +1171,7 @@ test "of the guesses that are made at once, ten are answered" with scenarios {
     _ = send("ann", "join den ann plum\n")
     guesses = "join den ann fig\n".repeat(4)
     replies = simulate(only: [], () => tasks.map_index(4, i => send("c{i}", guesses))).join("")
-    expect replies.count(needs_password) == 10 and replies.count(too_many) == 6
+    expect replies.count(errors.needs_password) == 10 and replies.count(errors.too_many_tries) == 6
   })
 }
 
@@ -1215,20 +1204,18 @@ test "however passwords are tried, ten wrong ones a minute are answered" (seed: 
       if earlier.first() is some(first) and now - first >= 60_000 { earlier.clear() }
       reply = send_from(machine, lines)
       if word == "" {
-        expect reply.ends_with(needs_password)
+        expect reply.ends_with(errors.needs_password)
       } else if earlier.size == 10 {
-        expect reply.ends_with(too_many)
+        expect reply.ends_with(errors.too_many_tries)
       } else if word == "{name}s" {
         expect reply.contains("Here now: cat, {name}\n") and not reply.contains("error")
       } else {
-        expect reply.ends_with(needs_password)
+        expect reply.ends_with(errors.needs_password)
         earlier.push(now)
       }
     }
   })
 }
-
-const already_in_room = "error: you're already in a room (try: leave)\n"
 
 // Bob is watching as bbo, and is all that's left of a game in which fig guards his seat.
 fn strand_bob() {
@@ -1244,20 +1231,22 @@ fn strand_bob() {
 test "a watcher joins their guarded seat with its password, and keeps the game" with scenarios {
   with_server(() => {
     strand_bob()
-    expect send("bob", "join den bob plum\n") == needs_password
-    expect send("bob", "join hut bob fig\njoin den ann\n") == already_in_room.repeat(2)
+    expect send("bob", "join den bob plum\n") == errors.needs_password
+    expect send("bob", "join hut bob fig\njoin den ann\n") == errors.already_in_room.repeat(2)
     expect send("bob", "join den bob fig\n") == "bbo is now bob. Here now: bob\nturn: bob\n"
     expect send("bob", "score\n") == "score: ann 7, bob 0\nturn: bob\n"
-    expect send("new", "join den bob\n") == view.welcome + needs_password
+    expect send("new", "join den bob\n") == view.welcome + errors.needs_password
   })
 }
 
 test "a watcher's join uses up a try if it gives a wrong password" with scenarios {
   with_server(() => {
     strand_bob()
-    expect send("bob", "join den bob\njoin den bob plum\n".repeat(10)) == needs_password.repeat(20)
-    expect send("bob", "join den bob fig\njoin den bob\n") == too_many + needs_password
-    expect send("new", "join den bob fig\n") == view.welcome + too_many
+    expect send("bob", "join den bob\njoin den bob plum\n".repeat(10))
+      == errors.needs_password.repeat(20)
+    expect send("bob", "join den bob fig\njoin den bob\n")
+      == errors.too_many_tries + errors.needs_password
+    expect send("new", "join den bob fig\n") == view.welcome + errors.too_many_tries
   })
 }
 
