@@ -6,99 +6,14 @@ import tasks
 import server/scenarios { Checkpoint, checkpoint, close, send_sigterm, wait, write_bytes }
 import ./lobby_model { Model, client_count, random_action }
 import ./scenes/errors
+import ./scenes/helpers {
+  deal_with_bots, expect_all_hear, expect_replaced, gather, open_game, read_slowly, receive, send,
+  wait_until,
+}
 import ./view
 
-fn with_server(scenario: fn()) {
+pub fn with_server(scenario: fn()) {
   scenarios.run(main, settings: ["--listen", "0.0.0.0:8090"], scenario)
-}
-
-// Sends text on the named connection, which stays open, and returns what arrives within a second.
-fn send(connection: Str, text: Str) -> Text {
-  write_bytes(connection, text, 1s).bytes().utf8_lossy()
-}
-
-fn receive(connection: Str) -> Text { send(connection, "") }
-
-// Puts these players in a room, each on a connection of the same name, with nothing left to read.
-fn gather(room: Str, names: [Str]) {
-  for name in names {
-    expect send(name, "join {room} {name}\n").contains("{name} joins")
-  }
-
-  for name in names { _ = receive(name) }
-}
-
-test "a room hears who comes and goes, and other rooms don't" with scenarios {
-  with_server(() => {
-    gather("attic", ["zed"])
-    expect receive("ann") == view.welcome
-    expect send("ann", "join den ann\r\n") == "ann joins. Here now: ann\n"
-    expect send("bob", "join den bob\n") == "{view.welcome}bob joins. Here now: ann, bob\n"
-    expect send("bob", "leave\njoin den rob\n") == "you leave den\nrob joins. Here now: ann, rob\n"
-    close("bob")
-    wait(1s)
-    expect receive("ann")
-      == "bob joins. Here now: ann, bob\nbob leaves\nrob joins. Here now: ann, rob\nrob leaves\n"
-    expect receive("zed") == ""
-  })
-}
-
-test "a mistake gets an error, and the connection stays open until quit" with scenarios {
-  with_server(() => {
-    gather("den", ["ann"])
-    expect send("ann", "\ndance\n") == errors.unknown_command
-    expect send("ann", "join attic ann\n") == errors.already_in_room
-    expect send("ann", "{"x".repeat(1000)}\nhelp\n") == errors.line_too_long + view.help
-    expect send("ann", "leave\nleave\n") == "you leave den\n" + errors.not_in_room
-
-    reply = write_bytes("ann", "quit\nhelp\n", 1s)
-    expect reply.bytes() == "goodbye\n" and reply.is_closed()
-  })
-}
-
-test "a stranger is cut off after a long line or a web request" with scenarios {
-  with_server(() => {
-    gather("den", ["ann"])
-    opening = each("x".repeat(1000), "POST / HTTP/1.1\r\n\r\n")
-    expect write_bytes("web", "{opening}\njoin den eve\n", 1s).is_closed()
-    expect receive("ann") == ""
-  })
-}
-
-test "a room holds sixteen" with scenarios {
-  with_server(() => {
-    for i in 0..16 { gather("den", ["p{i}"]) }
-    expect send("late", "join den late\n") == view.welcome + errors.room_full
-  })
-}
-
-test "of those who ask for a name at once, one gets it" with scenarios {
-  with_server(() => {
-    replies = simulate(only: [], () => tasks.map_index(3, i => send("c{i}", "join den ann\n")))
-    expect replies.count(reply => reply.contains("ann joins")) == 1
-    expect replies.count(reply => reply.contains(errors.name_taken)) == 2
-  })
-}
-
-test "only someone outside a room is dropped for being idle" with scenarios {
-  with_server(() => {
-    gather("den", ["ann"])
-    expect receive("bob") == view.welcome
-    wait(2h, jumps: 10)
-    expect receive("bob") == "goodbye: you were idle for too long\n"
-    expect send("ann", "help\n") == view.help
-  })
-}
-
-test "a shutdown says goodbye, and doesn't wait for an idle player" with scenarios {
-  with_server(() => {
-    gather("den", ["ann"])
-    since = checkpoint()
-    send_sigterm()
-    expect since.exit_codes() == [0]
-    expect checkpoint().at - since.at < 1000
-    expect receive("ann") == "goodbye: the server is shutting down\n"
-  })
 }
 
 test "a game is dealt to the room, and played in turns to its end" with scenarios {
@@ -137,32 +52,6 @@ test "the turn comes to an absent player, who gets their seat back by name" with
     expect send("ann", "tape 1n 1s\n").ends_with("turn: bob (away)\n")
     gather("den", ["bob"])
     expect send("bob", "tape 2n 2s\n").ends_with("turn: ann\n")
-  })
-}
-
-test "a watcher can't take the place of a player who drops out of a full room" with scenarios {
-  with_server(() => {
-    gather("den", ["ann", "bob"])
-    _ = send("bob", "start\n")
-    for i in 0..14 { gather("den", ["w{i}"]) }
-    close("ann")
-    refusal = send("late", "join den late\n")
-    expect send("ann", "join den ann\n").contains("ann joins")
-    expect refusal == view.welcome + errors.room_full
-    expect send("ann", "tape 1n 1s\n").ends_with("turn: bob\n")
-  })
-}
-
-test "a place is kept for an absent player only until the game is over" with scenarios {
-  with_server(() => {
-    gather("den", ["ann", "bob"])
-    _ = send("ann", "start 1\ntape 1n 1s\n")
-    close("ann")
-    for i in 0..14 { gather("den", ["w{i}"]) }
-    expect send("late", "join den late\n") == view.welcome + errors.room_full
-    expect send("bob", "tape 1e 1w\n").contains("game over")
-    gather("den", ["late"])
-    expect send("ann", "join den ann\n") == view.welcome + errors.room_full
   })
 }
 
@@ -271,11 +160,6 @@ test "a newcomer doesn't give anyone two first turns in a row" with scenarios {
   })
 }
 
-fn expect_replaced(connection: Str) {
-  last = write_bytes(connection, "", 1s)
-  expect last.bytes() == "goodbye: you joined from elsewhere\n" and last.is_closed()
-}
-
 test "the server tells everyone what a plain model of rooms would" (seed: Int) with scenarios {
   with_server(() => {
     var rng = random.new(seed), model = Model()
@@ -325,36 +209,6 @@ test "a game without a seed gets a new one" with scenarios {
   })
 }
 
-test "a line may have 256 bytes, and no more" with scenarios {
-  with_server(() => {
-    gather("den", ["ann"])
-    ending = each("\n", "\r\n")
-    expect send("ann", "{"help".pad_end(256)}{ending}") == view.help
-    expect send("ann", "{"help".pad_end(257)}{ending}") == errors.line_too_long
-  })
-}
-
-test "someone who leaves a room has thirty idle minutes" with scenarios {
-  with_server(() => {
-    gather("den", ["ann"])
-    expect send("ann", "leave\n") == "you leave den\n"
-    wait(29m, jumps: 10)
-    expect receive("ann") == ""
-    wait(2m, jumps: 10)
-    expect receive("ann") == "goodbye: you were idle for too long\n"
-  })
-}
-
-// Has ann deal to herself and bob, who are in the den, and make the first move. Returns when that
-// move was made.
-fn open_game() -> ignorable Checkpoint {
-  _ = send("ann", "start 2 4\n")
-  taped = checkpoint()
-  expect send("ann", "tape 2n 2s twist\n").ends_with("score: ann 7, bob 0\nturn: bob\n")
-  _ = receive("bob")
-  taped
-}
-
 test "a player who drops out keeps their turn" with scenarios {
   with_server(() => {
     gather("den", ["ann", "bob"])
@@ -381,11 +235,6 @@ test "a player can't pass by going and coming back" with scenarios {
     expect send("back", "join den bob\n").ends_with("turn: bob\n")
     expect send("ann", "tape 1n 1s\n").ends_with(errors.not_your_turn)
   })
-}
-
-// Waits until this long after a checkpoint.
-fn wait_until(since: Checkpoint, time: Duration) {
-  wait(time - Duration.from_ms(checkpoint().at - since.at))
 }
 
 test "a turn can be skipped after 60 seconds, which coming back doesn't restart" with scenarios {
@@ -559,14 +408,6 @@ test "a replaced connection is closed even partway through a line" with scenario
   })
 }
 
-test "a long line that comes in pieces gets one error, and none of it is run" with scenarios {
-  with_server(() => {
-    gather("den", ["ann"])
-    for size in [1000, each(0, 10, 100_000)] { expect send("ann", "x".repeat(size)) == "" }
-    expect send("ann", "{each("", " leave")}\nhelp\n") == errors.line_too_long + view.help
-  })
-}
-
 test "a bot that's added during a game watches it, and can be dismissed" with scenarios {
   with_server(() => {
     gather("den", ["ann"])
@@ -626,12 +467,6 @@ test "bots keep neither a game going nor a room open" with scenarios {
     _ = send("cat", "leave\n")
     expect send("new", "join den robo\n") == "{view.welcome}robo joins. Here now: robo\n"
   })
-}
-
-// Has ann add these bots to the den, and deal.
-fn deal_with_bots(bots: [Str], deal: Str) {
-  for each in bots { _ = send("ann", "bot {each}\n") }
-  expect send("ann", "start {deal}\n").ends_with("turn: ann\n")
 }
 
 test "a hard bot replies by itself, with the earliest of its best tapes" with scenarios {
@@ -753,12 +588,6 @@ test "someone who is alone with a bot corrects their name, and keeps the room" w
     expect deal.starts_with("ann deals 2 squares from seed 4\n") and deal.ends_with("turn: ann\n")
     expect send("ann", "help\n").contains("\n  rename NAME  ")
   })
-}
-
-// The first of these connections sends a line, and they all hear just this news.
-fn expect_all_hear(connections: [Str], line: Str, news: Str) {
-  expect send(connections[0], line) == news
-  for connection in connections[1..] { expect receive(connection) == news }
 }
 
 test "a watcher renames into their seat, and the finished game keeps its names" with scenarios {
@@ -928,18 +757,6 @@ fn slow_client(lines: Str) -> net.Conn {
   client.add(lines.bytes)
   wait(1s)
   client
-}
-
-// Reads `rate` bytes a second, until `marker` has been read or for `limit` at most.
-fn read_slowly(client: net.Conn, rate: Int, marker: Str, limit: Duration = 2m) -> Text {
-  var heard = List<u8>()
-  deadline = Clock.monotonic() + limit
-  while not heard.contains(marker) and Clock.monotonic() < deadline {
-    wait(100ms)
-    expect Net.read_some(client, edit heard, rate / 10) is :ok(_)
-  }
-
-  heard.utf8_lossy()
 }
 
 const long_name = "e".repeat(20)
