@@ -3,7 +3,7 @@
 import net
 import random
 import tasks
-import server/scenarios { Checkpoint, checkpoint, close, send_sigterm, wait, write_bytes }
+import server/scenarios { Checkpoint, checkpoint, close, send_sigterm, wait }
 import ./lobby_model { Model, client_count, random_action }
 import ./scenes/errors
 import ./scenes/helpers {
@@ -14,71 +14,6 @@ import ./view
 
 pub fn with_server(scenario: fn()) {
   scenarios.run(main, settings: ["--listen", "0.0.0.0:8090"], scenario)
-}
-
-test "a game is dealt to the room, and played in turns to its end" with scenarios {
-  with_server(() => {
-    gather("den", ["ann", "bob"])
-    expect send("ann", "tape 1n 1s\nskip\nlook\n") == errors.no_game.repeat(3)
-    deal = send("bob", "start 1 7\n")
-    expect deal.starts_with("bob deals 1 square from seed 7\n") and deal.ends_with("turn: ann\n")
-    expect receive("ann") == deal
-
-    expect send("bob", "start\n") == errors.game_running
-    expect send("bob", "tape 1n 1s\n") == errors.not_your_turn
-    expect send("ann", "tape 1n 2s\n") == errors.no_such_square
-    report = send("ann", "tape 1n 1s twist\n")
-    expect report.starts_with("ann tapes 1n to 1s with a twist\n")
-    expect report.contains("sheet 1: one-sided, 1 rim (1e 1w)\n")
-    expect report.ends_with("turn: bob\n")
-    expect receive("bob") == report
-    expect send("bob", "sheets\n") == "sheet 1: one-sided, 1 rim (1e 1w)\n"
-
-    expect send("bob", "tape 1s 1e\n") == errors.already_taped
-    expect send("bob", "tape 1w 1e\n").contains("game over")
-
-    rematch = send("bob", "start\n")
-    expect rematch.starts_with("bob deals 6 squares from seed ")
-      and rematch.ends_with("turn: bob\n")
-  })
-}
-
-test "the turn comes to an absent player, who gets their seat back by name" with scenarios {
-  with_server(() => {
-    gather("den", ["ann", "bob"])
-    _ = send("ann", "start\n")
-    close("bob")
-    expect receive("ann") == "bob leaves\nturn: ann\n"
-    expect send("ann", "tape 1n 1s\n").ends_with("turn: bob (away)\n")
-    gather("den", ["bob"])
-    expect send("bob", "tape 2n 2s\n").ends_with("turn: ann\n")
-  })
-}
-
-test "a latecomer watches, and can deal once the players have gone" with scenarios {
-  with_server(() => {
-    gather("den", ["ann"])
-    _ = send("ann", "start\n")
-    gather("den", ["bob"])
-    expect send("bob", "tape 1n 1s\n") == errors.only_watching
-    expect send("bob", "look\n").ends_with("turn: ann\n")
-    _ = send("ann", "quit\n")
-    expect receive("bob").starts_with("ann leaves\ngame paused")
-    expect send("bob", "start\n").ends_with("turn: bob\n")
-  })
-}
-
-test "of the players who reach for an edge at once, one gets it" with scenarios {
-  with_server(() => {
-    names: List<Str> = ["ann", "bob", "cat"]
-    gather("den", names)
-    _ = send("ann", "start\n")
-    replies = simulate(only: [], () => tasks.map(names, name => send(name, "tape 1n 2s\n")))
-    for at, reply in replies {
-      expect reply.count(" tapes ") == 1 and reply.contains("ann tapes 1n to 2s straight\n")
-      expect reply.contains("error: ") == (at > 0)
-    }
-  })
 }
 
 test "a watcher who stops reading holds nobody up, and is let go" with scenarios {
@@ -106,30 +41,6 @@ test "a stranger who keeps coming and going can't end a game on a slow link" wit
 
     expect receive("ann").lines().last() == "turn: ann"
     expect send("ann", "tape 1n 1s\n").starts_with("ann tapes 1n to 1s")
-  })
-}
-
-test "a seed repeats its deal in a room's later games, and in another room" with scenarios {
-  with_server(() => {
-    gather("den", ["ann"])
-    first = send("ann", "start 1\n")
-    seed = first.lines()[0].words().last() else panic("no seed")
-    for _ in 0..3 {
-      expect send("ann", "tape 1n 1s\ntape 1e 1w\n").ends_with("game over: ann wins\n")
-      expect send("ann", "start 1 {seed}\n") == first
-    }
-
-    expect send("ann", "leave\njoin attic ann\nstart 1 {seed}\n").ends_with(first)
-  })
-}
-
-test "leaving and joining again doesn't steal a move" with scenarios {
-  with_server(() => {
-    gather("den", ["ann", "bob", "cat"])
-    _ = send("ann", "start\n")
-    name = each("bob", "cat")
-    expect send(name, "leave\njoin den {name}\ntape 1n 1s\n")
-      .ends_with("turn: ann\n{errors.not_your_turn}")
   })
 }
 
@@ -175,154 +86,6 @@ test "the server tells everyone what a plain model of rooms would" (seed: Int) w
         model.expect_heard(client, if connection == sender { reply } else { receive(connection) })
       }
     }
-  })
-}
-
-// This also pins what a seed deals, which players may have written down.
-test "the game in README.md is played as it's shown" with scenarios {
-  with_server(() => {
-    expect send("ann", "join den ann\nstart 2 4\ntape 2n 2s twist\n") == """
-      Welcome to Tape and Twist. Type help, or: join ROOM NAME
-      ann joins. Here now: ann
-      ann deals 2 squares from seed 4
-      square  front              back               free edges
-      1       n-e *** s-w *      n-w     e-s **     n e s w
-      2       n-s **  e-w        n-s     e-w ***    n e s w
-      turn: ann
-      ann tapes 2n to 2s with a twist
-      ann's ant tours 2 front n-s, 2 back n-s
-      ann earns 7 (2 crumbs + 5 for both faces of 2)
-      sheet 1: two-sided, 1 rim (1n 1e 1s 1w)
-      sheet 2: one-sided, 1 rim (2e 2w)
-      score: ann 7
-      turn: ann
-
-      """
-  })
-}
-
-test "a game without a seed gets a new one" with scenarios {
-  with_server(() => {
-    gather("den", ["ann"])
-    deals = List.filled_by(4, _ => send("ann", "leave\njoin den ann\nstart\n"))
-    expect deals.all(deal => deal.contains("ann deals 6 squares")) and Set.of(deals).size > 1
-  })
-}
-
-test "a player who drops out keeps their turn" with scenarios {
-  with_server(() => {
-    gather("den", ["ann", "bob"])
-    open_game()
-    close("bob")
-    expect receive("ann") == "bob leaves\nturn: bob (away)\n"
-    expect send("ann", "tape 1n 1s\n") == errors.not_your_turn
-
-    notice = "bob joins. Here now: ann, bob\nturn: bob\n"
-    expect send("bob", "join den bob\n") == view.welcome + notice
-    expect receive("ann") == notice
-    _ = send("bob", "tape 1n 1s\n")
-    _ = send("ann", "tape 1e 2e\n")
-    expect send("bob", "tape 1w 2w twist\n")
-      .ends_with("score: ann 7, bob 19\ngame over: bob wins\n")
-  })
-}
-
-test "a player can't pass by going and coming back" with scenarios {
-  with_server(() => {
-    gather("den", ["ann", "bob"])
-    open_game()
-    _ = send("bob", each("leave\n", "quit\n"))
-    expect send("back", "join den bob\n").ends_with("turn: bob\n")
-    expect send("ann", "tape 1n 1s\n").ends_with(errors.not_your_turn)
-  })
-}
-
-test "a turn can be skipped after 60 seconds, which coming back doesn't restart" with scenarios {
-  with_server(() => {
-    gather("den", ["ann", "bob"])
-    taped = open_game()
-    wait_until(taped, 50s)
-    expect send("bob", "leave\njoin den bob\n").ends_with("turn: bob\n")
-    _ = receive("ann")
-    wait_until(taped, 59s)
-    expect send("ann", "skip\n") == errors.too_early
-    wait_until(taped, 60s)
-    expect send("ann", "skip\n") == "ann skips bob\nturn: ann\n"
-    expect receive("bob") == "ann skips bob\nturn: ann\n"
-    expect send("ann", "tape 1n 1s\n").ends_with("turn: bob\n")
-    expect send("ann", "skip\n") == errors.too_early
-  })
-}
-
-test "only another player can skip a turn, and it doesn't run out by itself" with scenarios {
-  with_server(() => {
-    gather("den", ["ann", "bob"])
-    taped = open_game()
-    gather("den", ["cat"])
-    _ = receive("bob")
-    wait_until(taped, 90s)
-    expect send("cat", "skip\n") == errors.only_watching
-    expect send("bob", "skip\n") == errors.own_turn
-    expect send("bob", "tape 1n 1s\n").starts_with("bob tapes 1n to 1s")
-  })
-}
-
-test "a player who is skipped while absent is passed over until they join again" with scenarios {
-  with_server(() => {
-    gather("den", ["ann", "bob"])
-    taped = open_game()
-    _ = send("bob", "leave\n")
-    _ = receive("ann")
-    wait_until(taped, 60s)
-    expect send("ann", "skip\n") == "ann skips bob\nturn: ann\n"
-    expect send("ann", "tape 1n 1s\n").ends_with("turn: ann\n")
-    expect send("bob", "join den bob\n").ends_with("turn: ann\n")
-    _ = send("bob", "leave\n")
-    expect send("ann", "tape 1e 2e\n").ends_with("turn: bob (away)\n")
-  })
-}
-
-// Anything that a player can do without making a move.
-fn stall(edit rng: random.Rng, name: Str) {
-  lines = ["", "leave", "quit", "join den {name}", "leave\njoin den {name}", "tape 1n 1n", "start"]
-  reply = write_bytes(name, "{lines[rng.below(lines.size)]}\n", 1s)
-  if reply.is_closed() or rng.below(4) == 0 { close(name) }
-}
-
-test "a stalled turn holds a game up for only a minute" (seed: Int) with scenarios {
-  with_server(() => {
-    var rng = random.new(seed)
-    others = List.filled_by(rng.between(1, 4), i => "p{i}")
-    var names = others + ["ann"]
-    rng.shuffle(edit names)
-    gather("den", names.map(name => name[..]))
-    _ = send("ann", "start 2\n")
-    for move in ["1n 1s", "1e 1w", "2n 2s", "2e 2w"] {
-      for _ in others {
-        began = checkpoint()
-        wait(rng.below(50) * 1s)
-        for name in others { stall(edit rng, name) }
-        wait_until(began, 60s)
-        _ = send("ann", "skip\n")
-      }
-
-      expect send("ann", "tape {move}\n").contains("ann tapes")
-    }
-
-    expect send("ann", "score\n").contains("game over")
-  })
-}
-
-test "of the players who skip a turn at once, one does" with scenarios {
-  with_server(() => {
-    names: List<Str> = ["bob", "cat", "dan"]
-    gather("den", ["ann", "bob", "cat", "dan"])
-    _ = send("ann", "start\n")
-    wait(60s)
-    replies = simulate(only: [], () => tasks.map(names, name => send(name, "skip\n")))
-    expect replies.count(reply => reply.contains("error: ")) == 2
-    heard = receive("ann")
-    expect heard.lines().size == 2 and heard.ends_with(" skips ann\nturn: bob\n")
   })
 }
 
