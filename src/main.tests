@@ -3,7 +3,7 @@
 import net
 import random
 import tasks
-import server/scenarios { Checkpoint, checkpoint, close, send_sigterm, wait }
+import server/scenarios { checkpoint, close, send_sigterm, wait }
 import ./lobby_model { Model, client_count, random_action }
 import ./scenes/errors
 import ./scenes/helpers {
@@ -89,88 +89,6 @@ test "the server tells everyone what a plain model of rooms would" (seed: Int) w
   })
 }
 
-test "a password keeps an absent player's seat for them" with scenarios {
-  with_server(() => {
-    expect send("ann", "join den ann plum\n") == "{view.welcome}ann joins. Here now: ann\n"
-    gather("den", ["bob"])
-    open_game()
-    _ = send("ann", "leave\n")
-    expect send("bob", "tape 1n 1s\n").ends_with("turn: ann (away)\n")
-    expect send("new", "join den ann\n") == view.welcome + errors.needs_password
-    expect send("new", "join den ann pear\n") == errors.needs_password
-    expect send("new", "join den ann plum!\n") == errors.bad_join
-    expect receive("bob") == ""
-    expect send("new", "join den ann PLUM\n") == "ann joins. Here now: bob, ann\nturn: ann\n"
-    expect send("new", "score\n") == "score: ann 7, bob 0\nturn: ann\n"
-  })
-}
-
-test "a password takes over from a connection that lingers, even in a full room" with scenarios {
-  with_server(() => {
-    gather("den", ["ann"])
-    expect send("bob", "join den bob fig\n").contains("bob joins")
-    open_game()
-    watchers = List.filled_by(14, i => "w{i}")
-    for name in watchers { gather("den", [name]) }
-    for name in watchers + ["ann", "bob"] { _ = receive(name) }
-
-    notice = "bob joins. Here now: ann, bob, {watchers.join(", ")}\nturn: bob\n"
-    expect send("new", "join den bob fig\n") == view.welcome + notice
-    expect_replaced("bob")
-    close("bob")
-    wait(2m)
-    for name in watchers + ["ann"] { expect receive(name) == notice }
-    expect send("new", "tape 1n 1s\n").starts_with("bob tapes 1n to 1s")
-  })
-}
-
-test "coming back to a seat doesn't give it a password" with scenarios {
-  with_server(() => {
-    gather("den", ["ann", "bob"])
-    open_game()
-    expect send("new", "join den bob fig\n") == view.welcome + errors.name_taken
-    _ = send("bob", "leave\n")
-    notice = "bob joins. Here now: ann, bob\nturn: bob\n"
-    expect send("new", "join den bob fig\n") == notice
-    expect send("bob", "join den bob fig\n") == errors.name_taken
-    _ = send("new", "leave\n")
-    expect send("bob", "join den bob\n") == notice
-  })
-}
-
-test "a password stops guarding an absent player's name when the game ends" with scenarios {
-  with_server(() => {
-    expect send("ann", "join den ann plum\n").contains("ann joins")
-    gather("den", ["bob"])
-    open_game()
-    _ = send("bob", "tape 1n 1s\n")
-    _ = send("ann", "tape 1e 2e\nleave\n")
-    expect send("bob", "tape 1w 2w twist\n").contains("game over")
-    expect send("new", "join den ann\n").contains("ann joins. Here now: bob, ann\n")
-  })
-}
-
-test "of those who give a name's password at once, one is left with it" with scenarios {
-  with_server(() => {
-    gather("den", ["ann"])
-    _ = send("bob", "join den bob fig\n")
-    replies = simulate(only: [], () => tasks.map_index(3, i => send("c{i}", "join den bob fig\n")))
-    expect replies.all(reply => reply.contains("bob joins"))
-    expect replies.count(reply => reply.ends_with("goodbye: you joined from elsewhere\n")) == 2
-    wait(1m)
-    expect receive("ann") == "bob joins. Here now: ann, bob\n".repeat(4)
-  })
-}
-
-test "a replaced connection is closed even partway through a line" with scenarios {
-  with_server(() => {
-    _ = send("old", "join den ann plum\n")
-    expect send("old", "x".repeat(each(10, 1000))) == ""
-    expect send("new", "join den ann plum\n").contains("ann joins")
-    expect_replaced("old")
-  })
-}
-
 test "a bot that's added during a game watches it, and can be dismissed" with scenarios {
   with_server(() => {
     gather("den", ["ann"])
@@ -197,15 +115,6 @@ test "bots take places, but not one that's kept for an absent player" with scena
     expect send("new", "join den cat\njoin den b1\n")
       == view.welcome + errors.room_full + errors.name_taken
     expect send("new", "join den bob\n").contains("b14 (easy bot), bob\n")
-  })
-}
-
-test "the password of someone who has gone doesn't open a bot of that name" with scenarios {
-  with_server(() => {
-    gather("den", ["ann"])
-    _ = send("bob", "join den bob fig\nleave\n")
-    expect send("ann", "bot bob\n").ends_with("Here now: ann, bob (easy bot)\n")
-    expect send("bob", "join den bob {each("", "fig", "plum")}\n") == errors.name_taken
   })
 }
 
@@ -378,21 +287,6 @@ test "a watcher renames into their seat, and the finished game keeps its names" 
   })
 }
 
-test "a password goes with its holder to a free name, and leaves the old one free" with scenarios {
-  with_server(() => {
-    _ = send("cat", "join den cta plum\n")
-    gather("den", ["ann"])
-    _ = receive("cat")
-    expect_all_hear(["cat", "ann"], "rename cat\n", "cta is now cat. Here now: cat, ann\n")
-    expect send("third", "join den cat\n") == view.welcome + errors.needs_password
-    expect send("third", "join den cta\n") == "cta joins. Here now: cat, ann, cta\n"
-
-    _ = receive("cat")
-    expect send("new", "join den cat plum\n").ends_with("cat joins. Here now: cat, ann, cta\n")
-    expect_replaced("cat")
-  })
-}
-
 test "only its sender hears that a change of name is refused" with scenarios {
   with_server(() => {
     gather("den", ["ann"])
@@ -432,36 +326,6 @@ test "a change of name doesn't restart a turn, and its sender leaves under the n
   })
 }
 
-test "a watcher only renames into a guarded seat with its password" with scenarios {
-  with_server(() => {
-    gather("den", ["ann"])
-    _ = send("bob", "join den bob fig\n")
-    open_game()
-    _ = send("new", "join den bbo fig\n")
-    expect send("new", "rename bob\n") == errors.name_taken
-    close("bob")
-    _ = send("eve", "join den eve {each("", "plum")}\n")
-    expect send("eve", "rename bob\n") == errors.needs_password
-
-    expect send("new", "rename bob\n")
-      .ends_with("bbo is now bob. Here now: ann, bob, eve\nturn: bob\n")
-    expect send("third", "join den bob\n") == view.welcome + errors.needs_password
-  })
-}
-
-test "renaming into a seat ends being passed over, and doesn't give it a password" with scenarios {
-  with_server(() => {
-    gather("den", ["ann", "bob"])
-    open_game()
-    _ = send("bob", "leave\njoin den bbo fig\n")
-    wait(60s)
-    expect send("ann", "skip\ntape 1n 1s\n").ends_with("turn: ann\n")
-    expect send("bob", "rename bob\n").ends_with("bbo is now bob. Here now: ann, bob\nturn: ann\n")
-    expect send("ann", "tape 1e 2e\n").ends_with("turn: bob\n")
-    expect send("new", "join den bob fig\n") == view.welcome + errors.name_taken
-  })
-}
-
 test "renaming into a seat resumes a paused game" with scenarios {
   with_server(() => {
     gather("den", ["ann"])
@@ -472,15 +336,6 @@ test "renaming into a seat resumes a paused game" with scenarios {
     expect send("anm", "rename ann\nstart\n")
       == "anm is now ann. Here now: robo (hard bot), ann\nturn: ann\n{errors.game_running}"
     expect send("anm", "tape 2n 2s twist\n").contains("robo tapes 1n to 1s with a twist\n")
-  })
-}
-
-test "the password of someone who has gone doesn't open a name that's changed to" with scenarios {
-  with_server(() => {
-    gather("den", ["ann"])
-    _ = send("bob", "join den bob fig\nleave\n")
-    expect send("ann", "rename bob\n").ends_with("ann is now bob. Here now: bob\n")
-    expect send("bob", "join den bob fig\n") == errors.name_taken
   })
 }
 
@@ -697,136 +552,6 @@ test "a flood doesn't follow anyone to another room, or hold up a shutdown" with
 
     send_sigterm()
     expect receive("ann") == "goodbye: the server is shutting down\n"
-  })
-}
-
-// Sends lines from another address, on a connection that then quits. Returns the replies to them.
-fn send_from(machine: Str, lines: Str) -> Text {
-  client = scenarios.host(machine).run_function(() => net.connect("server", 8090))
-  client.add("{lines}quit\n".bytes)
-  read_slowly(client, 10_000, "goodbye\n").trim_prefix(view.welcome).trim_suffix("goodbye\n")
-}
-
-// Ann has dropped out of a game, and two connections have had ten tries at her password. Returns
-// when the first was made.
-fn use_up_tries() -> ignorable Checkpoint {
-  _ = send("ann", "join den ann plum\n")
-  gather("den", ["bob"])
-  _ = send("ann", "start 2 4\n")
-  close("ann")
-  first_try = checkpoint()
-  expect send("one", "join den ann fig\n".repeat(5))
-    == view.welcome + errors.needs_password.repeat(5)
-  _ = send("two", "join den eve fig\n")
-  expect send("two", "rename ann\n".repeat(5)) == errors.needs_password.repeat(5)
-  first_try
-}
-
-test "an address has ten tries at a room's passwords, and keeps out no other" with scenarios {
-  with_server(() => {
-    use_up_tries()
-    expect send("two", "rename ann\n") == errors.too_many_tries
-    expect send("one", "join den ann plum\n") == errors.too_many_tries
-    expect send("new", "join den ann plum\n") == view.welcome + errors.too_many_tries
-    expect send("one", "join den ann\n") == errors.needs_password
-    expect send_from("far", "join den ann plum\n")
-      == "ann joins. Here now: bob, eve, ann\nturn: ann\n"
-  })
-}
-
-test "wrong passwords count in one room, for a minute from the first" with scenarios {
-  with_server(() => {
-    first_try = use_up_tries()
-    _ = send("zed", "join attic zed pear\n")
-    expect send("new", "join attic zed pear\n").ends_with("zed joins. Here now: zed\n")
-    wait_until(first_try, 58s)
-    expect send("one", "join den ann plum\n") == errors.too_many_tries
-    wait_until(first_try, 61s)
-    expect send("one", "join den ann plum\n") == "ann joins. Here now: bob, eve, ann\nturn: ann\n"
-  })
-}
-
-test "of the guesses that are made at once, ten are answered" with scenarios {
-  with_server(() => {
-    _ = send("ann", "join den ann plum\n")
-    guesses = "join den ann fig\n".repeat(4)
-    replies = simulate(only: [], () => tasks.map_index(4, i => send("c{i}", guesses))).join("")
-    expect replies.count(errors.needs_password) == 10 and replies.count(errors.too_many_tries) == 6
-  })
-}
-
-test "however passwords are tried, ten wrong ones a minute are answered" (seed: Int)
-    with scenarios {
-  with_server(() => {
-    var rng = random.new(seed), wrong_at = Map<(Text, Text), List<Int>>()
-    rooms: List<Text> = ["den", "attic"]
-    for room in rooms {
-      for name in ["ann", "bob"] { _ = send(name, "join {room} {name} {name}s\n") }
-      _ = send("ann", "start\n")
-      _ = send(room, "join {room} cat\n")
-      for name in ["ann", "bob"] { _ = send(name, "leave\n") }
-    }
-
-    for _ in 0..200 {
-      if rng.below(30) == 0 { wait(rng.below(60) * 1s) }
-      (machine, room) = ("far{rng.below(2)}", rooms[rng.below(2)])
-      (name, word) = (["ann", "bob"][rng.below(2)], ["", "anns", "bobs", "fig"][rng.below(4)])
-      lines = match rng.below(3) {
-        0 => "join {room} {name} {word}\n"
-        1 => "join {room} eve {name}s\njoin {room} {name} {word}\n"
-        else => "join {room} eve {word}\nrename {name}\n"
-      }
-
-      // A line may arrive a millisecond late, so a client can't tell which minute a tie falls in.
-      edit earlier = wrong_at.get_or_insert((machine, room), [])
-      if earlier.first() == checkpoint().at - 60_000 { wait(100ms) }
-      now = checkpoint().at
-      if earlier.first() is some(first) and now - first >= 60_000 { earlier.clear() }
-      reply = send_from(machine, lines)
-      if word == "" {
-        expect reply.ends_with(errors.needs_password)
-      } else if earlier.size == 10 {
-        expect reply.ends_with(errors.too_many_tries)
-      } else if word == "{name}s" {
-        expect reply.contains("Here now: cat, {name}\n") and not reply.contains("error")
-      } else {
-        expect reply.ends_with(errors.needs_password)
-        earlier.push(now)
-      }
-    }
-  })
-}
-
-// Bob is watching as bbo, and is all that's left of a game in which fig guards his seat.
-fn strand_bob() {
-  gather("den", ["ann"])
-  _ = send("bob", "join den bob fig\n")
-  open_game()
-  close("bob")
-  _ = send("bob", "join den bbo\n")
-  close("ann")
-  _ = receive("bob")
-}
-
-test "a watcher joins their guarded seat with its password, and keeps the game" with scenarios {
-  with_server(() => {
-    strand_bob()
-    expect send("bob", "join den bob plum\n") == errors.needs_password
-    expect send("bob", "join hut bob fig\njoin den ann\n") == errors.already_in_room.repeat(2)
-    expect send("bob", "join den bob fig\n") == "bbo is now bob. Here now: bob\nturn: bob\n"
-    expect send("bob", "score\n") == "score: ann 7, bob 0\nturn: bob\n"
-    expect send("new", "join den bob\n") == view.welcome + errors.needs_password
-  })
-}
-
-test "a watcher's join uses up a try if it gives a wrong password" with scenarios {
-  with_server(() => {
-    strand_bob()
-    expect send("bob", "join den bob\njoin den bob plum\n".repeat(10))
-      == errors.needs_password.repeat(20)
-    expect send("bob", "join den bob fig\njoin den bob\n")
-      == errors.too_many_tries + errors.needs_password
-    expect send("new", "join den bob fig\n") == view.welcome + errors.too_many_tries
   })
 }
 

@@ -1,6 +1,6 @@
 // The steps that scenes on several topics take.
 import net
-import server/scenarios { Checkpoint, checkpoint, wait, write_bytes }
+import server/scenarios { Checkpoint, checkpoint, close, wait, write_bytes }
 
 // Sends text on the named connection, which stays open, and returns what arrives within a second.
 pub fn send(connection: Str, text: Str) -> Text {
@@ -60,4 +60,15 @@ pub fn read_slowly(client: net.Conn, rate: Int, marker: Str, limit: Duration = 2
   }
 
   heard.utf8_lossy()
+}
+
+// Bob is watching as bbo, and is all that's left of a game in which fig guards his seat.
+pub fn strand_bob() {
+  gather("den", ["ann"])
+  _ = send("bob", "join den bob fig\n")
+  open_game()
+  close("bob")
+  _ = send("bob", "join den bbo\n")
+  close("ann")
+  _ = receive("bob")
 }
