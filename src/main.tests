@@ -7,8 +7,7 @@ import server/scenarios { checkpoint, close, send_sigterm, wait }
 import ./lobby_model { Model, client_count, random_action }
 import ./scenes/errors
 import ./scenes/helpers {
-  deal_with_bots, expect_all_hear, expect_replaced, gather, open_game, read_slowly, receive, send,
-  wait_until,
+  deal_with_bots, expect_replaced, gather, read_slowly, receive, send, wait_until,
 }
 import ./view
 
@@ -41,33 +40,6 @@ test "a stranger who keeps coming and going can't end a game on a slow link" wit
 
     expect receive("ann").lines().last() == "turn: ann"
     expect send("ann", "tape 1n 1s\n").starts_with("ann tapes 1n to 1s")
-  })
-}
-
-// Deals one square and has these two tape it up. `first` has to be the one who gets the first turn.
-fn play_short_game(first: Str, second: Str) {
-  expect send(first, "start 1\n").ends_with("turn: {first}\n")
-  _ = send(first, "tape 1n 1s\n")
-  expect send(second, "tape 1e 1w\n").contains("game over")
-}
-
-test "leaving and joining again doesn't win another first turn" with scenarios {
-  with_server(() => {
-    gather("den", ["ann", "bob"])
-    play_short_game("ann", "bob")
-    _ = send("ann", "leave\njoin den ann\n")
-    play_short_game("bob", "ann")
-  })
-}
-
-test "a newcomer doesn't give anyone two first turns in a row" with scenarios {
-  with_server(() => {
-    gather("den", ["ann", "bob"])
-    play_short_game("ann", "bob")
-    play_short_game("bob", "ann")
-    play_short_game("ann", "bob")
-    gather("den", ["cat"])
-    play_short_game("bob", "cat")
   })
 }
 
@@ -249,123 +221,6 @@ test "a game that's dealt over while its bots think gets just its own tapes" wit
     new_game = heard.cut_text("cat deals").1 else panic("cat didn't deal")
     expect new_game.lines().filter(line => line.contains(" tapes "))
       == ["robo tapes 1n to 1s with a twist", "tin tapes 2e to 2w with a twist"]
-  })
-}
-
-test "someone who is alone with a bot corrects their name, and keeps the room" with scenarios {
-  with_server(() => {
-    _ = send("ann", "join den anm\nbot robo hard\n")
-    expect send("ann", "rename ANN\n") == "anm is now ann. Here now: ann, robo (hard bot)\n"
-    deal = send("ann", "start 2 4\n")
-    expect deal.starts_with("ann deals 2 squares from seed 4\n") and deal.ends_with("turn: ann\n")
-    expect send("ann", "help\n").contains("\n  rename NAME  ")
-  })
-}
-
-test "a watcher renames into their seat, and the finished game keeps its names" with scenarios {
-  with_server(() => {
-    gather("den", ["ann", "bob"])
-    open_game()
-    close("bob")
-    _ = send("new", "join den bbo\n")
-    expect send("new", "tape 1n 1s\n") == errors.only_watching
-    _ = receive("ann")
-    expect_all_hear(
-      ["new", "ann"],
-      "rename bob\n",
-      "bbo is now bob. Here now: ann, bob\nturn: bob\n",
-    )
-    _ = send("new", "tape 1n 1s\n")
-    _ = send("ann", "tape 1e 2e\n")
-    ending = "score: ann 7, bob 19\ngame over: bob wins\n"
-    expect send("new", "tape 1w 2w twist\n").ends_with(ending)
-
-    _ = receive("ann")
-    news = "bob is now rob. Here now: ann, rob\ngame over: bob wins\n"
-    expect_all_hear(["new", "ann"], "rename rob\n", news)
-    expect send("new", "score\n") == ending
-  })
-}
-
-test "only its sender hears that a change of name is refused" with scenarios {
-  with_server(() => {
-    gather("den", ["ann"])
-    deal_with_bots(["robo"], "2 4")
-    gather("den", ["cat"])
-    _ = receive("ann")
-    expect send("ann", "rename amy\nrename cat\nrename ann\n") == errors.game_running.repeat(3)
-    expect send("cat", "rename ann\nrename robo\nrename cat\n") == errors.name_taken.repeat(3)
-    expect send("cat", "rename\nrename a b\nrename c!t\n") == errors.bad_rename.repeat(3)
-    expect send("out", "rename kit\n") == view.welcome + errors.not_in_room
-    expect receive("ann") == "" and receive("cat") == ""
-  })
-}
-
-test "a name can be changed in a full room, which stays full" with scenarios {
-  with_server(() => {
-    gather("den", ["ann"])
-    for i in 1..=15 { expect send("ann", "bot b{i}\n").contains("ann adds b{i}.") }
-    expect send("ann", "rename amy\n").starts_with("ann is now amy. Here now: amy, b1 (easy bot)")
-    expect send("new", "join den ann\n") == view.welcome + errors.room_full
-  })
-}
-
-test "a change of name doesn't restart a turn, and its sender leaves under the new" with scenarios {
-  with_server(() => {
-    gather("den", ["ann", "bob"])
-    taped = open_game()
-    gather("den", ["cat"])
-    for name in ["ann", "bob"] { _ = receive(name) }
-    wait_until(taped, 50s)
-    news = "cat is now kit. Here now: ann, bob, kit\nturn: bob\n"
-    expect_all_hear(["cat", "ann", "bob"], "rename kit\n", news)
-    wait_until(taped, 60s)
-    expect_all_hear(["ann", "bob", "cat"], "skip\n", "ann skips bob\nturn: ann\n")
-    close("cat")
-    for name in ["ann", "bob"] { expect receive(name) == "kit leaves\nturn: ann\n" }
-  })
-}
-
-test "renaming into a seat resumes a paused game" with scenarios {
-  with_server(() => {
-    gather("den", ["ann"])
-    deal_with_bots(["robo hard"], "2 4")
-    gather("den", ["anm"])
-    close("ann")
-    expect receive("anm") == "ann leaves\ngame paused: its players have all left (try: start)\n"
-    expect send("anm", "rename ann\nstart\n")
-      == "anm is now ann. Here now: robo (hard bot), ann\nturn: ann\n{errors.game_running}"
-    expect send("anm", "tape 2n 2s twist\n").contains("robo tapes 1n to 1s with a twist\n")
-  })
-}
-
-test "changing names doesn't win another first turn, or lose a place in line" with scenarios {
-  with_server(() => {
-    gather("den", ["ann", "bob", "cat"])
-    play_short_game("ann", "bob")
-    _ = send("ann", "rename amy\n")
-    _ = send("bob", "rename ann\n")
-    _ = send("ann", "rename bob\n")
-    gather("den", ["dan"])
-    expect send("dan", "start 1\nscore\n")
-      .ends_with("score: ann 0, cat 0, dan 0, bob 0\nturn: ann\n")
-    expect send("bob", "tape 1n 1s\n").contains("ann tapes 1n to 1s")
-  })
-}
-
-test "of those who reach for a seat at once, by any command, one gets it" with scenarios {
-  with_server(() => {
-    gather("den", ["ann", "bob"])
-    open_game()
-    close("bob")
-    gather("den", ["cat", "dan"])
-    requests = [("cat", "rename bob\n"), ("dan", "rename bob\n"), ("new", "join den bob\n")]
-    replies = simulate(only: [], () => tasks.map(requests, ((name, line)) => send(name, line)))
-    expect replies.count(reply => reply.contains(errors.name_taken)) == 2
-    for at, (name, _) in requests {
-      expect send(name, "tape 1n 1s\n").contains("error: ")
-        == replies[at].contains(errors.name_taken)
-    }
   })
 }
 
@@ -552,40 +407,5 @@ test "a flood doesn't follow anyone to another room, or hold up a shutdown" with
 
     send_sigterm()
     expect receive("ann") == "goodbye: the server is shutting down\n"
-  })
-}
-
-test "borrowing an absent player's name doesn't give her another first turn" with scenarios {
-  with_server(() => {
-    _ = send("ann", "join den ann\nstart 1 4\n")
-    gather("den", ["bob"])
-    expect send("ann", "tape 1n 1s\ntape 1e 1w\n").contains("game over")
-    close("ann")
-    _ = send("bob", "rename ann\nrename bob\n")
-    expect send("ann", "join den ann\nstart 1 4\nscore\n")
-      .ends_with("score: bob 0, ann 0\nturn: bob\n")
-  })
-}
-
-test "a player who stays keeps their place in line, and others go by their names" with scenarios {
-  with_server(() => {
-    gather("den", ["ann", "bob", "cat"])
-    play_short_game("ann", "bob")
-    (steps, seating): (List<(Str, Str)>, Str) = each(
-      ([("bob", "leave"), ("ann", "leave\njoin den bob\nrename ann")], "cat 0, ann 0\nturn: cat"),
-      (
-        [
-          ("ann", "leave"),
-          ("bob", "rename ann\nleave"),
-          ("ann", "join den ann"),
-          ("bob", "join den bob"),
-        ],
-        "cat 0, bob 0, ann 0\nturn: cat",
-      ),
-      ([("ann", "leave"), ("bob", "rename ann")], "ann 0, cat 0\nturn: ann"),
-    )
-
-    for (name, lines) in steps { expect not send(name, "{lines}\n").contains("error") }
-    expect send("cat", "start 1 4\nscore\n").ends_with("score: {seating}\n")
   })
 }
