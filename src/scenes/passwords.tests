@@ -161,3 +161,15 @@ test "a watcher joins their guarded seat with its password, and keeps the game" 
     expect send("new", "join den bob\n") == view.welcome + errors.needs_password
   })
 }
+
+test "a watcher who joins a guarded seat leaves their own password behind" with scenarios {
+  with_server(() => {
+    gather("den", ["ann"])
+    _ = send("bob", "join den bob fig\n")
+    _ = send("ann", "start 2 4\n")
+    _ = send("bob", "leave\njoin den bbo pear\n")
+    expect send("bob", "join den bob fig\n") == "bbo is now bob. Here now: ann, bob\nturn: ann\n"
+    expect send("new", "join den bob pear\n") == view.welcome + errors.needs_password
+    expect send("new", "join den bbo\n") == "bbo joins. Here now: ann, bob, bbo\nturn: ann\n"
+  })
+}

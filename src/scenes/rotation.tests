@@ -78,3 +78,38 @@ test "a player who stays keeps their place in line, and others go by their names
     expect send("cat", "start 1 4\nscore\n").ends_with("score: {seating}\n")
   })
 }
+
+test "a player who takes over their own connection keeps their place in line" with scenarios {
+  with_server(() => {
+    _ = send("ann", "join den ann plum\n")
+    gather("den", ["bob"])
+    _ = send("ann", "start 1 4\ntape 1n 1s\n")
+    expect send("bob", "tape 1e 1w\n").contains("game over")
+    _ = send("new", "join den ann plum\nrename amy\n")
+    _ = send("cat", "join den cat\nstart 1 4\n")
+    expect send("cat", "score\n") == "score: bob 0, cat 0, amy 0\nturn: bob\n"
+  })
+}
+
+test "after a game that's dealt over, everyone is placed by their name" with scenarios {
+  with_server(() => {
+    gather("den", ["ann", "bob"])
+    _ = send("ann", "start 2 4\n")
+    gather("den", ["cat"])
+    for name in ["ann", "bob"] { _ = send(name, "leave\n") }
+    _ = send("ann", "join den amy\n")
+    _ = send("dan", "join den dan\nstart 1 4\n")
+    expect send("dan", "score\n") == "score: cat 0, amy 0, dan 0\nturn: cat\n"
+  })
+}
+
+test "a dismissed bot's place in line goes to a person of its name" with scenarios {
+  with_server(() => {
+    gather("den", ["ann"])
+    expect send("ann", "bot robo\nstart 1 4\ntape 1n 1s\n").contains("game over")
+    _ = send("ann", "dismiss robo\n")
+    gather("den", ["cat"])
+    _ = send("robo", "join den robo\nstart 1 4\n")
+    expect send("robo", "score\n") == "score: robo 0, cat 0, ann 0\nturn: robo\n"
+  })
+}

@@ -54,6 +54,32 @@ test "wrong passwords count in one room, for a minute from the first" with scena
   })
 }
 
+test "a right password leaves the tries as they were, and other refusals come first"
+    with scenarios {
+  with_server(() => {
+    _ = send("ann", "join den ann plum\n")
+    expect send("two", "join den ann fig\n".repeat(9))
+      == view.welcome + errors.needs_password.repeat(9)
+    expect send("three", "join den ann plum\n") == "{view.welcome}ann joins. Here now: ann\n"
+    expect send("two", "join den ann fig\n") == errors.needs_password
+    expect send("two", "join den ann plum\n") == errors.too_many_tries
+    expect send("two", "join den eve pear\n") == "eve joins. Here now: ann, eve\n"
+    expect send("two", "rename ann\n") == errors.name_taken
+    expect send("two", "join den ann plum\n") == errors.already_in_room
+  })
+}
+
+test "a room's wrong passwords are forgotten with it" with scenarios {
+  with_server(() => {
+    _ = send("ann", "join den ann plum\n")
+    expect send("two", "join den ann fig\n".repeat(10))
+      == view.welcome + errors.needs_password.repeat(10)
+    _ = send("ann", "leave\njoin den ann pear\n")
+    expect send("two", "join den ann plum\n") == errors.needs_password
+    expect send("two", "join den ann pear\n") == "ann joins. Here now: ann\n"
+  })
+}
+
 test "a watcher's join uses up a try if it gives a wrong password" with scenarios {
   with_server(() => {
     strand_bob()

@@ -102,6 +102,18 @@ test "a player who is skipped while absent is passed over until they join again"
   })
 }
 
+test "a turn's time runs on while its game is paused" with scenarios {
+  with_server(() => {
+    gather("den", ["ann", "bob"])
+    _ = send("ann", "start 2 4\n")
+    gather("den", ["cat"])
+    for name in ["ann", "bob"] { _ = send(name, "leave\n") }
+    wait(61s)
+    expect send("bob", "join den bob\n") == "bob joins. Here now: cat, bob\nturn: ann (away)\n"
+    expect send("bob", "skip\n") == "bob skips ann\nturn: bob\n"
+  })
+}
+
 test "of the players who skip a turn at once, one does" with scenarios {
   with_server(() => {
     names: List<Str> = ["bob", "cat", "dan"]
