@@ -6,10 +6,11 @@ import ./bot { Plan }
 import ./command { Command, Name }
 import ./forecast { Position }
 import ./guesses { Address, Guesses }
+import ./guest { Guest }
 import ./pace { Pace }
 import ./password { Password }
 import ./refusal { Refusal }
-import ./room { Guest, Room }
+import ./room { Room }
 import ./view
 
 const random_seeds = 1_000_000  // A seed is shown so that it can be typed in again.
@@ -88,7 +89,7 @@ pub fn Lobby.take_outbox(edit self, id: Int, unsent: Size = 0) -> Outbox {
   var outbox = replace(edit client.outbox, Outbox {})
   client.pace.note_backlog(unsent + outbox.text.size)
   if client.pace.has_missed and not outbox.is_last and client.place is some(place) {
-    summary = @rooms.at(place.room).catch_up()
+    summary = @rooms.at(place.room).summary()
     if client.pace.admit_summary(summary.size, Clock.monotonic()) { outbox.text.add(summary) }
   }
 
@@ -140,7 +141,7 @@ pub fn Lobby.run(edit self, edit tx: Tx, id: Int, request: Command) fails Refusa
     :show(topic) => @tell(edit tx, id, @rooms.at(@place_of(id).room).show(topic))
     :leave => @leave(edit tx, id, @place_of(id))
     :help => @tell(edit tx, id, view.help)
-    :quit => @hang_up(edit tx, id, "goodbye\n")
+    :quit => @hang_up(edit tx, id, :quit)
   }
 }
 
@@ -181,7 +182,7 @@ fn Lobby.join(edit self, edit tx: Tx, id: Int, place: Place, given: Password?) {
   news = entered.enter(Guest { name: place.name, kind: :person(id) }, given, may_try)
   if replaced is some(old_id) {
     @clients.at_to_edit(old_id).place = none  // So that it doesn't leave the room as it closes.
-    @hang_up(edit tx, old_id, "goodbye: you joined from elsewhere\n")
+    @hang_up(edit tx, old_id, :replaced)
   }
 
   @clients.at_to_edit(id).place = place
@@ -214,7 +215,7 @@ fn Lobby.leave(edit self, edit tx: Tx, id: Int, place: Place) {
   news = @rooms.at_to_edit(place.room).leave(place.name)
   @clients.at_to_edit(id).place = none
   @clients.at_to_edit(id).pace = Pace()
-  @tell(edit tx, id, "you leave {place.room}\n")
+  @tell(edit tx, id, view.leave_reply(place.room))
   @tell_of_visit(edit tx, id, place.room, news)
   if @rooms.at(place.room).clients().is_empty() {
     @rooms.remove(place.room)
@@ -224,14 +225,14 @@ fn Lobby.leave(edit self, edit tx: Tx, id: Int, place: Place) {
 
 pub fn Lobby.tell(edit self, edit tx: Tx, id: Int, text: Str) {
   if @clients.at(id).outbox.text.size + text.size > max_outbox_size {
-    return @hang_up(edit tx, id, "goodbye: you fell too far behind\n")
+    return @hang_up(edit tx, id, :too_far_behind)
   }
 
   @post(edit tx, id, text, is_last: false)
 }
 
-fn Lobby.hang_up(edit self, edit tx: Tx, id: Int, goodbye: Str) {
-  @post(edit tx, id, goodbye, is_last: true)
+fn Lobby.hang_up(edit self, edit tx: Tx, id: Int, goodbye: view.Goodbye) {
+  @post(edit tx, id, goodbye.line, is_last: true)
 }
 
 fn Lobby.post(edit self, edit tx: Tx, id: Int, text: Str, is_last: Bool) {

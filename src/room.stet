@@ -1,10 +1,11 @@
 // A room, the people and bots in it, and their game. Each change returns what everyone there should
-// be told.
+// be told, in the words of view.stet.
 import ./board { Tape }
 import ./bot { Plan }
 import ./command { Name, Topic }
 import ./forecast { Level, Position }
 import ./game { Game, Move, Player, can_skip, earnings, is_next, is_skipped }
+import ./guest { Guest, has_bot, is_here }
 import ./paper { SquareCount }
 import ./password { Password }
 import ./refusal { Refusal }
@@ -12,15 +13,6 @@ import ./rotation { Rotation, has_rotated, is_carried, is_left, is_settled }
 import ./view
 
 const max_guests = 16
-
-pub type Kind = person(client: Int) | bot(Level)
-pub data Guest { name: Name, kind: Kind }
-
-pub fn Guest.client(self) -> Int? {
-  if @kind is :person(id) { id } else { none }
-}
-
-fn Guest.is_bot(self) -> Bool { @kind is :bot(_) }
 
 pub type Room {
   pub readonly guests: List<Guest> = [],
@@ -87,14 +79,6 @@ pub type Room {
       if (old self).holds(name) and @holds(name) { @guard_on(name) == (old self).guard_on(name) }
     }
   }
-
-pub spec fn is_here(guests: [Guest], name: Str) -> Bool {
-  any guest in guests { guest.name == name }
-}
-
-pub spec fn has_bot(guests: [Guest], name: Str) -> Bool {
-  any guest in guests { guest.name == name and guest.kind is :bot(_) }
-}
 
 pub spec fn has_attendance(current: Game, guests: [Guest]) -> Bool {
   current.players.all_distinct(player => player.name)
@@ -210,8 +194,8 @@ pub fn Room.enter(edit self, take guest: Guest, given: Password?, may_try: Bool)
     none => @guests.push(guest)
   }
 
-  status = set_away(edit @game, guest.name, false)
-  "{guest.name} joins. Here now: {@who_is_here()}\n{status}"
+  @game?.set_away(guest.name, false)
+  view.join_notice(guest.name, @guests, @game)
 }
 
 fn Room.has_free_place(self) -> Bool {
@@ -236,8 +220,8 @@ pub fn Room.add_bot(edit self, name: Name, bot_name: Name, level: Level) -> Text
   if not @has_free_place() { fail Refusal.room_full }
   @passwords.swap_remove(bot_name)  // Someone who has gone may have left one.
   @guests.push(Guest { name: bot_name, kind: :bot(level) })
-  status = set_away(edit @game, bot_name, false)
-  "{name} adds {bot_name}. Here now: {@who_is_here()}\n{status}"
+  @game?.set_away(bot_name, false)
+  view.add_bot_notice(name, bot_name, @guests, @game)
 }
 
 pub fn Room.dismiss(edit self, name: Name, bot_name: Name) -> Text fails Refusal {
@@ -256,7 +240,8 @@ pub fn Room.dismiss(edit self, name: Name, bot_name: Name) -> Text fails Refusal
   if has_seat(@game, bot_name) { fail Refusal.game_running }
   @guests.retain(guest => guest.name != bot_name)
   @rotation.leave(bot_name)
-  "{name} dismisses {bot_name}\n{set_away(edit @game, bot_name, true)}"
+  @game?.set_away(bot_name, true)
+  view.dismiss_notice(name, bot_name, @game)
 }
 
 pub fn Room.leave(edit self, name: Name) -> Text {
@@ -266,7 +251,8 @@ pub fn Room.leave(edit self, name: Name) -> Text {
 
   @guests.retain(guest => guest.name != name)
   @rotation.leave(name)
-  "{name} leaves\n{set_away(edit @game, name, true)}"
+  @game?.set_away(name, true)
+  view.leave_notice(name, @game)
 }
 
 pub spec fn is_renamed(before: [Guest], name: Name, new_name: Name, after: [Guest]) -> Bool {
@@ -324,9 +310,9 @@ pub fn Room.rename(edit self, name: Name, new_name: Name, may_try: Bool) -> Text
   }
 
   @rotation.rename(name, new_name)
-  if edit @game is some(current) { current.set_away(name, true) }
-  status = set_away(edit @game, new_name, false)
-  "{name} is now {new_name}. Here now: {@who_is_here()}\n{status}"
+  @game?.set_away(name, true)  // A watcher may have a seat in a game that's over.
+  @game?.set_away(new_name, false)
+  view.rename_notice(name, new_name, @guests, @game)
 }
 
 // A watcher gives the password of an absent player's guarded seat, and renames into it. That's the
@@ -357,29 +343,10 @@ pub fn Room.take_seat(edit self, name: Name, seat: Name, given: Password?, may_t
 }
 
 // What to tell someone who has missed some comings and goings.
-pub fn Room.catch_up(self) -> Text {
-  status = if @game is some(current) { view.status(current) } else { "" }
-  "People came and went. Here now: {@who_is_here()}\n{status}"
-}
-
-fn Room.who_is_here(self) -> Text {
-  names = @guests.map(guest => match guest.kind {
-    :person(_) => "{guest.name}"
-    :bot(level) => "{guest.name} ({level.name} bot)"
-  })
-
-  names.join(", ")
-}
+pub fn Room.summary(self) -> Text { view.summary(@guests, @game) }
 
 // The clients of the people who are here.
 pub fn Room.clients(self) -> List<Int> { @guests.filter_map(guest => guest.client()) }
-
-// Returns how the game stands afterward, if there is one.
-fn set_away(edit running: Game?, name: Name, is_away: Bool) -> Text {
-  edit current = running else return ""
-  current.set_away(name, is_away)
-  view.status(current)
-}
 
 // Each guest has one seat, and nobody else has any.
 pub spec fn seats_everyone(names: [Text], guests: [Guest]) -> Bool {
@@ -431,7 +398,7 @@ pub fn Room.start(edit self, name: Name, count: SquareCount, seed: Int, at: Mono
   @game = dealt
   @rotation = Rotation(names)
   @turn_began = at
-  "{name} deals {count.with_noun("square", "squares")} from seed {seed}\n{view.show(dealt, :look)}"
+  view.deal_report(dealt, name, seed)
 }
 
 // The player whose turn it was has put on this one tape, and the turn has gone to the next.
@@ -528,7 +495,7 @@ pub fn Room.skip(edit self, name: Name, at: MonotonicTime) -> Text fails Refusal
   edit current = @game else fail Refusal.no_game
   skipped = current.skip(name, at - @turn_began)
   @turn_began = at
-  "{name} skips {skipped}\n{view.status(current)}"
+  view.skip_report(current, name, skipped)
 }
 
 pub fn Room.show(self, topic: Topic) -> Text fails Refusal {

@@ -102,13 +102,13 @@ fn skip_line(edit connection: listener.Connection, id: Int) {
 
 // The listener calls this whenever a connection ends, unless handle_connection returned normally.
 pub fn send_goodbye(socket: net.Conn, reason: listener.EndReason) {
-  why = match reason {
-    :full => "the server is full"
-    :draining => "the server is shutting down"
-    :idle => "you were idle for too long"
-    :too_long => Refusal.line_too_long.message
+  goodbye: view.Goodbye = match reason {
+    :full => :server_full
+    :draining => :shutdown
+    :idle => :idle
+    :too_long => :line_too_long
     :stopped(_) | :closed | :aborted => return
   }
 
-  _ = Net.write(socket, "goodbye: {why}\n")
+  _ = Net.write(socket, goodbye.line)
 }

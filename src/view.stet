@@ -1,7 +1,8 @@
-// The text that players see.
+// The text that players see, apart from the reasons for a refusal, which are in refusal.stet.
 import ./board { Board }
 import ./command { Topic }
 import ./game { Game, Move }
+import ./guest { Guest }
 import ./paper { Edge, End, Face, Side, other_side }
 import ./payout { Tour, is_paid }
 import ./refusal { Refusal }
@@ -36,6 +37,52 @@ pub const help = """
 
 pub fn error(refusal: Refusal) -> Text { "error: {refusal.message}\n" }
 
+// The last thing that a connection is sent.
+pub table Goodbye | line: Text {
+  quit            | "goodbye\n"
+  replaced        | "goodbye: you joined from elsewhere\n"
+  too_far_behind  | "goodbye: you fell too far behind\n"
+  idle            | "goodbye: you were idle for too long\n"
+  line_too_long   | "goodbye: {Refusal.line_too_long.message}\n"
+  server_full     | "goodbye: the server is full\n"
+  shutdown        | "goodbye: the server is shutting down\n"
+}
+
+pub fn leave_reply(room_name: Str) -> Text { "you leave {room_name}\n" }
+
+// A notice tells a room that someone has come, gone or changed their name.
+pub fn join_notice(name: Str, guests: [Guest], running: Game?) -> Text {
+  "{name} joins. Here now: {guest_list(guests)}\n{status_if_any(running)}"
+}
+
+pub fn leave_notice(name: Str, running: Game?) -> Text { "{name} leaves\n{status_if_any(running)}" }
+
+pub fn rename_notice(name: Str, new_name: Str, guests: [Guest], running: Game?) -> Text {
+  "{name} is now {new_name}. Here now: {guest_list(guests)}\n{status_if_any(running)}"
+}
+
+pub fn add_bot_notice(name: Str, bot_name: Str, guests: [Guest], running: Game?) -> Text {
+  "{name} adds {bot_name}. Here now: {guest_list(guests)}\n{status_if_any(running)}"
+}
+
+pub fn dismiss_notice(name: Str, bot_name: Str, running: Game?) -> Text {
+  "{name} dismisses {bot_name}\n{status_if_any(running)}"
+}
+
+// A summary stands for any number of notices that a client has missed.
+pub fn summary(guests: [Guest], running: Game?) -> Text {
+  "People came and went. Here now: {guest_list(guests)}\n{status_if_any(running)}"
+}
+
+fn guest_list(guests: [Guest]) -> Text {
+  names = guests.map(guest => match guest.kind {
+    :person(_) => "{guest.name}"
+    :bot(level) => "{guest.name} ({level.name} bot)"
+  })
+
+  names.join(", ")
+}
+
 pub fn show(current: Game, topic: Topic) -> Text {
   match topic {
     :look => squares_table(current) + status(current)
@@ -45,7 +92,12 @@ pub fn show(current: Game, topic: Topic) -> Text {
   }
 }
 
-// What a room is told after a move.
+// A report tells a room of a deal, a move or a skip.
+pub fn deal_report(dealt: Game, name: Str, seed: Int) -> Text {
+  squares = dealt.board.squares.size.with_noun("square", "squares")
+  "{name} deals {squares} from seed {seed}\n{show(dealt, :look)}"
+}
+
 pub fn move_report(current: Game, name: Str, move: Move, closed: [Tour]) -> Text {
   how = if move.join == :twist { "with a twist" } else { "straight" }
   var text = "{name} tapes {edge_name(move.first)} to {edge_name(move.second)} {how}\n"
@@ -53,7 +105,13 @@ pub fn move_report(current: Game, name: Str, move: Move, closed: [Tour]) -> Text
   text + sheet_list(current.board) + score_line(current) + status(current)
 }
 
-pub fn status(current: Game) -> Text {
+pub fn skip_report(current: Game, name: Str, skipped: Str) -> Text {
+  "{name} skips {skipped}\n{status(current)}"
+}
+
+fn status_if_any(running: Game?) -> Text { status(running else return "") }
+
+fn status(current: Game) -> Text {
   if current.is_over() { return verdict(current.leaders()) }
   if current.is_abandoned() {
     return "game paused: its players have all left (try: start)\n"
