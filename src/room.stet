@@ -19,9 +19,7 @@ pub type Room {
   game: Game? = none,
   turn_began: MonotonicTime = MonotonicTime.distant_past(),
   rotation: Rotation = Rotation([]),
-
-  // The password that each name came in with, which only counts while that name is held.
-  passwords: Map<Text, Password> = Map(),
+  passwords: Map<Text, Password> = Map(),  // By the name that each guards.
 }
   claim @guests.size + kept_places(@game) <= 16 and @guests.all_distinct(guest => guest.name)
 
@@ -69,6 +67,9 @@ pub type Room {
   claim every method except [start, play, play_bot, skip] {
     is_undisturbed(old @game, @game, @guests) and @turn_began == old @turn_began
   }
+
+  // A password is forgotten as soon as nobody holds its name.
+  claim every name: Text { not @passwords.has(name) or @holds(name) }
 
   // No password guards a bot's name, so none can take its place.
   claim every guest in @guests { guest.kind is :person(_) or not @passwords.has(guest.name) }
@@ -167,7 +168,7 @@ pub fn Room.enter(edit self, take guest: Guest, given: Password?, may_try: Bool)
           and not is_here(old @guests, guest.name)))
   }
 
-  // A name that wasn't held gets just the password that was given, whatever it had before.
+  // A name that wasn't held gets just the password that was given.
   claim if succeeds and not (old self).holds(guest.name) { @guard_on(guest.name) == given }
   claim if succeeds {
     @guests == match (old @guests).find_where(other => other.name == guest.name) {
@@ -181,7 +182,6 @@ pub fn Room.enter(edit self, take guest: Guest, given: Password?, may_try: Bool)
   position = @guests.find_where(other => other.name == guest.name)
   if not is_held(@guests, @game, guest.name) {
     if not @has_free_place() { fail Refusal.room_full }
-    @passwords.retain((name, _) => is_held(@guests, @game, name))
     if given is some(word) { @passwords[guest.name] = word }
   } else if @passwords.get(guest.name) is some(right) {
     right.check(given, may_try)
@@ -218,7 +218,6 @@ pub fn Room.add_bot(edit self, name: Name, bot_name: Name, level: Level) -> Text
 
   if is_held(@guests, @game, bot_name) { fail Refusal.name_taken }
   if not @has_free_place() { fail Refusal.room_full }
-  @passwords.swap_remove(bot_name)  // Someone who has gone may have left one.
   @guests.push(Guest { name: bot_name, kind: :bot(level) })
   @game?.set_away(bot_name, false)
   view.add_bot_notice(name, bot_name, @guests, @game)
@@ -250,6 +249,7 @@ pub fn Room.leave(edit self, name: Name) -> Text {
   claim is_left(old @rotation, name, @rotation)
 
   @guests.retain(guest => guest.name != name)
+  if not has_seat(@game, name) { @passwords.swap_remove(name) }
   @rotation.leave(name)
   @game?.set_away(name, true)
   view.leave_notice(name, @game)
@@ -287,7 +287,7 @@ pub fn Room.rename(edit self, name: Name, new_name: Name, may_try: Bool) -> Text
     not @holds(name) and is_renamed(old @guests, name, new_name, @guests)
   }
 
-  // A name that was free gets just their password, whatever it had before.
+  // A name that was free gets just their password.
   claim if succeeds and not (old self).holds(new_name) {
     @guard_on(new_name) == (old self).guard_on(name)
   }
@@ -298,7 +298,6 @@ pub fn Room.rename(edit self, name: Name, new_name: Name, may_try: Bool) -> Text
   if has_seat(@game, name) { fail Refusal.game_running }
   if @guests.any(guest => guest.name == new_name) { fail Refusal.name_taken }
   if not has_seat(@game, new_name) {
-    @passwords.swap_remove(new_name)  // Someone who has gone may have left one.
     if @passwords.get(name) is some(word) { @passwords[new_name] = word }
   } else if @passwords.get(new_name) is some(right) {
     right.check(@passwords.get(name), may_try)
@@ -348,6 +347,11 @@ pub fn Room.summary(self) -> Text { view.summary(@guests, @game) }
 // The clients of the people who are here.
 pub fn Room.clients(self) -> List<Int> { @guests.filter_map(guest => guest.client()) }
 
+// Once a game has ended or been dealt over, its absent players hold their names no longer.
+fn forget_absent(edit passwords: Map<Text, Password>, guests: [Guest]) {
+  passwords.retain((name, _) => guests.any(guest => guest.name == name))
+}
+
 // Each guest has one seat, and nobody else has any.
 pub spec fn seats_everyone(names: [Text], guests: [Guest]) -> Bool {
   names.all_distinct(name => name)
@@ -396,6 +400,7 @@ pub fn Room.start(edit self, name: Name, count: SquareCount, seed: Int, at: Mono
   names = @rotation.next_seating(@guests.map(guest => guest.name))
   dealt = Game(paper.deal(count, seed), names, bots)
   @game = dealt
+  forget_absent(edit @passwords, @guests)
   @rotation = Rotation(names)
   @turn_began = at
   view.deal_report(dealt, name, seed)
@@ -426,7 +431,11 @@ pub fn Room.play(edit self, name: Name, move: Move, at: MonotonicTime) -> Text f
 
   edit current = @game else fail Refusal.no_game
   closed = current.play(name, move)
-  if current.is_over() { @rotation = Rotation.after_game(current.players) }
+  if current.is_over() {
+    forget_absent(edit @passwords, @guests)
+    @rotation = Rotation.after_game(current.players)
+  }
+
   @turn_began = at
   view.move_report(current, name, move, closed)
 }

@@ -8,7 +8,28 @@ test "the passwords of people who have gone don't pile up" {
     _ = den.leave("p{id}")
   }
 
-  expect den.passwords.size == 1
+  expect den.passwords.is_empty()
+}
+
+test "an absent player's password is kept until their game ends or is dealt over" {
+  var den = Room()
+  now = Clock.monotonic()
+  _ = den.enter(Guest { name: "ann", kind: :person(1) }, Password("plum"), may_try: true)
+  _ = den.enter(Guest { name: "bob", kind: :person(2) }, Password("fig"), may_try: true)
+  _ = den.start("ann", 1, 4, now)
+  _ = den.play("ann", move("1n 1s straight"), now)
+  _ = den.leave("ann")
+  expect den.passwords.size == 2
+
+  if each(true, false) {
+    _ = den.play("bob", move("1e 1w straight"), now)
+    expect den.passwords.keys() == ["bob"]
+  } else {
+    _ = den.enter(Guest { name: "cat", kind: :person(3) }, Password("pear"), may_try: true)
+    _ = den.leave("bob")
+    _ = den.start("cat", 1, 4, now)
+    expect den.passwords.keys() == ["cat"]
+  }
 }
 
 test "a password isn't kept under the names that its holder has given up" {
