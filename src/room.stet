@@ -36,9 +36,16 @@ pub type Room {
 
   // After that, only someone who is here keeps a seat, and nobody's arrival changes any.
   claim every name: Text { @rotation.kept_by(name) is none or is_here(@guests, name) }
-  claim every method except [start, play, play_bot, leave, dismiss, rename, take_seat] {
-    @rotation == old @rotation
-  }
+  claim every method except [
+    start,
+    play,
+    play_bot,
+    leave,
+    dismiss,
+    rename,
+    take_seat,
+    change_name,
+  ] { @rotation == old @rotation }
 
   // Once whoever went first has left, nothing takes the last place away from the name they left
   // under.
@@ -297,21 +304,8 @@ pub fn Room.rename(edit self, name: Name, new_name: Name, may_try: Bool) -> Text
 
   if has_seat(@game, name) { fail Refusal.game_running }
   if @guests.any(guest => guest.name == new_name) { fail Refusal.name_taken }
-  if not has_seat(@game, new_name) {
-    if @passwords.get(name) is some(word) { @passwords[new_name] = word }
-  } else if @passwords.get(new_name) is some(right) {
-    right.check(@passwords.get(name), may_try)
-  }
-
-  @passwords.swap_remove(name)
-  for edit guest in @guests {
-    if guest.name == name { guest.name = new_name }
-  }
-
-  @rotation.rename(name, new_name)
-  @game?.set_away(name, true)  // A watcher may have a seat in a game that's over.
-  @game?.set_away(new_name, false)
-  view.rename_notice(name, new_name, @guests, @game)
+  if @passwords.get(new_name) is some(right) { right.check(@passwords.get(name), may_try) }
+  @change_name(name, new_name)
 }
 
 // A watcher gives the password of an absent player's guarded seat, and renames into it. That's the
@@ -337,8 +331,29 @@ pub fn Room.take_seat(edit self, name: Name, seat: Name, given: Password?, may_t
   if has_seat(@game, name) or not is_absent { fail Refusal.already_in_room }
   right = @passwords.get(seat) else fail Refusal.already_in_room
   right.check(given, may_try)
-  @passwords[name] = right
-  @rename(name, seat, may_try)
+  @change_name(name, seat)
+}
+
+// Makes a change of name that `rename` or `take_seat` has allowed.
+fn Room.change_name(edit self, name: Name, new_name: Name) -> Text {
+  proved require is_here(@guests, name) and not has_bot(@guests, name)
+  proved require not is_seated(@game, name) and not is_here(@guests, new_name)
+
+  // Their password goes with them to a free name. A seat keeps its own, or its lack of one.
+  if @passwords.swap_remove(name) is some(own) and not has_seat(@game, new_name) {
+    @passwords[new_name] = own
+  }
+
+  for edit guest in @guests {
+    if guest.name == name { guest.name = new_name }
+  }
+
+  @rotation.rename(name, new_name)
+
+  // They have no seat in an unfinished game, but a finished one still tracks who is away.
+  @game?.set_away(name, true)
+  @game?.set_away(new_name, false)
+  view.rename_notice(name, new_name, @guests, @game)
 }
 
 // What to tell someone who has missed some comings and goings.
