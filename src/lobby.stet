@@ -33,12 +33,13 @@ pub data BotTurn { room: Text, position: Position }
 // What a client has yet to be sent. If `is_last` is set, its connection ends after that.
 pub data Outbox { text: Text = "", is_last: Bool = false }
 
-data Place { room: Name, name: Name }
+// The room that a client is in, and their name there.
+data Member { room: Name, name: Name }
 
 data Client {
   address: Address,
   outbox: Outbox = Outbox {},
-  place: Place? = none,
+  member: Member? = none,
   pace: Pace = Pace(),
 }
 
@@ -70,11 +71,11 @@ pub fn Lobby.connect(edit self, address: Address = Address {}) -> Int {
 
 // This is safe to repeat, as a cleanup has to be.
 pub fn Lobby.disconnect(edit self, edit tx: Tx, id: Int) {
-  if @clients.get(id)?.place is some(place) { @leave(edit tx, id, place) }
+  if @clients.get(id)?.member is some(member) { @leave(edit tx, id, member) }
   @clients.remove(id)
 }
 
-pub fn Lobby.is_in_room(self, id: Int) -> Bool { @clients.at(id).place is not none }
+pub fn Lobby.is_in_room(self, id: Int) -> Bool { @clients.at(id).member is not none }
 
 pub fn Lobby.has_output(self, id: Int) -> Bool { @clients.at(id).outbox.text != "" }
 
@@ -88,8 +89,8 @@ pub fn Lobby.take_outbox(edit self, id: Int, unsent: Size = 0) -> Outbox {
   edit client = @clients.at_to_edit(id)
   var outbox = replace(edit client.outbox, Outbox {})
   client.pace.note_backlog(unsent + outbox.text.size)
-  if client.pace.has_missed and not outbox.is_last and client.place is some(place) {
-    summary = @rooms.at(place.room).summary()
+  if client.pace.has_missed and not outbox.is_last and client.member is some(member) {
+    summary = @rooms.at(member.room).summary()
     if client.pace.admit_summary(summary.size, Clock.monotonic()) { outbox.text.add(summary) }
   }
 
@@ -102,44 +103,44 @@ pub fn Lobby.run(edit self, edit tx: Tx, id: Int, request: Command) fails Refusa
 
   match request {
     :join(room_name, name, given) => {
-      place = Place { room: room_name, name }
-      @join(edit tx, id, place, given) catch :wrong_password {
+      member = Member { room: room_name, name }
+      @join(edit tx, id, member, given) catch :wrong_password {
         @refuse_guess(edit tx, id, room_name)
       }
     }
     :rename(name) => @rename(edit tx, id, name) catch :wrong_password {
-      @refuse_guess(edit tx, id, @place_of(id).room)
+      @refuse_guess(edit tx, id, @member_of(id).room)
     }
     :start(count, chosen_seed) => {
-      place = @place_of(id)
+      member = @member_of(id)
       seed = chosen_seed else Random.below(random_seeds)
-      news = @rooms.at_to_edit(place.room).start(place.name, count, seed, Clock.monotonic())
-      @tell_of_turn(edit tx, place.room, news)
+      news = @rooms.at_to_edit(member.room).start(member.name, count, seed, Clock.monotonic())
+      @tell_of_turn(edit tx, member.room, news)
     }
     :tape(move) => {
-      place = @place_of(id)
-      news = @rooms.at_to_edit(place.room).play(place.name, move, Clock.monotonic())
-      @tell_of_turn(edit tx, place.room, news)
+      member = @member_of(id)
+      news = @rooms.at_to_edit(member.room).play(member.name, move, Clock.monotonic())
+      @tell_of_turn(edit tx, member.room, news)
     }
     :skip => {
-      place = @place_of(id)
+      member = @member_of(id)
 
       // allow(slow-guard): it looks for the sender among 16 guests at most.
-      news = @rooms.at_to_edit(place.room).skip(place.name, Clock.monotonic())
-      @tell_of_turn(edit tx, place.room, news)
+      news = @rooms.at_to_edit(member.room).skip(member.name, Clock.monotonic())
+      @tell_of_turn(edit tx, member.room, news)
     }
     :add_bot(name, level) => {
-      place = @place_of(id)
-      news = @rooms.at_to_edit(place.room).add_bot(place.name, name, level)
-      @tell_of_visit(edit tx, id, place.room, news)
+      member = @member_of(id)
+      news = @rooms.at_to_edit(member.room).add_bot(member.name, name, level)
+      @tell_of_visit(edit tx, id, member.room, news)
     }
     :dismiss(name) => {
-      place = @place_of(id)
-      news = @rooms.at_to_edit(place.room).dismiss(place.name, name)
-      @tell_of_visit(edit tx, id, place.room, news)
+      member = @member_of(id)
+      news = @rooms.at_to_edit(member.room).dismiss(member.name, name)
+      @tell_of_visit(edit tx, id, member.room, news)
     }
-    :show(topic) => @tell(edit tx, id, @rooms.at(@place_of(id).room).show(topic))
-    :leave => @leave(edit tx, id, @place_of(id))
+    :show(topic) => @tell(edit tx, id, @rooms.at(@member_of(id).room).show(topic))
+    :leave => @leave(edit tx, id, @member_of(id))
     :help => @tell(edit tx, id, view.help)
     :quit => @hang_up(edit tx, id, :quit)
   }
@@ -161,7 +162,7 @@ pub fn Lobby.play_bot(edit self, edit tx: Tx, room_name: Str, chosen: Plan) {
   @tell_of_turn(edit tx, room_name, news)
 }
 
-fn Lobby.place_of(self, id: Int) -> Place { @clients.at(id).place else fail Refusal.not_in_room }
+fn Lobby.member_of(self, id: Int) -> Member { @clients.at(id).member else fail Refusal.not_in_room }
 
 fn Lobby.may_try(self, id: Int, room_name: Name) -> Bool {
   @guesses.get(room_name)?.may_try(@clients.at(id).address, Clock.monotonic()) else true
@@ -174,52 +175,52 @@ fn Lobby.refuse_guess(edit self, edit tx: Tx, id: Int, room_name: Name) {
   @tell(edit tx, id, view.error(:wrong_password))
 }
 
-fn Lobby.join(edit self, edit tx: Tx, id: Int, place: Place, given: Password?) {
-  if @is_in_room(id) { return @take_seat(edit tx, id, place, given) }
-  may_try = @may_try(id, place.room)
-  edit entered = @rooms.get_or_insert(place.room, Room())
-  replaced = entered.guests.first_where(guest => guest.name == place.name)?.client()
-  news = entered.enter(Guest { name: place.name, kind: :person(id) }, given, may_try)
+fn Lobby.join(edit self, edit tx: Tx, id: Int, member: Member, given: Password?) {
+  if @is_in_room(id) { return @take_seat(edit tx, id, member, given) }
+  may_try = @may_try(id, member.room)
+  edit entered = @rooms.get_or_insert(member.room, Room())
+  replaced = entered.guests.first_where(guest => guest.name == member.name)?.client()
+  news = entered.enter(Guest { name: member.name, kind: :person(id) }, given, may_try)
   if replaced is some(old_id) {
-    @clients.at_to_edit(old_id).place = none  // So that it doesn't leave the room as it closes.
+    @clients.at_to_edit(old_id).member = none  // So that it doesn't leave the room as it closes.
     @hang_up(edit tx, old_id, :replaced)
   }
 
-  @clients.at_to_edit(id).place = place
-  @tell_of_visit(edit tx, id, place.room, news)
+  @clients.at_to_edit(id).member = member
+  @tell_of_visit(edit tx, id, member.room, news)
 }
 
-fn Lobby.take_seat(edit self, edit tx: Tx, id: Int, seat: Place, given: Password?) {
-  place = @place_of(id)
-  if place.room != seat.room { fail Refusal.already_in_room }
-  may_try = @may_try(id, place.room)
+fn Lobby.take_seat(edit self, edit tx: Tx, id: Int, wanted: Member, given: Password?) {
+  member = @member_of(id)
+  if member.room != wanted.room { fail Refusal.already_in_room }
+  may_try = @may_try(id, member.room)
 
   // allow(slow-guard): it looks for the sender among 16 guests at most.
-  news = @rooms.at_to_edit(place.room).take_seat(place.name, seat.name, given, may_try)
-  @clients.at_to_edit(id).place = seat
-  @tell_of_visit(edit tx, id, place.room, news)
+  news = @rooms.at_to_edit(member.room).take_seat(member.name, wanted.name, given, may_try)
+  @clients.at_to_edit(id).member = wanted
+  @tell_of_visit(edit tx, id, member.room, news)
 }
 
 fn Lobby.rename(edit self, edit tx: Tx, id: Int, new_name: Name) {
-  place = @place_of(id)
-  may_try = @may_try(id, place.room)
+  member = @member_of(id)
+  may_try = @may_try(id, member.room)
 
   // allow(slow-guard): it looks for the sender among 16 guests at most.
-  news = @rooms.at_to_edit(place.room).rename(place.name, new_name, may_try)
-  @clients.at_to_edit(id).place = Place { room: place.room, name: new_name }
-  @tell_of_visit(edit tx, id, place.room, news)
+  news = @rooms.at_to_edit(member.room).rename(member.name, new_name, may_try)
+  @clients.at_to_edit(id).member = Member { room: member.room, name: new_name }
+  @tell_of_visit(edit tx, id, member.room, news)
 }
 
-fn Lobby.leave(edit self, edit tx: Tx, id: Int, place: Place) {
+fn Lobby.leave(edit self, edit tx: Tx, id: Int, member: Member) {
   // allow(slow-guard): it looks for the leaver among 16 guests at most.
-  news = @rooms.at_to_edit(place.room).leave(place.name)
-  @clients.at_to_edit(id).place = none
+  news = @rooms.at_to_edit(member.room).leave(member.name)
+  @clients.at_to_edit(id).member = none
   @clients.at_to_edit(id).pace = Pace()
-  @tell(edit tx, id, view.leave_reply(place.room))
-  @tell_of_visit(edit tx, id, place.room, news)
-  if @rooms.at(place.room).clients().is_empty() {
-    @rooms.remove(place.room)
-    @guesses.remove(place.room)
+  @tell(edit tx, id, view.leave_reply(member.room))
+  @tell_of_visit(edit tx, id, member.room, news)
+  if @rooms.at(member.room).clients().is_empty() {
+    @rooms.remove(member.room)
+    @guesses.remove(member.room)
   }
 }
 

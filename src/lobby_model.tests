@@ -62,13 +62,14 @@ pub fn random_action(edit rng: random.Rng) -> Action {
   }
 }
 
-data Place { room: RoomName, name: PlayerName, password: Word? = none }
+// What a `join` asks for.
+data Entry { room: RoomName, name: PlayerName, password: Word? = none }
 
 // A client hears text that has this start and this end. If `is_whole`, nothing comes between.
 data News { start: Text = "", end: Text = "", is_whole: Bool = true }
 
 data Visitor {
-  place: Place = Place { room: :den, name: :ann },
+  entry: Entry = Entry { room: :den, name: :ann },
   guard: Word? = none,      // What guards their name while they're inside.
   last_seat: Size? = none,  // Where they sat in the last game, if they've stayed since it ended.
   quits: Int = 0,
@@ -129,8 +130,8 @@ pub fn Model.expect_heard(edit self, client: Client, heard: Str) {
 pub fn Model.act(edit self, action: Action, now: Moment) -> (Text, Text)? {
   @now = now
   (client, line): (Client, Text) = match action {
-    :join(client, room, name, password) => (client, @join(client, Place { room, name, password }))
-    :come_back(client) => (client, @join(client, @visitors[client].place))
+    :join(client, room, name, password) => (client, @join(client, Entry { room, name, password }))
+    :come_back(client) => (client, @join(client, @visitors[client].entry))
     :leave(client) => (client, @leave(client))
     :quit(client) => return @quit(client)
     :rename(client, name) => (client, @rename(client, name))
@@ -150,9 +151,9 @@ pub fn Model.act(edit self, action: Action, now: Moment) -> (Text, Text)? {
   (@connection(client), "{line}\n")
 }
 
-fn Model.room_of(self, client: Client) -> Size { Int(@visitors[client].place.room) }
+fn Model.room_of(self, client: Client) -> Size { Int(@visitors[client].entry.room) }
 
-fn Model.name_of(self, client: Client) -> Text { @visitors[client].place.name.name }
+fn Model.name_of(self, client: Client) -> Text { @visitors[client].entry.name.name }
 
 fn Model.is_inside(self, client: Client) -> Bool {
   @rooms[@room_of(client)].present.has(:person(client))
@@ -245,21 +246,21 @@ fn Model.try_password(edit self, room: Size, guard: Word, given: Word?) -> Refus
   :needs_password
 }
 
-fn Model.join(edit self, client: Client, place: Place) -> Text {
-  name = place.name.name
-  line = "join {place.room.name} {name} {place.password?.name else ""}"
-  room = Int(place.room)
+fn Model.join(edit self, client: Client, entry: Entry) -> Text {
+  name = entry.name.name
+  line = "join {entry.room.name} {name} {entry.password?.name else ""}"
+  room = Int(entry.room)
   guard = @guard_on(room, name)
   if @is_inside(client) {
     is_watching = room == @room_of(client) and @unfinished_seat(room, @name_of(client)) is none
     if is_watching and guard is not none and not @names_in(room).has(name) {
-      return @change_name(client, line, place.name, place.password)
+      return @change_name(client, line, entry.name, entry.password)
     }
 
     return @refuse(client, line, :already_in_room)
   }
 
-  if guard is some(word) and @try_password(room, word, place.password) is some(refusal) {
+  if guard is some(word) and @try_password(room, word, entry.password) is some(refusal) {
     return @refuse(client, line, refusal)
   }
 
@@ -274,9 +275,9 @@ fn Model.join(edit self, client: Client, place: Place) -> Text {
     @rooms[room].present.push(:person(client))
   }
 
-  @visitors[client].place = place
+  @visitors[client].entry = entry
   @visitors[client].guard = if @unfinished_seat(room, name) is none {
-    place.password
+    entry.password
   } else {
     guard
   }
@@ -312,7 +313,7 @@ fn Model.change_name(
     @visitors[client].guard = guard
   }
 
-  @visitors[client].place.name = chosen
+  @visitors[client].entry.name = chosen
   if edit @rooms[room].game is some(game) { game.passed_over.retain(other => other != new_name) }
   heading = "{name} is now {new_name}. {@here_now(room)}"
   @tell_room(room, News { start: heading, end: @status(room) })
@@ -328,7 +329,7 @@ fn Model.leave(edit self, client: Client) -> Text {
   }
 
   if @clients_in(room).is_empty() { @rooms[room] = Room {} }
-  @tell(client, "you leave {@visitors[client].place.room.name}\n")
+  @tell(client, "you leave {@visitors[client].entry.room.name}\n")
   @tell_room(room, News { start: "{@name_of(client)} leaves\n", end: @status(room) })
   "leave"
 }

@@ -21,7 +21,7 @@ pub type Room {
   rotation: Rotation = Rotation([]),
   passwords: Map<Text, Password> = Map(),  // By the name that each guards.
 }
-  claim @guests.size + kept_places(@game) <= 16 and @guests.all_distinct(guest => guest.name)
+  claim @guests.size + awaited_count(@game) <= 16 and @guests.all_distinct(guest => guest.name)
 
   // Each player has one seat, and is away just when nobody of that name is in the room.
   claim if @game is some(current) { has_attendance(current, @guests) }
@@ -34,7 +34,7 @@ pub type Room {
     }
   }
 
-  // After that, only someone who is here keeps a seat, and nobody's arrival changes any.
+  // After that, only someone who is here keeps a place in line, and nobody's arrival changes any.
   claim every name: Text { @rotation.kept_by(name) is none or is_here(@guests, name) }
   claim every method except [
     start,
@@ -47,8 +47,8 @@ pub type Room {
     change_name,
   ] { @rotation == old @rotation }
 
-  // Once whoever went first has left, nothing takes the last place away from the name they left
-  // under.
+  // Once whoever went first has left, nothing takes the last place in line away from the name
+  // they left under.
   claim every method except [start, play, play_bot] {
     every name: Text {
       (old @rotation).left_under(name) != 0 or @rotation.left_under(name) == 0
@@ -78,7 +78,7 @@ pub type Room {
   // A password is forgotten as soon as nobody holds its name.
   claim every name: Text { not @passwords.has(name) or @holds(name) }
 
-  // No password guards a bot's name, so none can take its place.
+  // No password guards a bot's name, so none can be used to replace it.
   claim every guest in @guests { guest.kind is :person(_) or not @passwords.has(guest.name) }
 
   // As long as a name is held, nothing sets, changes or removes its password.
@@ -93,8 +93,8 @@ pub spec fn has_attendance(current: Game, guests: [Guest]) -> Bool {
     and every player in current.players { player.is_away == not is_here(guests, player.name) }
 }
 
-// A room keeps a place for each player who has left a game that isn't over.
-pub spec fn kept_places(running: Game?) -> Int {
+// The players who have left a game that isn't over. They count toward the room's 16.
+pub spec fn awaited_count(running: Game?) -> Int {
   current = running else return 0
   if current.is_over() { 0 } else { current.players.count(player => player.is_away) }
 }
@@ -148,7 +148,7 @@ pub spec fn Room.guard_on(self, name: Str) -> Password? {
   if @holds(name) { @passwords.get(name) } else { none }
 }
 
-// With the right password, a guest takes the place of one who is still here under that name.
+// With the right password, a guest replaces one who is still here under that name.
 // `may_try` is false if their address has given too many wrong ones.
 pub fn Room.enter(edit self, take guest: Guest, given: Password?, may_try: Bool) -> Text
     fails Refusal {
@@ -167,11 +167,11 @@ pub fn Room.enter(edit self, take guest: Guest, given: Password?, may_try: Bool)
   claim (fails :too_many_tries) == (is_try and not may_try)
   claim (fails :wrong_password) == (is_try and may_try and given != (old self).guard_on(guest.name))
 
-  // Any other name gets the place that's kept for it, or else a free one if nobody here has it.
+  // Any other name gets in if it's an absent player's, or if there's space and nobody here has it.
   claim if (old self).guard_on(guest.name) is none {
     succeeds
       == (is_awaited(old @game, guest.name)
-        or ((old @guests).size + kept_places(old @game) < 16
+        or ((old @guests).size + awaited_count(old @game) < 16
           and not is_here(old @guests, guest.name)))
   }
 
@@ -188,7 +188,7 @@ pub fn Room.enter(edit self, take guest: Guest, given: Password?, may_try: Bool)
 
   position = @guests.find_where(other => other.name == guest.name)
   if not is_held(@guests, @game, guest.name) {
-    if not @has_free_place() { fail Refusal.room_full }
+    if not @has_space() { fail Refusal.room_full }
     if given is some(word) { @passwords[guest.name] = word }
   } else if @passwords.get(guest.name) is some(right) {
     right.check(given, may_try)
@@ -205,7 +205,7 @@ pub fn Room.enter(edit self, take guest: Guest, given: Password?, may_try: Bool)
   view.join_notice(guest.name, @guests, @game)
 }
 
-fn Room.has_free_place(self) -> Bool {
+fn Room.has_space(self) -> Bool {
   if @game is some(current) and not current.is_over() {
     return @guests.size + current.players.count(player => player.is_away) < max_guests
   }
@@ -216,7 +216,7 @@ fn Room.has_free_place(self) -> Bool {
 // `name` is whoever adds it.
 pub fn Room.add_bot(edit self, name: Name, bot_name: Name, level: Level) -> Text fails Refusal {
   claim succeeds
-    == (not (old self).holds(bot_name) and (old @guests).size + kept_places(old @game) < 16)
+    == (not (old self).holds(bot_name) and (old @guests).size + awaited_count(old @game) < 16)
   claim if succeeds {
     @guests == old @guests + [Guest { name: bot_name, kind: :bot(level) }]
   }
@@ -224,7 +224,7 @@ pub fn Room.add_bot(edit self, name: Name, bot_name: Name, level: Level) -> Text
   claim if fails { identical(self, old self) }
 
   if is_held(@guests, @game, bot_name) { fail Refusal.name_taken }
-  if not @has_free_place() { fail Refusal.room_full }
+  if not @has_space() { fail Refusal.room_full }
   @guests.push(Guest { name: bot_name, kind: :bot(level) })
   @game?.set_away(bot_name, false)
   view.add_bot_notice(name, bot_name, @guests, @game)
@@ -289,7 +289,7 @@ pub fn Room.rename(edit self, name: Name, new_name: Name, may_try: Bool) -> Text
   claim (fails :wrong_password)
     == (is_try and may_try and (old self).guard_on(name) != (old self).guard_on(new_name))
 
-  // They keep their connection and their place in the list, and their old name is free.
+  // They keep their connection and their position in the list, and their old name is free.
   claim if succeeds {
     not @holds(name) and is_renamed(old @guests, name, new_name, @guests)
   }
@@ -310,28 +310,33 @@ pub fn Room.rename(edit self, name: Name, new_name: Name, may_try: Bool) -> Text
 
 // A watcher gives the password of an absent player's guarded seat, and renames into it. That's the
 // only `join` that works from inside a room.
-pub fn Room.take_seat(edit self, name: Name, seat: Name, given: Password?, may_try: Bool) -> Text
-    fails Refusal {
+pub fn Room.take_seat(
+  edit self,
+  name: Name,
+  new_name: Name,
+  given: Password?,
+  may_try: Bool,
+) -> Text fails Refusal {
   require @guests.any(guest => guest.name == name and not guest.is_bot())
   spec is_open = not is_seated(old @game, name)
-    and is_awaited(old @game, seat)
-    and (old self).guard_on(seat) is not none
+    and is_awaited(old @game, new_name)
+    and (old self).guard_on(new_name) is not none
   claim (fails :already_in_room) == not is_open
-  claim succeeds == (is_open and given == (old self).guard_on(seat) and may_try)
+  claim succeeds == (is_open and given == (old self).guard_on(new_name) and may_try)
   claim (fails :too_many_tries) == (is_open and given is not none and not may_try)
   claim (fails :wrong_password)
-    == (is_open and given is not none and may_try and given != (old self).guard_on(seat))
+    == (is_open and given is not none and may_try and given != (old self).guard_on(new_name))
   claim if succeeds {
-    not @holds(name) and is_renamed(old @guests, name, seat, @guests)
+    not @holds(name) and is_renamed(old @guests, name, new_name, @guests)
   }
 
   claim if fails { identical(self, old self) }
 
-  is_absent = has_seat(@game, seat) and not @guests.any(guest => guest.name == seat)
+  is_absent = has_seat(@game, new_name) and not @guests.any(guest => guest.name == new_name)
   if has_seat(@game, name) or not is_absent { fail Refusal.already_in_room }
-  right = @passwords.get(seat) else fail Refusal.already_in_room
+  right = @passwords.get(new_name) else fail Refusal.already_in_room
   right.check(given, may_try)
-  @change_name(name, seat)
+  @change_name(name, new_name)
 }
 
 // Makes a change of name that `rename` or `take_seat` has allowed.

@@ -52,7 +52,7 @@ fn Room.name_of(self, id: Int) -> Name? {
   @guests.first_where(guest => guest.kind == :person(id))?.name
 }
 
-// This follows each person by their connection, and knows nothing of how places are kept.
+// This follows each person by their connection, and knows nothing of how places in line are kept.
 test "whoever went first goes last, unless they both leave and change their name" (seed: Int) {
   var rng = random.new(seed)
   names: List<Name> = ["ann", "bob", "cat", "dan", "eve"]

@@ -10,7 +10,7 @@ test "players move up, newcomers follow them, and whoever went first goes last" 
 // All of these were there when their game ended.
 fn ended(names: [Text]) -> Rotation { Rotation.after_game(names.map(name => Player { name })) }
 
-test "a seat follows its player to a new name, and the old name is a newcomer's" {
+test "a place follows its player to a new name, and the old name is a newcomer's" {
   var last = ended(["ann", "bob", "cat"])
   last.rename("ann", "amy")
   last.rename("bob", "rob")
@@ -18,23 +18,23 @@ test "a seat follows its player to a new name, and the old name is a newcomer's"
     == ["rob", "cat", "ann", "bob", "amy"]
 }
 
-test "a newcomer who takes an absent player's name gets their seat" {
+test "a newcomer who takes an absent player's name gets their place" {
   var last = ended(["ann", "bob"])
   last.leave("ann")
   last.rename("anm", "ann")
   expect last.next_seating(["bob", "ann", "cat"]) == ["bob", "cat", "ann"]
 }
 
-test "a player who takes an absent player's name keeps their own seat" {
+test "a player who takes an absent player's name keeps their own place" {
   var last = ended(["ann", "bob", "cat"])
   (name, new_name, here) = each(("ann", "bob", "cat"), ("cat", "ann", "bob"))
   last.leave(new_name)
   last.rename(name, new_name)
   expect last.next_seating([new_name, here]) == [here, new_name]
-  expect last.seat_of(new_name) == if name == "ann" { 0 } else { 2 }
+  expect last.place_of(new_name) == if name == "ann" { 0 } else { 2 }
 }
 
-test "an absent player's seat is still there once their name is given up" {
+test "an absent player's place is still there once their name is given up" {
   var last = ended(["ann", "bob"])
   last.leave("ann")
   last.rename("bob", "ann")
@@ -42,7 +42,7 @@ test "an absent player's seat is still there once their name is given up" {
   expect last.next_seating(["rob", "ann", "cat"]) == ["rob", "cat", "ann"]
 }
 
-test "of the seats that are left under one name, the furthest back counts" {
+test "of the places that are left under one name, the furthest back counts" {
   var last = ended(["ann", "bob", "cat", "dan"])
   (names, furthest): (List<Text>, Int) =
     each((["bob", "dan", "cat"], 3), (["ann", "dan"], 0), (["dan", "ann"], 0))
@@ -51,11 +51,11 @@ test "of the seats that are left under one name, the furthest back counts" {
     last.leave("eve")
   }
 
-  expect last.seat_of("eve") == furthest
+  expect last.place_of("eve") == furthest
 }
 
-test "a player who was away when the game ended doesn't take their seat to a new name" {
+test "a player who was away when the game ended doesn't take their place to a new name" {
   var last = Rotation.after_game([Player { name: "ann" }, Player { name: "bob", is_away: true }])
   last.rename("bob", "rob")
-  expect last.seat_of("rob") is none and last.seat_of("bob") == 1
+  expect last.place_of("rob") is none and last.place_of("bob") == 1
 }

@@ -21,7 +21,7 @@ test "a bot that's added during a game watches it, and can be dismissed" with sc
   })
 }
 
-test "bots take places, but not one that's kept for an absent player" with scenarios {
+test "bots count toward the sixteen, but can't crowd out an absent player" with scenarios {
   with_server(() => {
     gather("den", ["ann", "bob"])
     _ = send("ann", "start\n")

@@ -36,7 +36,7 @@ test "a room holds sixteen" with scenarios {
   })
 }
 
-test "a watcher can't take the place of a player who drops out of a full room" with scenarios {
+test "a newcomer can't crowd out a player who drops out of a full room" with scenarios {
   with_server(() => {
     gather("den", ["ann", "bob"])
     _ = send("bob", "start\n")
@@ -49,7 +49,7 @@ test "a watcher can't take the place of a player who drops out of a full room" w
   })
 }
 
-test "a place is kept for an absent player only until the game is over" with scenarios {
+test "an absent player counts toward the sixteen only until the game is over" with scenarios {
   with_server(() => {
     gather("den", ["ann", "bob"])
     _ = send("ann", "start 1\ntape 1n 1s\n")
