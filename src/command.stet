@@ -31,9 +31,8 @@ pub type Command =
 pub fn parse(line: [u8]) -> Command fails Refusal {
   text = line.utf8_lossy().lower_ascii()
   match text.words().list() {
-    ["join", room, name] => :join(parse_name(room), parse_name(name), none)
-    ["join", room, name, word] =>
-      :join(parse_name(room), parse_name(name), Password(parse_name(word)))
+    ["join", room, name] => parse_join(room, name, none)
+    ["join", room, name, word] => parse_join(room, name, parse_password(word))
     ["join", ..] => fail Refusal.bad_join
     ["rename", name] => :rename(Name.of(name) else fail Refusal.bad_rename)
     ["rename", ..] => fail Refusal.bad_rename
@@ -58,7 +57,16 @@ pub fn parse(line: [u8]) -> Command fails Refusal {
   }
 }
 
-fn parse_name(word: Str) -> Name { Name.of(word) else fail Refusal.bad_join }
+fn parse_join(room: Str, name: Str, take password: Password?) -> Command {
+  :join(
+    Name.of(room) else fail Refusal.bad_join,
+    Name.of(name) else fail Refusal.bad_join,
+    password,
+  )
+}
+
+// A password is written like a name.
+fn parse_password(word: Str) -> Password { Password(Name.of(word) else fail Refusal.bad_join) }
 
 fn parse_bot(name: Str, level: Str) -> Command {
   :add_bot(

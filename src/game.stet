@@ -3,8 +3,9 @@ part proofs/game
 
 import ./board { Board, Join, Tape }
 import ./paper { Edge, Square }
-import ./payout { Tour, ants_are_right, are_fair, no_loop_is_unpaid, tape_and_pay }
+import ./payout { ants_are_right, are_fair, no_loop_is_unpaid, tape_and_pay }
 import ./refusal { Refusal }
+import ./tour { Tour }
 
 const min_turn_time = 60s
 

@@ -3,11 +3,8 @@ part proofs/payout
 
 import ./board { Board, Tape }
 import ./paper { End }
-import ./tour { Haul, ant_on, crossings, haul_of, is_ant_of, is_haul_of, times_across }
+import ./tour { Tour, ant_on, crossings, haul_of, is_ant_of, is_haul_of, times_across }
 import ./trail { follow, is_loop, is_walk, never_repeats }
-
-// A loop that has been paid, to the seat in `ant`.
-pub data Tour { steps: List<End>, ant: Size, haul: Haul }
 
 pub spec fn passes(board: Board, steps: [End], end: End) -> Bool {
   any step in steps { board.is_same_stretch(step, end) }

@@ -1,8 +1,11 @@
-// What a walk is worth, and whose ant it belongs to.
+// Tours, what a walk is worth, and whose ant it belongs to.
 import ./board { Board, Tape }
 import ./paper { End, Face }
 
 pub const bonus_points = 5
+
+// A loop that has been paid, to the seat in `ant`.
+pub data Tour { steps: List<End>, ant: Size, haul: Haul }
 
 // `bonus_squares` are the squares that the walk visits on both faces.
 pub data Haul { crumbs: Int, bonus_squares: List<Size> }

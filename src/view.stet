@@ -4,11 +4,11 @@ import ./command { Topic }
 import ./game { Game, Move }
 import ./guest { Guest }
 import ./paper { Edge, End, Face, Side, other_side }
-import ./payout { Tour, is_paid }
+import ./payout { is_paid }
 import ./refusal { Refusal }
 import ./rim { rims }
 import ./sheet { Sheet, is_whole, sheets }
-import ./tour { Haul, ant_on, bonus_points, haul_of }
+import ./tour { Haul, Tour, ant_on, bonus_points, haul_of }
 import ./trail { open_trails }
 
 pub const welcome = "Welcome to Tape and Twist. Type help, or: join ROOM NAME\n"
