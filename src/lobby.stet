@@ -102,15 +102,8 @@ pub fn Lobby.run(edit self, edit tx: Tx, id: Int, request: Command) fails Refusa
   if @is_ending(id) { return }
 
   match request {
-    :join(room_name, name, given) => {
-      member = Member { room: room_name, name }
-      @join(edit tx, id, member, given) catch :wrong_password {
-        @refuse_guess(edit tx, id, room_name)
-      }
-    }
-    :rename(name) => @rename(edit tx, id, name) catch :wrong_password {
-      @refuse_guess(edit tx, id, @member_of(id).room)
-    }
+    :join(room_name, name, given) => @join(edit tx, id, Member { room: room_name, name }, given)
+    :rename(name) => @rename(edit tx, id, name)
     :start(count, chosen_seed) => {
       member = @member_of(id)
       seed = chosen_seed else Random.below(random_seeds)
@@ -164,51 +157,55 @@ pub fn Lobby.play_bot(edit self, edit tx: Tx, room_name: Str, chosen: Plan) {
 
 fn Lobby.member_of(self, id: Int) -> Member { @clients.at(id).member else fail Refusal.not_in_room }
 
-fn Lobby.may_try(self, id: Int, room_name: Name) -> Bool {
-  @guesses.get(room_name)?.may_try(@clients.at(id).address, Clock.monotonic()) else true
-}
-
-// This doesn't fail as other refusals do, since that would drop the count along with the draft.
-fn Lobby.refuse_guess(edit self, edit tx: Tx, id: Int, room_name: Name) {
-  address = @clients.at(id).address
-  @guesses.get_or_insert(room_name, Guesses()).add_wrong(address, Clock.monotonic())
-  @tell(edit tx, id, view.error(:wrong_password))
-}
-
-fn Lobby.join(edit self, edit tx: Tx, id: Int, member: Member, given: Password?) {
-  if @is_in_room(id) { return @take_seat(edit tx, id, member, given) }
-  may_try = @may_try(id, member.room)
-  edit entered = @rooms.get_or_insert(member.room, Room())
-  replaced = entered.guests.first_where(guest => guest.name == member.name)?.client()
-  news = entered.enter(Guest { name: member.name, kind: :person(id) }, given, may_try)
-  if replaced is some(old_id) {
-    @clients.at_to_edit(old_id).member = none  // So that it doesn't leave the room as it closes.
-    @hang_up(edit tx, old_id, :replaced)
-  }
-
-  @clients.at_to_edit(id).member = member
-  @tell_of_visit(edit tx, id, member.room, news)
-}
-
-fn Lobby.take_seat(edit self, edit tx: Tx, id: Int, wanted: Member, given: Password?) {
-  member = @member_of(id)
+fn Lobby.join(edit self, edit tx: Tx, id: Int, wanted: Member, given: Password?) {
+  member = @clients.at(id).member else return @enter(edit tx, id, wanted, given)
   if member.room != wanted.room { fail Refusal.already_in_room }
-  may_try = @may_try(id, member.room)
+  @ask_for_name(edit tx, id, wanted, (asked, may_try) => {
+    // allow(slow-guard): it looks for the sender among 16 guests at most.
+    asked.take_seat(member.name, wanted.name, given, may_try)
+  })
+}
 
-  // allow(slow-guard): it looks for the sender among 16 guests at most.
-  news = @rooms.at_to_edit(member.room).take_seat(member.name, wanted.name, given, may_try)
-  @clients.at_to_edit(id).member = wanted
-  @tell_of_visit(edit tx, id, member.room, news)
+fn Lobby.enter(edit self, edit tx: Tx, id: Int, wanted: Member, given: Password?) {
+  @ask_for_name(edit tx, id, wanted, (asked, may_try) => {
+    asked.enter(Guest { name: wanted.name, kind: :person(id) }, given, may_try)
+  })
 }
 
 fn Lobby.rename(edit self, edit tx: Tx, id: Int, new_name: Name) {
   member = @member_of(id)
-  may_try = @may_try(id, member.room)
+  @ask_for_name(edit tx, id, Member { room: member.room, name: new_name }, (asked, may_try) => {
+    // allow(slow-guard): it looks for the sender among 16 guests at most.
+    asked.rename(member.name, new_name, may_try)
+  })
+}
 
-  // allow(slow-guard): it looks for the sender among 16 guests at most.
-  news = @rooms.at_to_edit(member.room).rename(member.name, new_name, may_try)
-  @clients.at_to_edit(id).member = Member { room: member.room, name: new_name }
-  @tell_of_visit(edit tx, id, member.room, news)
+// Gives a client the name that they want, if `ask` gets it from the room. Any name may be guarded,
+// so every such request comes through here, where an address's tries are both checked and counted.
+fn Lobby.ask_for_name(
+  edit self,
+  edit tx: Tx,
+  id: Int,
+  wanted: Member,
+  ask: fn(edit Room, Bool) -> Text fails Refusal,
+) {
+  address = @clients.at(id).address
+  may_try = @guesses.get(wanted.room)?.may_try(address, Clock.monotonic()) else true
+  edit asked = @rooms.get_or_insert(wanted.room, Room())
+  holder = asked.guests.first_where(guest => guest.name == wanted.name)?.client()
+  news = ask(edit asked, may_try) catch :wrong_password {
+    // This doesn't fail as other refusals do, since that would drop the count along with the draft.
+    @guesses.get_or_insert(wanted.room, Guesses()).add_wrong(address, Clock.monotonic())
+    return @tell(edit tx, id, view.error(:wrong_password))
+  }
+
+  if holder is some(replaced) {
+    @clients.at_to_edit(replaced).member = none  // So that it doesn't leave the room as it closes.
+    @hang_up(edit tx, replaced, :replaced)
+  }
+
+  @clients.at_to_edit(id).member = wanted
+  @tell_of_visit(edit tx, id, wanted.room, news)
 }
 
 fn Lobby.leave(edit self, edit tx: Tx, id: Int, member: Member) {

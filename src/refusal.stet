@@ -1,4 +1,7 @@
 // Why a command was refused, in the words that its player sees.
+//
+// `needs_password` means that none was given. A player sees no difference from `wrong_password`,
+// but the lobby does, since only a wrong one uses up a try.
 
 pub table Refusal | message: Str {
   unknown_command | "that isn't a command (try: help)"
