@@ -18,10 +18,6 @@ const random_seeds = 1_000_000  // A seed is shown so that it can be typed in ag
 // A client that falls further behind than this is disconnected.
 pub const max_outbox_size = 256 << 10
 
-// A client that's this far behind isn't told of each coming and going. Anyone can cause any number
-// of those, so they mustn't be able to fill an outbox.
-const max_backlog_for_visits = 16 << 10
-
 // Its key for a client's id is woken when that client has something to be sent, now or in a
 // summary.
 pub const output_added = tasks.Notify.new()
@@ -81,7 +77,7 @@ pub fn Lobby.has_output(self, id: Int) -> Bool { @clients.at(id).outbox.text != 
 
 pub fn Lobby.is_ending(self, id: Int) -> Bool { @clients.at(id).outbox.is_last }
 
-// When `take_outbox` should be called to sum up the visits that this client has missed, if any.
+// When `take_outbox` should be called to sum up the notices that this client has missed, if any.
 pub fn Lobby.summary_time(self, id: Int) -> MonotonicTime? { @clients.at(id).pace.summary_time() }
 
 // `unsent` is how much of the earlier outboxes is still in the server's end of the socket.
@@ -89,7 +85,7 @@ pub fn Lobby.take_outbox(edit self, id: Int, unsent: Size = 0) -> Outbox {
   edit client = @clients.at_to_edit(id)
   var outbox = replace(edit client.outbox, Outbox {})
   client.pace.note_backlog(unsent + outbox.text.size)
-  if client.pace.has_missed and not outbox.is_last and client.member is some(member) {
+  if client.pace.is_owed_summary and not outbox.is_last and client.member is some(member) {
     summary = @rooms.at(member.room).summary()
     if client.pace.admit_summary(summary.size, Clock.monotonic()) { outbox.text.add(summary) }
   }
@@ -107,30 +103,30 @@ pub fn Lobby.run(edit self, edit tx: Tx, id: Int, request: Command) fails Refusa
     :start(count, chosen_seed) => {
       member = @member_of(id)
       seed = chosen_seed else Random.below(random_seeds)
-      news = @rooms.at_to_edit(member.room).start(member.name, count, seed, Clock.monotonic())
-      @tell_of_turn(edit tx, member.room, news)
+      report = @rooms.at_to_edit(member.room).start(member.name, count, seed, Clock.monotonic())
+      @send_report(edit tx, member.room, report)
     }
     :tape(move) => {
       member = @member_of(id)
-      news = @rooms.at_to_edit(member.room).play(member.name, move, Clock.monotonic())
-      @tell_of_turn(edit tx, member.room, news)
+      report = @rooms.at_to_edit(member.room).play(member.name, move, Clock.monotonic())
+      @send_report(edit tx, member.room, report)
     }
     :skip => {
       member = @member_of(id)
 
       // allow(slow-guard): it looks for the sender among 16 guests at most.
-      news = @rooms.at_to_edit(member.room).skip(member.name, Clock.monotonic())
-      @tell_of_turn(edit tx, member.room, news)
+      report = @rooms.at_to_edit(member.room).skip(member.name, Clock.monotonic())
+      @send_report(edit tx, member.room, report)
     }
     :add_bot(name, level) => {
       member = @member_of(id)
-      news = @rooms.at_to_edit(member.room).add_bot(member.name, name, level)
-      @tell_of_visit(edit tx, id, member.room, news)
+      notice = @rooms.at_to_edit(member.room).add_bot(member.name, name, level)
+      @send_notice(edit tx, id, member.room, notice)
     }
     :dismiss(name) => {
       member = @member_of(id)
-      news = @rooms.at_to_edit(member.room).dismiss(member.name, name)
-      @tell_of_visit(edit tx, id, member.room, news)
+      notice = @rooms.at_to_edit(member.room).dismiss(member.name, name)
+      @send_notice(edit tx, id, member.room, notice)
     }
     :show(topic) => @tell(edit tx, id, @rooms.at(@member_of(id).room).show(topic))
     :leave => @leave(edit tx, id, @member_of(id))
@@ -151,8 +147,8 @@ pub fn Lobby.next_bot_turn(edit self) -> BotTurn? {
 }
 
 pub fn Lobby.play_bot(edit self, edit tx: Tx, room_name: Str, chosen: Plan) {
-  news = @rooms.get_to_edit(room_name)?.play_bot(chosen, Clock.monotonic()) else return
-  @tell_of_turn(edit tx, room_name, news)
+  report = @rooms.get_to_edit(room_name)?.play_bot(chosen, Clock.monotonic()) else return
+  @send_report(edit tx, room_name, report)
 }
 
 fn Lobby.member_of(self, id: Int) -> Member { @clients.at(id).member else fail Refusal.not_in_room }
@@ -193,7 +189,7 @@ fn Lobby.ask_for_name(
   may_try = @guesses.get(wanted.room)?.may_try(address, Clock.monotonic()) else true
   edit asked = @rooms.get_or_insert(wanted.room, Room())
   holder = asked.guests.first_where(guest => guest.name == wanted.name)?.client()
-  news = ask(edit asked, may_try) catch :wrong_password {
+  notice = ask(edit asked, may_try) catch :wrong_password {
     // This doesn't fail as other refusals do, since that would drop the count along with the draft.
     @guesses.get_or_insert(wanted.room, Guesses()).add_wrong(address, Clock.monotonic())
     return @tell(edit tx, id, view.error(:wrong_password))
@@ -205,16 +201,16 @@ fn Lobby.ask_for_name(
   }
 
   @clients.at_to_edit(id).member = wanted
-  @tell_of_visit(edit tx, id, wanted.room, news)
+  @send_notice(edit tx, id, wanted.room, notice)
 }
 
 fn Lobby.leave(edit self, edit tx: Tx, id: Int, member: Member) {
   // allow(slow-guard): it looks for the leaver among 16 guests at most.
-  news = @rooms.at_to_edit(member.room).leave(member.name)
+  notice = @rooms.at_to_edit(member.room).leave(member.name)
   @clients.at_to_edit(id).member = none
   @clients.at_to_edit(id).pace = Pace()
   @tell(edit tx, id, view.leave_reply(member.room))
-  @tell_of_visit(edit tx, id, member.room, news)
+  @send_notice(edit tx, id, member.room, notice)
   if @rooms.at(member.room).clients().is_empty() {
     @rooms.remove(member.room)
     @guesses.remove(member.room)
@@ -242,28 +238,28 @@ fn Lobby.post(edit self, edit tx: Tx, id: Int, text: Str, is_last: Bool) {
 }
 
 // Tells a room of a deal, a tape or a skip, and puts the next turn in line if it's a bot's.
-fn Lobby.tell_of_turn(edit self, edit tx: Tx, room_name: Str, text: Str) {
-  for id in @rooms.at(room_name).clients() { @tell(edit tx, id, text) }
+fn Lobby.send_report(edit self, edit tx: Tx, room_name: Str, report: Str) {
+  for id in @rooms.at(room_name).clients() { @tell(edit tx, id, report) }
   if @rooms.at(room_name).is_bots_turn() {
     @bot_turns.push_back(room_name)
     tx.wake_all(bot_turn_added)
   }
 }
 
-// Tells a room that someone came, went or changed their name. Whoever isn't told catches up in
-// `take_outbox`. The news is the reply to its sender, who sets their own pace.
-fn Lobby.tell_of_visit(edit self, edit tx: Tx, sender: Int, room_name: Name, text: Str) {
+// Sends a notice to each client in a room whose pace admits it. The others are woken to wait for a
+// summary, which `take_outbox` adds.
+fn Lobby.send_notice(edit self, edit tx: Tx, sender: Int, room_name: Name, notice: Str) {
   for id in @rooms.at(room_name).clients() {
-    // The summary will cover this too, and an edit would copy the outbox each time.
-    if id != sender and @clients.at(id).pace.has_missed { continue }
+    // Its pace would refuse this and stay as it is, and an edit would copy the outbox each time.
+    if id != sender and @clients.at(id).pace.is_owed_summary { continue }
 
     edit client = @clients.at_to_edit(id)
-    if client.outbox.text.size < max_backlog_for_visits
-        and (id == sender or client.pace.admit(text.size, Clock.monotonic())) {
-      @tell(edit tx, id, text)
+    is_admitted = if id == sender {
+      client.pace.admit_own_notice(client.outbox.text.size)
     } else {
-      client.pace.miss()
-      tx.wake_all(output_added.derive(id))
+      client.pace.admit_notice(notice.size, client.outbox.text.size, Clock.monotonic())
     }
+
+    if is_admitted { @tell(edit tx, id, notice) } else { tx.wake_all(output_added.derive(id)) }
   }
 }

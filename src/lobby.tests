@@ -45,7 +45,7 @@ test "a client that's far behind hears every move, and then who is here and whos
   expect state.take_outbox(ann).text == "{backlog[1..]}cat leaves\nturn: ann\n"
 }
 
-// Any command that leaves its connection open. Most are comings and goings, which nothing paces.
+// Any command that leaves its connection open. Most are comings and goings.
 fn random_command(edit rng: random.Rng, name: Name) -> Command {
   square = rng.between(1, 99)
   match rng.below(14) {
@@ -82,7 +82,7 @@ test "nothing that others do disconnects a player who is slow to read" (seed: In
   expect not state.take_outbox(slow).is_last
 }
 
-test "visits never pile up in the socket of a player who has stopped reading" (seed: Int) {
+test "notices never pile up in the socket of a player who has stopped reading" (seed: Int) {
   var state = Lobby {}, tx = Tx.for_test(), rng = random.new(seed), unsent = 0
   (ann, eve) = (state.connect(), state.connect())
   state.type_lines(ann, ["join den ann", "start"])
@@ -103,7 +103,7 @@ test "visits never pile up in the socket of a player who has stopped reading" (s
   expect state.take_outbox(ann, 0).text.starts_with("People came and went. Here now: ann")
 }
 
-test "a backlog of other news doesn't keep a client from hearing of a visit" {
+test "a backlog of other text in its socket doesn't keep a client from hearing a notice" {
   var state = Lobby {}
   (ann, eve) = (state.connect(), state.connect())
   state.type_lines(ann, ["join den ann"])

@@ -66,14 +66,14 @@ pub fn random_action(edit rng: random.Rng) -> Action {
 data Entry { room: RoomName, name: PlayerName, password: Word? = none }
 
 // A client hears text that has this start and this end. If `is_whole`, nothing comes between.
-data News { start: Text = "", end: Text = "", is_whole: Bool = true }
+data Message { start: Text = "", end: Text = "", is_whole: Bool = true }
 
 data Visitor {
   entry: Entry = Entry { room: :den, name: :ann },
   guard: Word? = none,      // What guards their name while they're inside.
   last_seat: Size? = none,  // Where they sat in the last game, if they've stayed since it ended.
   quits: Int = 0,
-  news: List<News> = [],
+  unheard: List<Message> = [],
 }
 
 data Match {
@@ -116,7 +116,7 @@ pub fn Model.take_replaced(edit self) -> Text? { @replaced.take() }
 
 pub fn Model.expect_heard(edit self, client: Client, heard: Str) {
   var rest = heard
-  for News { start, end, is_whole } in replace(edit @visitors[client].news, []) {
+  for Message { start, end, is_whole } in replace(edit @visitors[client].unheard, []) {
     expect rest.first_bytes(start.size) == start
     (between, after) = rest[start.size..].cut_text(end)
     expect after is not none and (between == "" or not is_whole)
@@ -222,11 +222,11 @@ fn Model.standing(self, room: Size) -> Text {
 fn Model.status(self, room: Size) -> Text { @standing(room).cut('\n').1 else "" }
 
 fn Model.tell(edit self, client: Client, text: Str) {
-  @visitors[client].news = [News { start: text }]
+  @visitors[client].unheard = [Message { start: text }]
 }
 
-fn Model.tell_room(edit self, room: Size, news: News) {
-  for client in @clients_in(room) { @visitors[client].news.push(news) }
+fn Model.tell_room(edit self, room: Size, message: Message) {
+  for client in @clients_in(room) { @visitors[client].unheard.push(message) }
 }
 
 // Returns the line that was refused.
@@ -284,7 +284,7 @@ fn Model.join(edit self, client: Client, entry: Entry) -> Text {
 
   if edit @rooms[room].game is some(game) { game.passed_over.retain(other => other != name) }
   greeting = "{name} joins. {@here_now(room)}"
-  @tell_room(room, News { start: greeting, end: @status(room) })
+  @tell_room(room, Message { start: greeting, end: @status(room) })
   line
 }
 
@@ -316,7 +316,7 @@ fn Model.change_name(
   @visitors[client].entry.name = chosen
   if edit @rooms[room].game is some(game) { game.passed_over.retain(other => other != new_name) }
   heading = "{name} is now {new_name}. {@here_now(room)}"
-  @tell_room(room, News { start: heading, end: @status(room) })
+  @tell_room(room, Message { start: heading, end: @status(room) })
   line
 }
 
@@ -330,7 +330,7 @@ fn Model.leave(edit self, client: Client) -> Text {
 
   if @clients_in(room).is_empty() { @rooms[room] = Room {} }
   @tell(client, "you leave {@visitors[client].entry.room.name}\n")
-  @tell_room(room, News { start: "{@name_of(client)} leaves\n", end: @status(room) })
+  @tell_room(room, Message { start: "{@name_of(client)} leaves\n", end: @status(room) })
   "leave"
 }
 
@@ -378,7 +378,7 @@ fn Model.start(edit self, client: Client, count: FewSquares, seed: Int) -> Text 
   @rooms[room].game = Match { squares, seats, guards, deadline: @now + 1m }
 
   heading = "{@name_of(client)} deals {count.with_noun("square", "squares")} from seed {seed}\n"
-  @tell_room(room, News { start: heading, end: view.show(Game(squares, seats), :look) })
+  @tell_room(room, Message { start: heading, end: view.show(Game(squares, seats), :look) })
   line
 }
 
@@ -423,7 +423,7 @@ fn Model.put_on(edit self, room: Size, take game: Match, move: Move) {
   }
 
   @rooms[room].game = game
-  @tell_room(room, News { start: heading, end: @standing(room), is_whole: false })
+  @tell_room(room, Message { start: heading, end: @standing(room), is_whole: false })
 }
 
 fn Model.let_bots_play(edit self, room: Size) {
@@ -442,7 +442,7 @@ fn Model.add_bot(edit self, client: Client, name: Str, level: Level) -> Text {
   }
 
   @rooms[room].present.push(:bot(name, level))
-  @tell_room(room, News {
+  @tell_room(room, Message {
     start: "{@name_of(client)} adds {name}. {@here_now(room)}",
     end: @status(room),
   })
@@ -458,7 +458,7 @@ fn Model.dismiss(edit self, client: Client, name: Str) -> Text {
   if @unfinished_seat(room, name) is not none { return @refuse(client, line, :game_running) }
 
   @rooms[room].present.retain(other => other != :bot(name, level))
-  @tell_room(room, News { start: "{@name_of(client)} dismisses {name}\n", end: @status(room) })
+  @tell_room(room, Message { start: "{@name_of(client)} dismisses {name}\n", end: @status(room) })
   line
 }
 
@@ -476,7 +476,7 @@ fn Model.skip(edit self, client: Client) -> Text {
   if not @names_in(room).has(skipped) { game.passed_over.push(skipped) }
   game.begin_next_turn(@now)
   @rooms[room].game = game
-  @tell_room(room, News { start: "{name} skips {skipped}\n", end: @status(room) })
+  @tell_room(room, Message { start: "{name} skips {skipped}\n", end: @status(room) })
   "skip"
 }
 

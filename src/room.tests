@@ -40,7 +40,7 @@ test "a password isn't kept under the names that its holder has given up" {
 }
 
 // Has this person come, go or change their name, unless that's refused.
-fn Room.visit(edit self, id: Int, name: Name, leaves: Bool) {
+fn Room.come_or_go(edit self, id: Int, name: Name, leaves: Bool) {
   _ = match @name_of(id) {
     none => @enter(Guest { name, kind: :person(id) }, none, may_try: true) catch _ { "" }
     some(own) if leaves => @leave(own)
@@ -59,7 +59,7 @@ test "whoever went first goes last, unless they both leave and change their name
   now = Clock.monotonic()
   for _ in 0..300 {
     var den = Room()
-    for id in 0..3 { den.visit(id, names[id], leaves: false) }
+    for id in 0..3 { den.come_or_go(id, names[id], leaves: false) }
     _ = den.start("ann", 1, 4, now)
     _ = den.play("ann", move("1n 1s straight"), now)
     if rng.below(2) == 0 { _ = den.leave("ann") }
@@ -68,7 +68,7 @@ test "whoever went first goes last, unless they both leave and change their name
     var left_as: Name? = if den.name_of(0) is none { "ann" } else { none }
     for _ in 0..rng.below(20) {
       before = den.name_of(0)
-      den.visit(rng.below(4), names[rng.below(5)], leaves: rng.below(3) == 0)
+      den.come_or_go(rng.below(4), names[rng.below(5)], leaves: rng.below(3) == 0)
       if left_as is none and den.name_of(0) is none { left_as = before }
     }
 

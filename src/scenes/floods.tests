@@ -15,7 +15,7 @@ const other_long_name = "f".repeat(20)
 table Flood | sender: Str | pair: Text {
   bots      | "bob"       | "bot {other_long_name}\ndismiss {other_long_name}\n"
   renames   | "eve"       | "rename {other_long_name}\nrename {long_name}\n"
-  visits    | "eve"       | "leave\njoin den {long_name}\n"
+  rejoins   | "eve"       | "leave\njoin den {long_name}\n"
 }
 
 // This takes a tenth of a second.
@@ -89,9 +89,9 @@ test "a stranger who keeps coming and going can't end a game on a slow link" wit
     gather("den", ["ann"])
     _ = send("ann", "start\n")
 
-    // Ann's link stalls for a few seconds, in which there's over 400 KB of news.
-    visits = "join den {"e".repeat(20)}\nleave\n".repeat(200)
-    for _ in 0..20 { _ = send("eve", visits) }
+    // Ann's link stalls for a few seconds, in which there's over 400 KB of notices.
+    rejoins = "join den {"e".repeat(20)}\nleave\n".repeat(200)
+    for _ in 0..20 { _ = send("eve", rejoins) }
 
     expect receive("ann").lines().last() == "turn: ann"
     expect send("ann", "tape 1n 1s\n").starts_with("ann tapes 1n to 1s")

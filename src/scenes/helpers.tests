@@ -18,10 +18,10 @@ pub fn gather(room: Str, names: [Str]) {
   for name in names { _ = receive(name) }
 }
 
-// The first of these connections sends a line, and they all hear just this news.
-pub fn expect_all_hear(connections: [Str], line: Str, news: Str) {
-  expect send(connections[0], line) == news
-  for connection in connections[1..] { expect receive(connection) == news }
+// The first of these connections sends a line, and they all hear just this text.
+pub fn expect_all_hear(connections: [Str], line: Str, heard: Str) {
+  expect send(connections[0], line) == heard
+  for connection in connections[1..] { expect receive(connection) == heard }
 }
 
 pub fn expect_replaced(connection: Str) {

@@ -46,8 +46,8 @@ test "a change of name doesn't restart a turn, and its sender leaves under the n
     gather("den", ["cat"])
     for name in ["ann", "bob"] { _ = receive(name) }
     wait_until(taped, 50s)
-    news = "cat is now kit. Here now: ann, bob, kit\nturn: bob\n"
-    expect_all_hear(["cat", "ann", "bob"], "rename kit\n", news)
+    notice = "cat is now kit. Here now: ann, bob, kit\nturn: bob\n"
+    expect_all_hear(["cat", "ann", "bob"], "rename kit\n", notice)
     wait_until(taped, 60s)
     expect_all_hear(["ann", "bob", "cat"], "skip\n", "ann skips bob\nturn: ann\n")
     close("cat")
@@ -74,8 +74,8 @@ test "a watcher renames into their seat, and the finished game keeps its names" 
     expect send("new", "tape 1w 2w twist\n").ends_with(ending)
 
     _ = receive("ann")
-    news = "bob is now rob. Here now: ann, rob\ngame over: bob wins\n"
-    expect_all_hear(["new", "ann"], "rename rob\n", news)
+    notice = "bob is now rob. Here now: ann, rob\ngame over: bob wins\n"
+    expect_all_hear(["new", "ann"], "rename rob\n", notice)
     expect send("new", "score\n") == ending
   })
 }
