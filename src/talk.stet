@@ -50,25 +50,7 @@ fn serve_line(edit connection: listener.Connection, id: Int) {
   connection.idle_timeout = if is_in_room { forever } else { idle_timeout }
   connection.mark_idle()
 
-  summary_time = shared_state.read(Shared, state => state.summary_time(id))
-  if summary_time is some(time) and not has_line(connection.buffered()) {
-    // `read_line_or` takes no time limit.
-    _ = connection.wait_for_more_input_or(
-      output_added.derive(id),
-      max(time - Clock.monotonic(), 0s),
-      () => shared_state.read(Shared, state => state.has_output(id)),
-    )
-    return
-  }
-
-  received = connection.read_line_or(
-    max_line_size,
-    output_added.derive(id),
-    () => shared_state.read(
-      Shared,
-      state => state.has_output(id) or state.summary_time(id) != summary_time,
-    ),
-  ) catch :too_long {
+  received = next_line(edit connection, id) catch :too_long {
     // A stranger may be speaking some other protocol, but a player shouldn't lose a game to a slip.
     if not is_in_room { fail listener.EndReason.too_long }
     skip_line(edit connection, id)
@@ -79,6 +61,36 @@ fn serve_line(edit connection: listener.Connection, id: Int) {
   if line.trim().is_empty() { return }
   request = command.parse(line)
   shared_state.change(Shared, (state, tx) => state.run(edit tx, id, request))
+}
+
+// Waits for a line. It returns none if the outbox should be looked at first, because it has text or
+// a summary may be due.
+fn next_line(edit connection: listener.Connection, id: Int) -> List<u8>? {
+  summary_time = shared_state.read(Shared, state => state.summary_time(id))
+
+  // `read_line_or` takes no time limit, so while a summary is owed it only gets a line that's here.
+  if summary_time is some(time) and not has_line(connection.buffered()) {
+    wait_for_summary(edit connection, id, time)
+    return none
+  }
+
+  connection.read_line_or(
+    max_line_size,
+    output_added.derive(id),
+    () => shared_state.read(
+      Shared,
+      state => state.has_output(id) or state.summary_time(id) != summary_time,
+    ),
+  )
+}
+
+// Waits until `time`, or until there's more input or something to send.
+fn wait_for_summary(edit connection: listener.Connection, id: Int, time: MonotonicTime) {
+  _ = connection.wait_for_more_input_or(
+    output_added.derive(id),
+    max(time - Clock.monotonic(), 0s),
+    () => shared_state.read(Shared, state => state.has_output(id)),
+  )
 }
 
 // Whether this input begins with a whole line, or with one that's already too long.
