@@ -6,7 +6,7 @@ const max_wrong = 10
 const period = 1m
 
 // Clients that have no IP address all count as one.
-pub data Address { ip: Addr? = none }
+pub data Address { ip: Addr? }
 
 // One address's wrong passwords, in the minute from the first.
 type Tally { first: MonotonicTime, wrong: Size = 0 }

@@ -59,7 +59,7 @@ fn Lobby.visit_tables(edit self, edit visitor: Visitor) {
 pub fn new() -> SharedState<Lobby> { shared_state.new(Lobby {}, Lobby.visit_tables) }
 
 // Adds a client, and returns its id.
-pub fn Lobby.connect(edit self, address: Address = Address {}) -> Int {
+pub fn Lobby.connect(edit self, address: Address) -> Int {
   @last_id += 1
   @clients.put(@last_id, Client { address, outbox: Outbox { text: view.welcome } })
   @last_id
@@ -81,7 +81,7 @@ pub fn Lobby.is_ending(self, id: Int) -> Bool { @clients.at(id).outbox.is_last }
 pub fn Lobby.summary_time(self, id: Int) -> MonotonicTime? { @clients.at(id).pace.summary_time() }
 
 // `unsent` is how much of the earlier outboxes is still in the server's end of the socket.
-pub fn Lobby.take_outbox(edit self, id: Int, unsent: Size = 0) -> Outbox {
+pub fn Lobby.take_outbox(edit self, id: Int, unsent: Size) -> Outbox {
   edit client = @clients.at_to_edit(id)
   var outbox = replace(edit client.outbox, Outbox {})
   client.pace.note_backlog(unsent + outbox.text.size)
