@@ -4,9 +4,9 @@
 //     stet build && PROGRAM=tmp/main PORT=9000 stet run slow/floods.stet
 import exec
 import net
-import settings
 import sockets { Sockets }
 import tasks
+import /test/harness { read_through, start_server }
 
 const name = "e".repeat(20)
 const other = "f".repeat(20)
@@ -14,13 +14,7 @@ const bots = "bot {other}\ndismiss {other}\n"
 const renames = "rename {other}\nrename {name}\n"
 
 fn main() {
-  program = Env.get("PROGRAM") else panic("PROGRAM isn't set")
-  port = settings.port("PORT") else panic("PORT isn't set")
-  command = exec.any_program(program, ["--listen", "127.0.0.1:{port}"])
-  :started(server) = exec.start(command, exec.Start { output: :pipe, error: :inherit })
-    else panic("the server didn't start")
-  if Exec.stream(server, :output)?.next() is none { panic("the server didn't start") }
-
+  (server, port) = start_server()
   for room, pair in [bots, renames, "leave\njoin 2 {name}\n"] { hear_of_turn(port, "{room}", pair) }
   _ = tasks.all(
     () => tape_during_flood(port),
@@ -128,14 +122,4 @@ fn read_slowly(client: net.Conn, rate: Int, marker: Str, limit: Duration) -> Boo
   }
 
   heard.contains(marker)
-}
-
-// Returns all that a client receives until `marker` has arrived.
-fn read_through(client: net.Conn, marker: Str) -> Text {
-  var received = List<u8>()
-  while not received.contains(marker) {
-    received.extend(client.next() else panic("the server hung up early"))
-  }
-
-  received.utf8_lossy()
 }

@@ -1,19 +1,12 @@
-// Tries the built server on real sockets. The program's path is in PROGRAM, and a free port in
-// PORT.
+// Tries the built server on real sockets.
 import exec
 import net
-import settings
 import tasks
 import unix
+import ./harness { read_through, start_server }
 
 fn main() {
-  program = Env.get("PROGRAM") else panic("PROGRAM isn't set")
-  port = settings.port("PORT") else panic("PORT isn't set")
-  command = exec.any_program(program, ["--listen", "127.0.0.1:{port}"])
-  :started(server) = exec.start(command, exec.Start { output: :pipe, error: :inherit })
-    else panic("the server didn't start")
-  if Exec.stream(server, :output)?.next() is none { panic("the server didn't start") }
-
+  (server, port) = start_server()
   play_largest_game(port)
   play_many_rooms(port)
   tasks.cancel_when(
@@ -159,14 +152,4 @@ fn read_line(client: net.Conn, edit unread: Text) -> Text {
 fn read_by_all(players: [net.Conn], marker: Str) -> Text {
   for player in players[1..] { _ = read_through(player, marker) }
   read_through(players[0], marker)
-}
-
-// Returns all that a client receives until `marker` has arrived.
-fn read_through(client: net.Conn, marker: Str) -> Text {
-  var received = List<u8>()
-  while not received.contains(marker) {
-    received.extend(client.next() else panic("the server hung up early"))
-  }
-
-  received.utf8_lossy()
 }
