@@ -1,26 +1,90 @@
 # Tape and Twist
 
-A TCP server for a path game, in which players tape paper squares edge to edge, with or without a
-twist, to send their ants on long tours of both sides.
+Tape and Twist is a game in which players tape paper squares edge to edge, with or without a twist,
+to send their ants on long tours of both sides. This program is its server, which you reach with any
+line-by-line client. You can play alone, with friends or against bots.
+
+## A first game
+
+Build the server and start it:
 
     stet build
     tmp/main --listen 127.0.0.1:9000
 
-Connect with any line-by-line client, such as `nc 127.0.0.1 9000`, and type `help`. Games are kept
-in memory, so they end when the server stops.
+Then connect from another terminal, for example with `nc 127.0.0.1 9000`. Here is a whole game
+against a bot, on two squares. Type the lines that follow a `>`, and you'll get these replies.
 
-## How to play
+    Welcome to Tape and Twist. Type help, or: join ROOM NAME
+    > join den ann
+    ann joins. Here now: ann
+    > bot robo
+    ann adds robo. Here now: ann, robo (easy bot)
+    > start 2 4
+    ann deals 2 squares from seed 4
+    square  front              back               free edges
+    1       n-e *** s-w *      n-w     e-s **     n e s w
+    2       n-s **  e-w        n-s     e-w ***    n e s w
+    turn: ann
+    > tape 2n 2s twist
+    ann tapes 2n to 2s with a twist
+    ann's ant tours 2 front n-s, 2 back n-s
+    ann earns 7 (2 crumbs + 5 for both faces of 2)
+    sheet 1: two-sided, 1 rim (1n 1e 1s 1w)
+    sheet 2: one-sided, 1 rim (2e 2w)
+    score: ann 7, robo 0
+    turn: robo
+    robo tapes 2e to 2w with a twist
+    robo's ant tours 2 front e-w, 2 back e-w
+    robo earns 8 (3 crumbs + 5 for both faces of 2)
+    sheet 1: two-sided, 1 rim (1n 1e 1s 1w)
+    sheet 2: one-sided, 0 rims
+    score: ann 7, robo 8
+    turn: ann
+    > tape 1n 1s
+    ann tapes 1n to 1s straight
+    sheet 1: two-sided, 2 rims (1e) (1w)
+    sheet 2: one-sided, 0 rims
+    score: ann 7, robo 8
+    turn: robo
+    robo tapes 1e to 1w straight
+    ann's ant tours 1 front e-n, 1 front s-w
+    ann earns 4 (4 crumbs)
+    ann's ant tours 1 back e-s, 1 back n-w
+    ann earns 2 (2 crumbs)
+    sheet 1: two-sided, 0 rims
+    sheet 2: one-sided, 0 rims
+    score: ann 13, robo 8
+    game over: ann wins
+
+The deal lists each square's trails. `n-e ***` is a trail from the north edge to the east edge, with
+three crumbs on it. Ann's first tape joins square 2's north edge to its south edge with a twist,
+which closes a trail into a loop over both faces, so her ant tours it and eats its crumbs. Robo's
+last tape closes two loops, but ann had taped those trails first, so they pay her.
+
+To play with friends, have them join the same room before you `start`. Games are kept in memory, so
+they end when the server stops.
+
+## The rules
 
 Each face of a square has two trails, which link its four edges (`n`, `e`, `s` and `w`) in pairs and
-carry up to 3 crumbs each. An edge has the same name on both faces.
+carry up to 3 crumbs each. An edge has the same name on both faces, and is free until it's taped.
 
 - On your turn, tape any two free edges together, even two of the same square. A straight tape leads
   from front to front and from back to back, and a twist leads from front to back.
 - A trail has the ant of the player whose tapes it crosses most often. In a tie, that's whichever of
   them taped it first. So you can take over a trail by joining a longer one of your own to it.
-- When a trail closes into a loop, its ant earns 1 point for each crumb, and 5 for each square that
-  it visits on both faces.
+- When a trail closes into a loop, its ant tours it. That earns 1 point for each crumb, and 5 for each
+  square that it visits on both faces.
 - The game ends when no edge is free, and the highest score wins.
+
+After each tape, the server also describes the shapes that you've made, which earn no points.
+
+- A **sheet** is one piece of paper: a loose square, or all the squares that are taped together. It's
+  **one-sided**, like a Möbius band, if some route across it returns to a square's opposite face.
+- A **rim** is one border of a sheet: the free edges that your finger would pass as it ran along the
+  paper's edge and back to where it began. A loose square has one rim, and a tube has two.
+
+## Commands
 
 | Command | What it does |
 |-|-|
@@ -34,69 +98,74 @@ carry up to 3 crumbs each. An edge has the same name on both faces.
 | `look` | Shows the squares, with a `*` for each crumb that's left |
 | `trails` | Lists the open trails that have ants, and what each is worth so far |
 | `sheets` | Lists each sheet's rims, and whether it's one-sided |
-| `score`, `help`, `leave`, `quit` | What they say |
+| `score` | Shows the score, and whose turn it is |
+| `help` | Shows the rules in brief, and the commands |
+| `leave`, `quit` | Leaves the room, or the server |
 
-You can play alone, or against [bots](#bots). The first turn rotates: whoever went first in one game
-goes last in the next, just behind any newcomers. Someone who arrives during a game watches until
-the next one. A player who leaves or drops out keeps their turns, which are shown as `turn: bob
-(away)`. They get their seat back by joining under the same name, as long as someone has stayed in
-the room. A game whose players have all left is paused, and can be dealt over.
+## Playing with others
 
-A player who has stayed since the last game ended keeps their place in line under any name. Anyone
-else is placed by their name at the next deal. They get the place that was left under it (the
-furthest back, if there are several), or else are a newcomer.
+### Leaving and coming back
+
+A room holds 16 people and bots. Each deal gives everyone there a seat, and someone who arrives
+during a game watches until the next one.
+
+A player who leaves or drops out keeps their turns, which are shown as `turn: bob (away)`. They get
+their seat back by joining under the same name. A game whose players have all left is paused, and can
+be dealt over. When its last person leaves, a room is forgotten, with its game, passwords, wrong tries
+and bots.
+
+### Skipping a turn
 
 A turn never runs out by itself. Once it has lasted 60 seconds, counting from the deal, tape or skip
 that began it, any other player in the room may `skip` it. Someone who is away when they're skipped
 is passed over from then on, with no wait, until they come back. Someone who is there gets the full
 time on every turn.
 
-A password is written like a name, and guards your name in that room while you're there or have a
-seat in an unfinished game. With it you get back in, even to a full room, and your old
-connection is closed if it's still there. Without one, anyone can take your seat while you're away.
-Coming back to a seat in an unfinished game never sets or changes its password, so give one when you
-first join. **A password travels unencrypted,** so don't use one that guards anything else.
+### Who goes first
+
+The players stand in line for the first turn. Whoever went first in one game goes last in the next,
+just behind any newcomers.
+
+A player who has stayed since the last game ended keeps their place in line under any name. Anyone
+else is placed by their name at the next deal. They get the place that was left under it (the
+furthest back, if there are several), or else are a newcomer.
+
+### Passwords
+
+Without a password, anyone can take your seat while you're away. Give one when you first join, since
+coming back to a seat in an unfinished game never sets or changes its password. **A password travels
+unencrypted,** so don't use one that guards anything else.
+
+A password is written like a name, with 1 to 20 letters, digits, `-` or `_`. It guards your name in
+that room while you're there or have a seat in an unfinished game. With it you get back in, even to a
+full room, and your old connection is closed if it's still there.
 
 A room takes only ten wrong passwords from one address, by `join` or `rename`, in the minute from
 the first. For the rest of that minute, any password that the address tries on a guarded name there,
 even the right one, gets `error: too many wrong passwords (try again in a minute)`. Giving none
 isn't a try.
 
-If you mistype your name, `rename` it to one that nobody in the room has. You keep your place in the
-room, your password goes with you, and your old name is free at once. A finished game keeps the
-names that it was played under. If you're watching and take an absent player's name, you get their
-seat, with its score, its turns and its password or lack of one. So if a password guards that seat,
-you need to have joined with the same one. If you didn't, there's no need to leave:
-`join ROOM NAME PASSWORD` takes that seat just as `rename` would, with the password that it gives.
-Any other `join` inside a room is refused.
+### Changing your name
 
-Beyond 16 KB in a minute, other people's comings, goings and changes of name are summed up once a
-second, as `People came and went. Here now: ann, bob`. So are bots that are added and dismissed. You
-still hear every move, and the reply to each of your own commands.
+If you mistype your name, `rename` it to one that nobody in the room has. You stay in the room, your
+password goes with you, and your old name is free at once. A finished game keeps the names that it
+was played under.
 
-Here's the start of a game, with `>` before what's typed:
+If you're watching and take an absent player's name, you get their seat, with its score, its turns
+and its password or lack of one. So if a password guards that seat, you need to have joined with the
+same one. If you didn't, there's no need to leave: `join ROOM NAME PASSWORD` takes that seat just as
+`rename` would, with the password that it gives. Any other `join` inside a room is refused.
 
-    Welcome to Tape and Twist. Type help, or: join ROOM NAME
-    > join den ann
-    ann joins. Here now: ann
-    > start 2 4
-    ann deals 2 squares from seed 4
-    square  front              back               free edges
-    1       n-e *** s-w *      n-w     e-s **     n e s w
-    2       n-s **  e-w        n-s     e-w ***    n e s w
-    turn: ann
-    > tape 2n 2s twist
-    ann tapes 2n to 2s with a twist
-    ann's ant tours 2 front n-s, 2 back n-s
-    ann earns 7 (2 crumbs + 5 for both faces of 2)
-    sheet 1: two-sided, 1 rim (1n 1e 1s 1w)
-    sheet 2: one-sided, 1 rim (2e 2w)
-    score: ann 7
-    turn: ann
+### Busy rooms
+
+You get a notice whenever someone comes, goes or changes their name, or a bot is added or dismissed.
+Beyond 16 KB of other people's notices in a minute, you get a summary once a second instead, such as
+`People came and went. Here now: ann, bob`. You still hear every move, and the reply to each of your
+own commands.
 
 ## Bots
 
-Anyone in a room can add a bot or dismiss one. A bot takes one of the room's 16 places, under a name
+Anyone in a room can add a bot or dismiss one. A bot counts toward the room's 16, has a name
 that nobody there holds, and is listed as `robo (hard bot)`. It watches until the next deal, and is
 then seated and rotated like anyone else. It tapes by itself when its turn comes, and never skips or
 deals. Its turn can't be skipped, even if the server is so busy that it lasts 60 seconds.
@@ -113,8 +182,7 @@ A bot looks at how the game would stand after each legal tape:
 
 So the same deal and the same moves always get the same replies.
 
-Bots aren't company. A game is paused once all the people who play in it have left, and a room is
-forgotten, with its game, passwords, wrong tries and bots, when its last person goes.
+Bots aren't company. They don't keep a game from being paused, or a room from being forgotten.
 
 ## Limits
 

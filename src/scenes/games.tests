@@ -32,8 +32,62 @@ test "a game is dealt to the room, and played in turns to its end" with scenario
   })
 }
 
-// This also pins what a seed deals, which players may have written down.
 test "the game in README.md is played as it's shown" with scenarios {
+  with_server(() => {
+    var screen = receive("ann")
+    for line in ["join den ann", "bot robo", "start 2 4", "tape 2n 2s twist", "tape 1n 1s"] {
+      screen.add("> {line}\n{send("ann", "{line}\n")}")
+    }
+
+    expect screen == """
+      Welcome to Tape and Twist. Type help, or: join ROOM NAME
+      > join den ann
+      ann joins. Here now: ann
+      > bot robo
+      ann adds robo. Here now: ann, robo (easy bot)
+      > start 2 4
+      ann deals 2 squares from seed 4
+      square  front              back               free edges
+      1       n-e *** s-w *      n-w     e-s **     n e s w
+      2       n-s **  e-w        n-s     e-w ***    n e s w
+      turn: ann
+      > tape 2n 2s twist
+      ann tapes 2n to 2s with a twist
+      ann's ant tours 2 front n-s, 2 back n-s
+      ann earns 7 (2 crumbs + 5 for both faces of 2)
+      sheet 1: two-sided, 1 rim (1n 1e 1s 1w)
+      sheet 2: one-sided, 1 rim (2e 2w)
+      score: ann 7, robo 0
+      turn: robo
+      robo tapes 2e to 2w with a twist
+      robo's ant tours 2 front e-w, 2 back e-w
+      robo earns 8 (3 crumbs + 5 for both faces of 2)
+      sheet 1: two-sided, 1 rim (1n 1e 1s 1w)
+      sheet 2: one-sided, 0 rims
+      score: ann 7, robo 8
+      turn: ann
+      > tape 1n 1s
+      ann tapes 1n to 1s straight
+      sheet 1: two-sided, 2 rims (1e) (1w)
+      sheet 2: one-sided, 0 rims
+      score: ann 7, robo 8
+      turn: robo
+      robo tapes 1e to 1w straight
+      ann's ant tours 1 front e-n, 1 front s-w
+      ann earns 4 (4 crumbs)
+      ann's ant tours 1 back e-s, 1 back n-w
+      ann earns 2 (2 crumbs)
+      sheet 1: two-sided, 0 rims
+      sheet 2: one-sided, 0 rims
+      score: ann 13, robo 8
+      game over: ann wins
+
+      """
+  })
+}
+
+// Players may have written a seed down.
+test "a seed deals what it always has, to someone who plays alone" with scenarios {
   with_server(() => {
     expect send("ann", "join den ann\nstart 2 4\ntape 2n 2s twist\n") == """
       Welcome to Tape and Twist. Type help, or: join ROOM NAME
