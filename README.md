@@ -73,14 +73,15 @@ carry up to 3 crumbs each. An edge has the same name on both faces, and is free 
   from front to front and from back to back, and a twist leads from front to back.
 - A trail has the ant of the player whose tapes it crosses most often. In a tie, that's whichever of
   them taped it first. So you can take over a trail by joining a longer one of your own to it.
-- When a trail closes into a loop, its ant tours it. That earns 1 point for each crumb, and 5 for each
-  square that it visits on both faces.
+- When a trail closes into a loop, its ant tours it. That earns 1 point for each crumb, and 5 for
+  each square that it visits on both faces.
 - The game ends when no edge is free, and the highest score wins.
 
 After each tape, the server also describes the shapes that you've made, which earn no points.
 
-- A **sheet** is one piece of paper: a loose square, or all the squares that are taped together. It's
-  **one-sided**, like a Möbius band, if some route across it returns to a square's opposite face.
+- A **sheet** is one piece of paper: a loose square, or all the squares that are taped together.
+  It's **one-sided**, like a Möbius band, if some route across it returns to a square's opposite
+  face.
 - A **rim** is one border of a sheet: the free edges that your finger would pass as it ran along the
   paper's edge and back to where it began. A loose square has one rim, and a tube has two.
 
@@ -110,9 +111,9 @@ A room holds 16 people and bots. Each deal gives everyone there a seat, and some
 during a game watches until the next one.
 
 A player who leaves or drops out keeps their turns, which are shown as `turn: bob (away)`. They get
-their seat back by joining under the same name. A game whose players have all left is paused, and can
-be dealt over. When its last person leaves, a room is forgotten, with its game, passwords, wrong tries
-and bots.
+their seat back by joining under the same name. A game whose players have all left is paused, and
+can be dealt over. When its last person leaves, a room is forgotten, with its game, passwords, wrong
+tries and bots.
 
 ### Skipping a turn
 
@@ -137,8 +138,8 @@ coming back to a seat in an unfinished game never sets or changes its password. 
 unencrypted,** so don't use one that guards anything else.
 
 A password is written like a name, with 1 to 20 letters, digits, `-` or `_`. It guards your name in
-that room while you're there or have a seat in an unfinished game. With it you get back in, even to a
-full room, and your old connection is closed if it's still there.
+that room while you're there or have a seat in an unfinished game. With it you get back in, even to
+a full room, and your old connection is closed if it's still there.
 
 A room takes only ten wrong passwords from one address, by `join` or `rename`, in the minute from
 the first. For the rest of that minute, any password that the address tries on a guarded name there,
@@ -165,9 +166,9 @@ own commands.
 
 ## Bots
 
-Anyone in a room can add a bot or dismiss one. A bot counts toward the room's 16, has a name
-that nobody there holds, and is listed as `robo (hard bot)`. It watches until the next deal, and is
-then seated and rotated like anyone else. It tapes by itself when its turn comes, and never skips or
+Anyone in a room can add a bot or dismiss one. A bot counts toward the room's 16, has a name that
+nobody there holds, and is listed as `robo (hard bot)`. It watches until the next deal, and is then
+seated and rotated like anyone else. It tapes by itself when its turn comes, and never skips or
 deals. Its turn can't be skipped, even if the server is so busy that it lasts 60 seconds.
 
 A bot looks at how the game would stand after each legal tape:
@@ -195,125 +196,112 @@ Bots aren't company. They don't keep a game from being paused, or a room from be
 - Even on 99 squares a bot tapes within a second, and other rooms are answered within a tenth of
   one. Bots may take longer when more than 20 rooms keep them busy.
 
-## What's proved
+## What's proved, and what's only tested
 
-These hold for every deal, every sequence of moves, and whoever comes, goes or changes their name.
-They last as long as the room, which is forgotten when its last person goes.
+The proofs are about one room and its game. They hold for every deal, every sequence of moves, and
+whoever comes, goes or changes their name, for as long as the room lasts. The text that players see,
+the network, and the lobby that takes each line to a room are only tested.
+
+### Proved
 
 **Tapes and turns**
 
-- Each edge is taped at most once, and a move never takes a tape off.
 - A move is accepted exactly when it's that player's turn and it names two different free edges. A
-  refused move leaves the game as it was.
-- After a move or a skip, the turn goes to the next player, even one who is away. The only players
-  who are passed over are those who were skipped while away, until their name is back in the room.
+  refused move changes nothing. No edge is taped twice, and no move takes a tape off.
 - A skip is accepted exactly when it's from another player of an unfinished game, and the turn is a
   person's and has lasted 60 seconds or more. It changes no tape or score.
-- Nobody's coming, going or change of name moves the turn, restarts its time, or changes the tapes,
-  the tours or the names on the seats, so none changes a score.
+- After a move or a skip, the turn goes to the next player, even one who is away. It passes over
+  just those who were skipped while away, until their name is back in the room.
+- No coming, going or change of name moves the turn, restarts its time, or changes a tape, a tour, a
+  score or the name on a seat.
 - A game is over exactly when no edge is free, and until then it has a legal move.
 
-**Sheets and rims**
+**Sheets and scores**
 
-- A sheet is found to be one-sided exactly when some route across it returns to a square's opposite
-  face. Every square is on just one sheet, and a sheet has just the squares that routes connect.
-- Each of a sheet's free edges is on just one of its rims, once, and nothing else is on any. A rim
-  has its edges in the order that a finger passes them on one whole lap.
+- Every square is on one sheet, which has just the squares that routes connect. A sheet is found to
+  be one-sided exactly when some route across it returns to a square's opposite face.
+- A sheet's rims have just its free edges, each once, in the order that a finger passes them on a
+  lap.
+- The tours are exactly the loops of the printed trails, and no stretch of trail is paid twice.
+- Each tour has the worth and the ant that [the rules](#the-rules) give it.
+- A score is what that player's tours are worth, so the scores add up to the worth of all the tours.
+  No move lowers one, and the leaders are just the players with the highest.
 
-**Tours and scores**
+**Names and passwords**
 
-- An ant follows the trails that are printed. Every loop is recorded as a tour, and nothing but a
-  loop is. No stretch of trail is paid twice, within a tour or between tours.
-- A tour is worth the crumbs on its stretches, each counted once, and 5 for each square that it
-  visits on both faces. It's paid to the player whose tapes it crosses most often, or in a tie, to
-  whichever of them taped it first.
-- A player's score is what their tours are worth. The scores add up to what all the tours are worth,
-  and no move lowers one. The leaders are just the players with the highest score.
+A name is held while someone in the room has it, or while it has a seat in an unfinished game.
+Otherwise it's free.
 
-**Rooms**
+- A room has at most 16 people and bots, counting the absent players of an unfinished game. No two
+  share a name, no name has two seats, and a player is away exactly when nobody there has their name.
+- Someone is let in under an unguarded name exactly when it's an absent player's in an unfinished
+  game, or it's free and the room has space.
+- Someone is let in under a guarded name exactly when they give its password and their address has
+  tries left, however full the room is. They replace anyone who is still there under that name.
+- With no tries left, every password for a guarded name gets the same refusal, right or wrong.
+- `rename` is accepted exactly when its sender has no seat in an unfinished game, nobody there has
+  the new name, and any password that guards it is the sender's own, with tries left.
+- A watcher's `join` in their own room is accepted exactly when it names an absent player's guarded
+  seat in an unfinished game, and gives its password with tries left.
+- A change of name frees the old one, and keeps its sender's position in the list of who's here. A
+  refused one changes nothing.
+- A free name gets just the password, if any, of whoever takes it. While a name is held, its
+  password is never set, changed or removed, and after that it's forgotten.
 
-- A room has 16 places, and keeps one for each player who has left a game that isn't over.
-- No two in a room have the same name, and no name has two seats. A player is away exactly when
-  nobody there has their name.
-- While a password guards a name, a room lets someone in under it exactly when they give that
-  password and their address has tries left, however full it is. They take the place of anyone who
-  is still there under that name.
-- Once an address has no tries left, every password that it tries on a guarded name gets the same
-  refusal, right or wrong. Counting the tries is only tested.
-- In their own room, a watcher's `join` gets them a seat exactly when it's an absent player's in an
-  unfinished game, a password guards it, and they give that password with tries left.
-- Someone who joins under a free name gets just the password that they gave, or none. A name's
-  password never changes while its holder is there or has a seat in an unfinished game. So someone
-  who takes an unguarded seat, by `join` or `rename`, has no password, even if they gave one.
-- A name with no password is let in exactly when it's an absent player's in an unfinished game, or a
-  place is free and nobody there has it.
-- A change of name is accepted exactly when its sender has no seat in an unfinished game, nobody
-  there has the new name, and any password that guards it is the sender's own, with tries left.
-- Someone who changes their name keeps their place in the list of who's here, and their old name is
-  free. A new name that was free gets just their password, or none. A refused change leaves the room
-  as it was.
-- A deal is refused exactly when the room's game is unfinished and a person who plays in it is there.
-  So once they've all left, anyone can deal over it, even if their seats have passwords.
+**Deals, and who goes first**
+
+- A deal is refused exactly when the room's game is unfinished and a person who plays in it is
+  there.
 - A deal's squares depend only on their number and the seed. It seats everyone in the room, once.
 - A player who is there when a game ends keeps their place in line, under any name, until they
-  leave. It's then left under the name that they had, as an absent player's is, and nobody's coming
-  or change of name moves it. Anyone who has kept no place is seated by the furthest back that's
-  under their name.
+  leave. It's then left under the name that they had, as an absent player's is, and no coming or
+  change of name moves it. Anyone who has kept no place gets the furthest back that's under their
+  name.
 - Whoever has the place that went first goes last in the next game, and those with the other places
-  all move nearer to the front. So whoever went first goes last, unless they both leave and change
-  their name.
+  all move nearer to the front.
 
 **Bots**
 
-- A bot is added exactly when a place is free and nobody of that name is there or has a seat in an
-  unfinished game. It's dismissed exactly when it's there and has no such seat.
-- Nobody joins under a bot's name, with any password. While a name is held, it never passes between
-  a person and a bot. A bot is never away from an unfinished game.
-- A bot chooses a legal tape, and names the earlier edge first. No tape has a greater lead, and no
-  earlier one has the same. Working out each tape's lead is only tested.
-- A room accepts a bot's choice exactly when it's a bot's turn, and the choice was made for that
-  bot's level and seat, and for the board and scores as they now are. It then puts on just that
-  tape, passes the turn and restarts its time.
+- A bot is added exactly when its name is free and the room has space. It's dismissed exactly when
+  it's there and has no seat in an unfinished game, so it's never away from one.
+- Nobody joins under a bot's name, and a name that's held never passes between a person and a bot.
+- Given each tape's lead, a bot chooses the earliest of the legal tapes with the greatest, and names
+  the earlier edge first.
+- A room accepts that choice exactly when it's a bot's turn, and it was made for that bot's level
+  and seat, and for the board and scores as they now are. It then puts on just that tape, passes the
+  turn and restarts its time.
 
 Working out a person's move, any move's report or a listing always comes to an end. Putting the tape
 on, paying its tours and passing the turn can't panic.
 
-## Where the proofs stop, and what's only tested
+### Only tested
 
-The proofs are about one room and its game. They stop before the text, and before the lobby that
-takes each line to a room.
-
-- **All the text that players see,** including who is named for a tour or as the winner, which
-  crumbs `look` shows, and which open trails `trails` finds. Generated games are compared after
-  every move with a separate model, as is a long game for 16.
+- **The text,** including who is named for a tour or as the winner, which crumbs `look` shows and
+  which trails `trails` finds, is compared with a separate model after every move of generated
+  games.
 - **Reading commands, passing them to the right room with the right name and time, and who hears
-  what.** Long random runs of joins, changes of name, deals, moves, waits and skips go through the
-  server, and what each client hears is compared with a plain model of rooms. It's also run on a
-  simulated network with players who race, stall, drop out and stop reading, and on real sockets
-  with 16 players on 99 squares, and with 200 rooms at once.
-- **That a replaced connection is closed and can do nothing more, and that no reply shows a
-  password.** Those runs have passwords too, and other tests have connections race for one name. A
-  password's type also keeps it from being printed once it has been read.
-- **That an address has ten tries in a room, for a minute, and uses up nobody else's.** Random
-  guesses by every command are made from two addresses at two rooms, and others race each other.
-- **The lead that a bot sees in a tape.** It's compared with a model that puts the tape on and finds
-  all the trails afresh, for every tape of small games and for some on 99 squares.
-- **That a bot gets to think on each of its turns, and does so in time.** The runs against the model
-  of rooms have bots, and other tests deal a game over or empty its room while one thinks. On real
-  sockets, 15 hard bots on 99 squares each tape within a second, while another room is answered
-  within a tenth of one.
-- **That the proofs' finger runs round a rim as it would on paper.** The rims are compared with the
-  familiar surfaces, and with a model of which corners meet.
-- **What a seed deals:** that it's the right number of squares, and that they vary.
-- **The limits** on a line's length, on idle time and on unread output, and that other people's
-  commands can't push a slow player over the last of those, until that player is skipped.
-- **That a flood neither disconnects a player nor costs a turn to one who reads 5,000 bytes a
-  second, and that everyone still learns who's there.** Random floods run on the simulated network,
-  as does one that lasts an hour, and slow/floods.stet has floods on real sockets. For a player who
-  has stopped reading, this relies on the system to report what a socket has yet to send, as Linux
-  and macOS do. Notices that she has received and not read still take up room at her own end.
+  what** are compared with a model of rooms in long random runs. Other tests have players who race,
+  stall and drop out, and use real sockets for 16 players on 99 squares and for 200 rooms at once.
+- **Passwords** are tested for counting ten tries for each address, room and minute, for closing a
+  replaced connection, and for never being shown. Their type also keeps them from being printed.
+- **The lead that a bot sees in a tape** is compared with a model. Tests also show that a bot gets
+  to think on each of its turns, and time 15 hard bots on 99 squares against the limits above.
+- **That the proofs' finger runs round a rim as it would on paper** is checked on the familiar
+  surfaces, and against a model of which corners meet.
+- **A seed** is tested to deal the right number of squares, and to vary them.
+- **The limits** on a line's length, on idle time and on unread output are tested. So is the rule
+  that others' commands can't push a slow player over the last of those, until that player is
+  skipped.
+- **Floods of notices** are tested not to disconnect a player, to cost no turn to one who reads
+  5,000 bytes a second, and to leave everyone knowing who's there. For a player who has stopped
+  reading, this relies on the system to report what a socket has yet to send, as Linux and macOS do.
+  Notices that they have received and not read still take up space at their own end.
 
-Some things are checked as the server runs: that a skip or a change of name comes from someone in the
-room, and any indexes and arithmetic that the compiler can't show to be safe, as in writing a move's
-report. A failed check ends that one connection, and leaves the game as it was before the command.
-One that fails on a bot's turn is logged, and that game goes no further.
+### Checked as the server runs
+
+The server checks that a skip or a change of name comes from someone in the room. It also checks any
+indexes and arithmetic that the compiler can't show to be safe, as in writing a move's report. A
+failed check ends that one connection, and leaves the game as it was before the command. One that
+fails on a bot's turn is logged, and that game goes no further.
+
+To run the proofs and the tests, use `stet prove --thorough` and `stet test --thorough --scripts`.
